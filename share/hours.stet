@@ -1,0 +1,56 @@
+// When and where a child was signed in on one day.
+import time
+
+// A time on the daycare's wall clock, to the minute.
+pub type ClockTime = time.TimeOfDay where it.second == 0 and it.ms == 0, "Enter hours and minutes."
+
+// One stay in one room. `left` is none until the child is signed out.
+pub data Visit { room_id: Text, arrived: ClockTime, left: ClockTime? = none }
+
+// A child's visits on one day, earliest first.
+pub type Hours = List<Visit> where are_in_order(it)
+
+// The minute of arrival counts, and the minute of leaving doesn't.
+pub fn Visit.covers(self, room_id: Str, at: ClockTime) -> Bool {
+  claim result
+    == (@room_id == room_id and @arrived <= at and not (@left is some(left) and left <= at))
+
+  if @room_id != room_id or at < @arrived { return false }
+  if @left is some(left) { at < left } else { true }
+}
+
+pub fn Visit.is_backwards(self) -> Bool { @left is some(left) and left < @arrived }
+
+fn Visit.ends_before(self, next: Visit) -> Bool { @left is some(left) and left <= next.arrived }
+
+pub fn are_in_order(visits: [Visit]) -> Bool {
+  claim result == every i in 0..visits.size {
+    not visits[i].is_backwards() and (i == 0 or visits[i - 1].ends_before(visits[i]))
+  }
+
+  for i, visit in visits {
+    if visit.is_backwards() { return false }
+    if i > 0 and not visits[i - 1].ends_before(visit) { return false }
+  }
+
+  true
+}
+
+// The visit that the child hasn't been signed out of.
+pub fn open_visit(visits: [Visit]) -> Visit? { visits.last_where(visit => visit.left is none) }
+
+// A child is never in two places at once.
+pub proof fn never_in_two_places(hours: Hours, earlier: Int, later: Int, at: ClockTime) {
+  require 0 <= earlier < later < hours.size
+  claim not (hours[earlier].covers(hours[earlier].room_id, at)
+    and hours[later].covers(hours[later].room_id, at))
+
+  ends_before_every_later_visit(hours, earlier, later)
+}
+
+proof fn ends_before_every_later_visit(hours: Hours, earlier: Int, later: Int) {
+  require 0 <= earlier < later < hours.size
+  claim hours[earlier].ends_before(hours[later])
+
+  if earlier + 1 < later { ends_before_every_later_visit(hours, earlier, later - 1) }
+}
