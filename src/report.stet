@@ -1,0 +1,100 @@
+// How a child's report is assembled from what was written for the rooms. Reports are worked out
+// each time that they're read, so a correction needs no further step to reach them.
+import ../share/hours { ClockTime, Hours, Visit }
+
+pub type Kind = meal | nap | activity
+
+pub type NoteText = Text
+  where not it.is_blank() and it.char_count() <= 1_000,
+    "Say what happened, in up to 1,000 characters."
+
+// What a caregiver wrote, for a room or for one child. `until` is when a nap ended.
+pub data Note { text: NoteText, until: ClockTime? = none, author_id: Text }
+
+pub data Entry { id: Text, room_id: Text, kind: Kind, time: ClockTime, note: Note }
+
+// All that's recorded about one child on one day. Each exception is under its entry's id.
+pub data ChildDay { hours: Hours = [], exceptions: Map<Text, Note> = Map() }
+
+pub data Line { kind: Kind, time: ClockTime, note: Note, is_exception: Bool }
+
+pub data Report { hours: Hours, lines: List<Line> }
+
+// `entries` are those of every room on that day.
+pub fn assemble(day: ChildDay, entries: [Entry]) -> Report {
+  claim result.hours == day.hours
+
+  // There's a line for each entry that the child was there for, and no other, in order of time.
+  claim every line in result.lines {
+    any entry in entries { was_there_for(day, entry) and tells_of(line, day, entry) }
+  }
+
+  claim every entry in entries {
+    if was_there_for(day, entry) {
+      any line in result.lines { tells_of(line, day, entry) }
+    }
+  }
+
+  claim result.lines.size == entries.count(entry => was_there_for(day, entry))
+  claim every i in 1..result.lines.size { result.lines[i - 1].time <= result.lines[i].time }
+
+  var lines = List<Line>()
+  for entry in entries {
+    if line_for(day, entry) is some(line) { lines.push(line) }
+  }
+
+  lines.sort_by(line => line.time)
+  Report { hours: day.hours, lines }
+}
+
+// What the child's parents read for this entry, or none if the child wasn't there.
+pub fn line_for(day: ChildDay, entry: Entry) -> Line? {
+  claim (result is not none) == was_there_for(day, entry)
+  claim if result is some(line) { tells_of(line, day, entry) }
+
+  // Nobody is told that their child slept on after being picked up.
+  claim if result?.note.until is some(until) {
+    any visit in day.hours {
+      visit.covers(entry.room_id, entry.time) and not (visit.left is some(left) and left < until)
+    }
+  }
+
+  visit = try day.hours.first_where(visit => visit.covers(entry.room_id, entry.time))
+  exception = day.exceptions.get(entry.id)
+  var note = exception else entry.note
+  note.until = end_of_nap(entry, note.until, visit)
+  Line { kind: entry.kind, time: entry.time, note, is_exception: exception is not none }
+}
+
+// An exception can outlast an edit to its entry's kind or time, so its end may no longer fit.
+fn end_of_nap(entry: Entry, written: ClockTime?, visit: Visit) -> ClockTime? {
+  until = try written
+  if entry.kind is not :nap or until <= entry.time { return none }
+  if visit.left is some(left) and left < until { left } else { until }
+}
+
+// ## What the claims mean
+// These are written from the spec, and on purpose share no code with the functions above.
+
+spec fn was_there_for(day: ChildDay, entry: Entry) -> Bool {
+  any visit in day.hours {
+    visit.room_id == entry.room_id
+      and visit.arrived <= entry.time
+      and not (visit.left is some(left) and left <= entry.time)
+  }
+}
+
+spec fn tells_of(line: Line, day: ChildDay, entry: Entry) -> Bool {
+  has_right_words = match day.exceptions.get(entry.id) {
+    some(exception) => line.is_exception and line.note.text == exception.text
+    none => not line.is_exception and line.note.text == entry.note.text
+  }
+
+  has_right_words and line.kind == entry.kind and line.time == entry.time
+}
+
+// Nothing that was written for the room reaches a child who was away or has an exception.
+pub proof fn room_note_makes_no_difference(day: ChildDay, entry: Entry, other_note: Note) {
+  require day.exceptions.has(entry.id) or not was_there_for(day, entry)
+  claim line_for(day, entry) == line_for(day, Entry { ..entry, note: other_note })
+}

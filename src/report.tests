@@ -1,0 +1,73 @@
+import ../share/hours { at, visit }
+
+fn note(text: NoteText, until: ClockTime? = none) -> Note {
+  Note { text, until, author_id: "rosa" }
+}
+
+fn entry(
+  kind: Kind,
+  time: Str,
+  text: NoteText,
+  until: ClockTime? = none,
+  room_id: Str = "acorns",
+) -> Entry {
+  Entry { id: text, room_id, kind, time: at(time), note: note(text, until) }
+}
+
+// These weren't written in the order that they happened.
+fn busy_day() -> List<Entry> {
+  [
+    entry(:meal, "11:30", "Pasta"),
+    entry(:meal, "08:30", "Porridge"),
+    entry(:nap, "12:30", "Slept", until: at("14:30")),
+    entry(:activity, "10:00", "Painting"),
+    entry(:activity, "10:00", "Drums", room_id: "oaks"),
+  ]
+}
+
+fn texts(day: ChildDay) -> List<Text> {
+  assemble(day, busy_day()).lines.map(line => Text(line.note.text))
+}
+
+fn nap_end(day: ChildDay) -> ClockTime? {
+  assemble(day, busy_day()).lines.first_where(line => line.kind is :nap)?.note.until
+}
+
+test "a report has what happened while the child was there, in order" {
+  expect texts(ChildDay {}).is_empty()
+  expect texts(ChildDay { hours: [visit("acorns", "08:30", "")] })
+    == ["Porridge", "Painting", "Pasta", "Slept"]
+  expect texts(ChildDay { hours: [visit("acorns", "08:31", "12:30")] }) == ["Painting", "Pasta"]
+}
+
+test "a child who goes to the dentist misses only what's in between" {
+  hours = [visit("acorns", "08:00", "09:45"), visit("acorns", "11:00", "12:00")]
+  expect texts(ChildDay { hours }) == ["Porridge", "Pasta"]
+}
+
+test "a child who changes rooms as two entries begin gets only the new room's" {
+  hours = [visit("acorns", "08:00", "10:00"), visit("oaks", "10:00", "")]
+  expect texts(ChildDay { hours }) == ["Porridge", "Drums"]
+}
+
+test "an exception takes its entry's place, and doesn't show without it" {
+  var day = ChildDay { hours: [visit("acorns", "09:00", "12:00")] }
+  day.exceptions["Pasta"] = note("Skipped lunch")
+  day.exceptions["Porridge"] = note("Had toast")
+  expect texts(day) == ["Painting", "Skipped lunch"]
+}
+
+test "a nap ends no later than the child's visit" {
+  expect nap_end(ChildDay { hours: [visit("acorns", "09:00", each("", "17:00"))] }) == at("14:30")
+  expect nap_end(ChildDay { hours: [visit("acorns", "09:00", "13:00")] }) == at("13:00")
+}
+
+test "an exception to a nap has its own end, or none" {
+  var day = ChildDay { hours: [visit("acorns", "09:00", "")] }
+  day.exceptions["Slept"] = note("Woke early", until: at("13:10"))
+  expect nap_end(day) == at("13:10")
+  day.exceptions["Slept"] = note("Stayed awake")
+  expect nap_end(day) is none
+  day.exceptions["Slept"] = note("Written before the nap was moved", until: at("12:15"))
+  expect nap_end(day) is none
+}
