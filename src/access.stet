@@ -2,7 +2,12 @@
 // test the user themselves.
 import calls
 import ./roles
+import ./state { Room, State }
 
 pub fn check_director(rank: Int) {
   if not roles.is_director(rank) { fail calls.forbidden("Only a director can do that.") }
+}
+
+pub fn room(db: State, id: Str) -> Room {
+  db.rooms.get(id) else fail calls.not_found("There's no such room.")
 }

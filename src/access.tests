@@ -11,6 +11,7 @@ test "each route keeps users apart" with scenarios {
   set_time_limit(5m)
   access_test.run(play, set_up_users, [
     :shared("/_calls/reset/*"),
+    :shared("/_calls/daycare/get"),
     :shared("/_calls/rooms/list"),
   ])
 }
@@ -31,7 +32,10 @@ test "a parent can't tell what another's email address is" with scenarios {
 }
 
 // What a lower role may use is listed after `except`, so that a new route is refused too.
-const only_for_directors = "/_calls/people/* /_calls/rooms/* except /_calls/rooms/list"
+const only_for_directors = """
+  /_calls/people/* /_calls/rooms/* /_calls/daycare/*
+  except /_calls/rooms/list /_calls/daycare/get
+  """
 
 // This is called for each of two families, on one server.
 fn set_up_users(name: Str) -> Customer {
@@ -43,7 +47,7 @@ fn set_up_users(name: Str) -> Customer {
   Customer {
     people: [parent],
     staff: [copy director, copy caregiver],
-    staff_only: ["/_calls/people/*", "/_calls/rooms/add"],
+    staff_only: [only_for_directors],
     refused: [(signed_out, "/_calls/account/me"), (caregiver, only_for_directors)],
     leavers: [(leaver, director.new_call(Server.people.set_disabled(leaver_id, true)))],
   }

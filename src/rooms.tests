@@ -3,7 +3,7 @@ import server/scenarios
 import ./account { signed_in }
 import ./main { play }
 
-test "a director adds rooms, but not two with one name" with scenarios, test_tabs {
+test "a director adds and renames rooms, but not two with one name" with scenarios, test_tabs {
   play(() => {
     tab = signed_in("admin").open_tab("/settings")
     for name in ["Acorns", "Oaks", " acorns"] {
@@ -13,5 +13,10 @@ test "a director adds rooms, but not two with one name" with scenarios, test_tab
 
     expect tab.is_visible("There's already a room with that name.")
     expect tab.texts(css(".rooms li p")) == ["Acorns", "Oaks"]
+
+    tab.click("Rename Oaks")
+    tab.type("Name of the room", "Saplings")
+    tab.click("Rename")
+    expect tab.texts(css(".rooms li p")) == ["Acorns", "Saplings"]
   })
 }

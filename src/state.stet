@@ -3,21 +3,28 @@
 import server/members
 import server/saved_state
 import server/store
+import ./clock { WallClock }
 import ./roles { Role }
 
 // A form shows the message that follows each `where`.
 pub type Name = Text
   where not it.is_blank() and it.char_count() <= 100, "Enter a name of up to 100 characters."
 
+pub data Daycare { name: Name = "Our daycare", zone: Text? = none }
+
 pub data Room { name: Name }
 
 pub type State {
+  pub daycare: Daycare = Daycare {},
+
   // By user id. Show these to others, and not email addresses.
   pub names: store.Table<Text, Name> = store.Table(),
   pub rooms: store.Table<Text, Room> = store.Table(),  // by id
 }
 
 pub State is store.Tables
+
+pub fn State.clock_at(self, now: Moment) -> WallClock { clock.in_zone(@daycare.zone, now) }
 
 pub const database = saved_state.Database<State>.new()
 
@@ -39,13 +46,14 @@ pub State is saved_state.Stored {
   // This runs after every change, whichever mutation made it. If a rule is broken, nothing is
   // saved. A `proved require` line also has `stet prove` show that no mutation can break it.
   fn rules(before: State, after: State, edit tx: saved_state.Tx) {
-    State { names, rooms } = after
+    State { daycare, names, rooms } = after
     is_director = roles.is_director(tx.role)
 
     only_own_name = names.all_changes(before.names, (member_id, _, _) => member_id == tx.user_id)
     tx.guard_rule("only a director can set someone else's name", is_director or only_own_name)
 
-    is_setup_unchanged = rooms.all_changes(before.rooms, (_, _, _) => false)
+    is_setup_unchanged =
+      daycare == before.daycare and rooms.all_changes(before.rooms, (_, _, _) => false)
     kept_setup =
       tx.keeps_rule("only a director sets up the daycare", is_director or is_setup_unchanged)
     proved require kept_setup

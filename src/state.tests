@@ -22,5 +22,6 @@ test "only a director can set someone else's name" (role: Role) {
 }
 
 test "only a director sets up the daycare" (role: Role) {
+  expect is_allowed(role, db => { db.daycare.zone = "Asia/Tokyo" }) == (role is :director)
   expect is_allowed(role, db => db.rooms.put("oaks", Room { name: "Oaks" })) == (role is :director)
 }

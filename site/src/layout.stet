@@ -6,6 +6,7 @@ import widgets/dialog
 import widgets/menus
 import widgets/toasts
 import ../../src/account { Me }
+import ../../src/daycare
 import ./sign_in { SignInAgain }
 
 // Goes around every screen, including those for signing in.
@@ -26,12 +27,13 @@ pub view Doorstep(children: view()) in Layout { <main class="flow narrow">childr
 // Goes around the screens that need an account.
 pub view Shell(children: view()) in Layout {
   live me = await Server.account.me()
+  live place = await Server.daycare.get()
 
   task live { await Server.follow_changes() }
 
   <div class="shell">
     <header>
-      <a class="brand" href="/"><Icon name={icons.sprout}/>"One Note, Every Child"</a>
+      <a class="brand" href="/"><Icon name={icons.sprout}/>{@place.name}</a>
       <Navigation me={@me}/>
       <div class="row"><AccountMenu name={@me.name}/></div>
     </header>

@@ -1,0 +1,13 @@
+// The daycare's own date and time, whatever zone the server or a phone is in.
+import time
+import tzdata
+import ../share/hours { ClockTime }
+
+pub data WallClock { date: time.Date, time: ClockTime }
+
+// The clock is in UTC until a director chooses a zone.
+pub fn in_zone(zone_name: Text?, now: Moment) -> WallClock {
+  zone = tzdata.load(zone_name else "UTC") else panic("a zone is checked before it's saved")
+  local = zone.to_local(now)
+  WallClock { date: local.date, time: time.TimeOfDay { ..local.time, second: 0, ms: 0 } }
+}
