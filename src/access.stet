@@ -2,7 +2,7 @@
 // test the user themselves.
 import calls
 import ./roles
-import ./state { Room, State }
+import ./state { Child, Room, State }
 
 pub fn check_director(rank: Int) {
   if not roles.is_director(rank) { fail calls.forbidden("Only a director can do that.") }
@@ -10,4 +10,12 @@ pub fn check_director(rank: Int) {
 
 pub fn room(db: State, id: Str) -> Room {
   db.rooms.get(id) else fail calls.not_found("There's no such room.")
+}
+
+// A stranger is told the same as someone who asks for a child who doesn't exist.
+const no_such_child = "We can't find that child."
+
+pub fn child_to_manage(db: State, rank: Int, id: Str) -> Child {
+  check_director(rank)
+  db.children.get(id) else fail calls.not_found(no_such_child)
 }

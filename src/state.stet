@@ -14,12 +14,16 @@ pub data Daycare { name: Name = "Our daycare", zone: Text? = none }
 
 pub data Room { name: Name }
 
+// `room_id` is the room that the child usually goes to.
+pub data Child { name: Name, room_id: Text, parent_ids: List<Text> = [], is_enrolled: Bool = true }
+
 pub type State {
   pub daycare: Daycare = Daycare {},
 
   // By user id. Show these to others, and not email addresses.
   pub names: store.Table<Text, Name> = store.Table(),
-  pub rooms: store.Table<Text, Room> = store.Table(),  // by id
+  pub rooms: store.Table<Text, Room> = store.Table(),      // by id
+  pub children: store.Table<Text, Child> = store.Table(),  // by id
 }
 
 pub State is store.Tables
@@ -46,14 +50,15 @@ pub State is saved_state.Stored {
   // This runs after every change, whichever mutation made it. If a rule is broken, nothing is
   // saved. A `proved require` line also has `stet prove` show that no mutation can break it.
   fn rules(before: State, after: State, edit tx: saved_state.Tx) {
-    State { daycare, names, rooms } = after
+    State { daycare, names, rooms, children } = after
     is_director = roles.is_director(tx.role)
 
     only_own_name = names.all_changes(before.names, (member_id, _, _) => member_id == tx.user_id)
     tx.guard_rule("only a director can set someone else's name", is_director or only_own_name)
 
-    is_setup_unchanged =
-      daycare == before.daycare and rooms.all_changes(before.rooms, (_, _, _) => false)
+    is_setup_unchanged = daycare == before.daycare
+      and rooms.all_changes(before.rooms, (_, _, _) => false)
+      and children.all_changes(before.children, (_, _, _) => false)
     kept_setup =
       tx.keeps_rule("only a director sets up the daycare", is_director or is_setup_unchanged)
     proved require kept_setup

@@ -22,6 +22,8 @@ test "only a director can set someone else's name" (role: Role) {
 }
 
 test "only a director sets up the daycare" (role: Role) {
+  leo = Child { name: "Leo", room_id: "acorns", parent_ids: ["ann"] }
+  expect is_allowed(role, db => db.children.put("leo", leo)) == (role is :director)
   expect is_allowed(role, db => { db.daycare.zone = "Asia/Tokyo" }) == (role is :director)
   expect is_allowed(role, db => db.rooms.put("oaks", Room { name: "Oaks" })) == (role is :director)
 }

@@ -44,26 +44,24 @@ pub view Shell(children: view()) in Layout {
 }
 
 view Navigation(me: Me) {
-  live section = router.segments().first() else ""
-
   if me.role is not :parent {
     <nav>
-      <a href="/" aria-current={if @section is "" | "rooms" { "page" }}>
-        <Icon name={icons.blocks}/>
-        "Rooms"
-      </a>
+      <NavLink href="/" icon={icons.blocks} sections={["", "rooms"]}>"Rooms"</NavLink>
       if me.role is :director {
-        <a href="/people" aria-current={if @section == "people" { "page" }}>
-          <Icon name={icons.users}/>
-          "People"
-        </a>
-        <a href="/settings" aria-current={if @section == "settings" { "page" }}>
-          <Icon name={icons.settings}/>
-          "Settings"
-        </a>
+        <NavLink href="/children" icon={icons.baby} sections={["children"]}>"Children"</NavLink>
+        <NavLink href="/people" icon={icons.users} sections={["people"]}>"People"</NavLink>
+        <NavLink href="/settings" icon={icons.settings} sections={["settings"]}>"Settings"</NavLink>
       }
     </nav>
   }
+}
+
+// The link is marked as current if the address begins with one of `sections`.
+view NavLink(icon: icons.Drawing, sections: [Text], children: view(), ...a) {
+  <a aria-current={if sections.has(router.segments().first() else "") { "page" }} ...>
+    <Icon name={icon}/>
+    children()
+  </a>
 }
 
 view AccountMenu(name: Str) {
@@ -75,7 +73,3 @@ view AccountMenu(name: Str) {
     <menus.MenuItem on.click={Server.sign_out("/")}>"Sign out"</menus.MenuItem>
   </menus.Menu>
 }
-
-// An input and its label. If what's typed is refused, Stet puts the reason after the label, inside
-// the div.
-pub view Field(label: Str, ...input) {<div><label>{label} <input .../></label></div>}

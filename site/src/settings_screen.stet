@@ -6,7 +6,8 @@ import widgets/combobox
 import widgets/toasts
 import ../../src/daycare { Settings }
 import ../../src/rooms { Room }
-import ./layout { Field, Shell }
+import ./form_parts { Field }
+import ./layout { Shell }
 
 view SettingsScreen() at "/settings" in Shell {
   live place = await Server.daycare.get()
