@@ -33,7 +33,7 @@ test "a parent can't tell what another's email address is" with scenarios {
 
 // What a lower role may use is listed after `except`, so that a new route is refused too.
 const only_for_directors = """
-  /_calls/people/* /_calls/rooms/* /_calls/daycare/* /_calls/children/*
+  /_calls/people/* /_calls/rooms/* /_calls/daycare/* /_calls/children/* /_calls/parents/*
   except /_calls/rooms/list /_calls/daycare/get
   """
 

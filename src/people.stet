@@ -9,6 +9,7 @@ import server/password_reset
 import ./access
 import ./account
 import ./account_mail
+import ./parents
 import ./roles { Role }
 import ./state { database, Name, State }
 
@@ -72,6 +73,9 @@ export mutation withdraw(staff: Staff, edit db: State, edit tx: Tx, id: Text) {
   access.check_director(tx.role)
   members.withdraw_invitation(edit tx, id, members.as_staff(staff), database)
   db.names.remove(id)
+  for child_id in db.children.all_with_key(it => it.parent, id).keys() {
+    parents.remove_parent(edit db, tx, child_id, id)
+  }
 }
 
 export mutation set_role(staff: Staff, edit _db: State, edit tx: Tx, id: Text, role: Role) {

@@ -5,6 +5,7 @@ import ./account
 import ./account_mail
 import ./children
 import ./daycare
+import ./parents
 import ./people
 import ./reset
 import ./rooms
@@ -22,6 +23,7 @@ pub fn add(edit router: backend.Router) {
   account.add_routes(edit router)
   children.add_routes(edit router)
   daycare.add_routes(edit router)
+  parents.add_routes(edit router)
   people.add_routes(edit router)
   reset.add_routes(edit router)
   rooms.add_routes(edit router)

@@ -17,13 +17,21 @@ pub data Room { name: Name }
 // `room_id` is the room that the child usually goes to.
 pub data Child { name: Name, room_id: Text, parent_ids: List<Text> = [], is_enrolled: Bool = true }
 
+pub data ChildIndexes { parent: store.Index<Text> }
+
+pub ChildIndexes is store.Indexes<Text, Child> {
+  fn add_keys(edit self, _id: Text, child: Child) {
+    for parent_id in child.parent_ids { @parent.add(parent_id) }
+  }
+}
+
 pub type State {
   pub daycare: Daycare = Daycare {},
 
   // By user id. Show these to others, and not email addresses.
   pub names: store.Table<Text, Name> = store.Table(),
-  pub rooms: store.Table<Text, Room> = store.Table(),      // by id
-  pub children: store.Table<Text, Child> = store.Table(),  // by id
+  pub rooms: store.Table<Text, Room> = store.Table(),                                    // by id
+  pub children: store.Table<Text, Child, store.InMemory, ChildIndexes> = store.Table(),  // by id
 }
 
 pub State is store.Tables

@@ -2,18 +2,22 @@
 import editing { Draft }
 import widgets/toasts
 import ../../src/children { Profile }
+import ../../src/people
 import ../../src/rooms { Room }
+import ./child_parents { ParentsSection }
 import ./form_parts { Field, RoomOptions }
 import ./layout { Shell }
 
 view ChildScreen(id: Text) at "/children/{id}" in Shell {
   live child = await Server.children.get(id)
   live all_rooms = await Server.rooms.list()
+  live everyone = await Server.people.list()
 
   <title>{@child.details.name}</title>
   <main class="flow narrow">
     <header><h1>{@child.details.name}</h1></header>
     <DetailsForm child={@child} all_rooms={@all_rooms}/>
+    <ParentsSection child={@child} everyone={@everyone}/>
   </main>
 }
 

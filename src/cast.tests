@@ -1,0 +1,42 @@
+// The small daycare that most scenes start from.
+import calls { Edit }
+import time
+import server/scenarios { TestClient }
+import ./account { signed_in }
+import ./children
+import ./daycare { Settings }
+import ./parents
+import ./people { invited }
+import ./rooms
+
+// A scene starts just after 09:00 UTC on this Monday, which is 16:00 at the daycare.
+pub const today = time.Date { year: 2027, month: 3, day: 1 }
+
+// Rosa is a caregiver. Ann is Mia's parent, and Bo is Leo's. Both children go to Acorns, and Oaks
+// is empty. The rooms and the children are given by their ids.
+pub data Cast {
+  director: TestClient,
+  rosa: TestClient,
+  ann: TestClient,
+  bo: TestClient,
+  ann_id: Text,
+  acorns: Text,
+  oaks: Text,
+  mia: Text,
+  leo: Text,
+}
+
+pub fn Cast.new() -> Cast {
+  director = signed_in("admin")
+  settings = Settings { name: "Little Oaks", zone: "Asia/Bangkok" }
+  _ = director.send(Server.daycare.update(Edit.of(director.send(Server.daycare.get()), settings)))
+  acorns = director.send(Server.rooms.add("Acorns"))
+  oaks = director.send(Server.rooms.add("Oaks"))
+  mia = director.send(Server.children.enroll("Mia", acorns))
+  leo = director.send(Server.children.enroll("Leo", acorns))
+  ((rosa, _), (ann, ann_id), (bo, bo_id)) =
+    (invited("Rosa", :caregiver), invited("Ann"), invited("Bo"))
+  director.send(Server.parents.link(mia, ann_id))
+  director.send(Server.parents.link(leo, bo_id))
+  Cast { director, rosa, ann, bo, ann_id, acorns, oaks, mia, leo }
+}

@@ -1,0 +1,45 @@
+import test_tabs { css }
+import server/scenarios { checkpoint }
+import ./account { mailed_code }
+import ./cast { Cast }
+import ./children
+import ./main { play }
+import ./people
+
+with scenarios
+
+test "a director links, invites and removes a child's parents" with test_tabs {
+  play(() => {
+    Cast { director, mia, .. } = Cast()
+    (tab, since) = (director.open_tab("/children/{mia}"), checkpoint())
+    tab.type("Someone who has an account", "bo@")
+    tab.click("Bo (bo@example.com)")
+    tab.click("Add as a parent")
+    tab.click("Invite a new parent")
+    tab.type("Their name", "Cy")
+    tab.type("Their email", "rosa@example.com")
+    tab.click("Send invitation")
+    expect tab.is_visible("They already have an account, so choose them from the list.")
+    tab.type("Their email", "cy@example.com")
+    tab.click("Send invitation")
+    expect not mailed_code("cy", since).is_empty()
+    expect tab.texts(css(".parents li p")) == ["Ann", "Bo", "Cy"]
+
+    tab.click("Remove Bo")
+    tab.click(css("dialog button", text: "Remove"))
+    expect tab.texts(css(".parents li p")) == ["Ann", "Cy"]
+  })
+}
+
+test "nobody is linked twice, or after their invitation is withdrawn" {
+  play(() => {
+    Cast { director, mia, ann_id, .. } = Cast()
+    director.send(Server.parents.link(mia, ann_id))
+    director.send(Server.parents.invite(mia, "Cy", "a-typo@example.com"))
+    cy_id = copy director.send(Server.children.get(mia)).parents[1].id
+    director.send(Server.people.withdraw(cy_id))
+    expect director.send(Server.parents.link(mia, cy_id)) fails e
+      and e.message.contains("no longer")
+    expect director.send(Server.children.get(mia)).parents.map(parent => parent.name) == ["Ann"]
+  })
+}
