@@ -1,6 +1,10 @@
 // Who may see and do what. Queries and mutations get their rows from these functions, and don't
 // test the user themselves.
 import calls
+import time { Date }
+import server/backend { Staff, User }
+import server/private_rows { Reader }
+import ./report { ChildDay }
 import ./roles
 import ./state { Child, Room, State }
 
@@ -18,4 +22,33 @@ const no_such_child = "We can't find that child."
 pub fn child_to_manage(db: State, rank: Int, id: Str) -> Child {
   check_director(rank)
   db.children.get(id) else fail calls.not_found(no_such_child)
+}
+
+// The right to read what's recorded about one child. Only `child_file` can make one.
+pub check ChildFile { pub readonly id: Text, pub readonly child: Child, reader: Reader }
+
+pub fn child_file(db: State, user: User, id: Str) -> ChildFile {
+  // Staff and the child's own parents get the file, and nobody else does.
+  claim succeeds
+    == (db.children.get(id) is some(found)
+      and (roles.is_staff(user.role) or found.parent_ids.has(user.id)))
+
+  // It opens no other child's rows.
+  claim if succeeds { result.id == id and result.reader.owner == id }
+
+  child = db.children.get(id) else fail calls.not_found(no_such_child)
+  if not roles.is_staff(user.role) and not child.parent_ids.has(user.id) {
+    fail calls.not_found(no_such_child)
+  }
+
+  ChildFile { id, child, reader: private_rows.read_as(id) }
+}
+
+pub fn staff_file(db: State, staff: Staff, id: Str) -> ChildFile {
+  child_file(db, User.of_staff(staff), id)
+}
+
+pub fn ChildFile.day(self, db: State, date: Date) -> ChildDay {
+  stored = db.child_days.get((@id, date)) else return ChildDay {}
+  stored.read(@reader) else panic("a day is owned by the child in its key")
 }

@@ -1,7 +1,7 @@
 // The daycare's own date and time, whatever zone the server or a phone is in.
 import time
 import tzdata
-import ../share/hours { ClockTime }
+import ../share/hours { ClockTime, Visit }
 
 pub data WallClock { date: time.Date, time: ClockTime }
 
@@ -10,4 +10,16 @@ pub fn in_zone(zone_name: Text?, now: Moment) -> WallClock {
   zone = tzdata.load(zone_name else "UTC") else panic("a zone is checked before it's saved")
   local = zone.to_local(now)
   WallClock { date: local.date, time: time.TimeOfDay { ..local.time, second: 0, ms: 0 } }
+}
+
+pub fn WallClock.has_reached(self, date: time.Date, at: ClockTime) -> Bool {
+  claim result == (date < @date or (date == @date and at <= @time))
+
+  (date, at) <= (@date, @time)
+}
+
+pub fn WallClock.has_reached_all(self, date: time.Date, visits: [Visit]) -> Bool {
+  visits.all(
+    visit => @has_reached(date, visit.arrived) and @has_reached(date, visit.left else visit.arrived)
+  )
 }

@@ -1,9 +1,13 @@
 // What the server saves, and the rules that it follows. Rows are held in memory, and each change is
 // synced to a log on disk before the reply is sent.
+import time { Date }
 import server/members
+import server/private_rows { Private }
 import server/saved_state
 import server/store
+import ../share/hours
 import ./clock { WallClock }
+import ./report { ChildDay }
 import ./roles { Role }
 
 // A form shows the message that follows each `where`.
@@ -25,6 +29,17 @@ pub ChildIndexes is store.Indexes<Text, Child> {
   }
 }
 
+// `unfinished` has the days on which a child hasn't been signed out.
+pub data DayIndexes { unfinished: store.Index<Date> }
+
+pub DayIndexes is store.Indexes<(Text, Date), Private<ChildDay>> {
+  fn add_keys(edit self, key: (Text, Date), day: Private<ChildDay>) {
+    if hours.open_visit(day.read_for_index(@unfinished).hours) is not none {
+      @unfinished.add(key.1)
+    }
+  }
+}
+
 pub type State {
   pub daycare: Daycare = Daycare {},
 
@@ -32,11 +47,19 @@ pub type State {
   pub names: store.Table<Text, Name> = store.Table(),
   pub rooms: store.Table<Text, Room> = store.Table(),                                    // by id
   pub children: store.Table<Text, Child, store.InMemory, ChildIndexes> = store.Table(),  // by id
+
+  // By child and date. Each row's owner is the child.
+  pub child_days: store.Table<(Text, Date), Private<ChildDay>, store.InMemory, DayIndexes> =
+    store.Table(),
 }
 
 pub State is store.Tables
 
 pub fn State.clock_at(self, now: Moment) -> WallClock { clock.in_zone(@daycare.zone, now) }
+
+pub fn State.put_day(edit self, child_id: Str, date: Date, take day: ChildDay) {
+  @child_days.put((child_id, date), Private(child_id, day))
+}
 
 pub const database = saved_state.Database<State>.new()
 
@@ -58,7 +81,7 @@ pub State is saved_state.Stored {
   // This runs after every change, whichever mutation made it. If a rule is broken, nothing is
   // saved. A `proved require` line also has `stet prove` show that no mutation can break it.
   fn rules(before: State, after: State, edit tx: saved_state.Tx) {
-    State { daycare, names, rooms, children } = after
+    State { daycare, names, rooms, children, child_days } = after
     is_director = roles.is_director(tx.role)
 
     only_own_name = names.all_changes(before.names, (member_id, _, _) => member_id == tx.user_id)
@@ -70,5 +93,27 @@ pub State is saved_state.Stored {
     kept_setup =
       tx.keeps_rule("only a director sets up the daycare", is_director or is_setup_unchanged)
     proved require kept_setup
+
+    are_records_unchanged = child_days.all_changes(before.child_days, (_, _, _) => false)
+    kept_records = tx.keeps_rule(
+      "only staff write the day's records",
+      roles.is_staff(tx.role) or are_records_unchanged,
+    )
+    proved require kept_records
+
+    has_right_owner =
+      child_days.all_changes(before.child_days, (key, _, day) => day?.owner == key.0)
+    kept_owners = tx.keeps_rule("a child's rows open only with that child's file", has_right_owner)
+    proved require kept_owners
+
+    are_hours_past = child_days.all_changes(before.child_days, (key, old_day, new_day) => {
+      reader = private_rows.read_as(key.0)
+      visits = new_day?.read(reader)?.hours else return true
+      old_day?.read(reader)?.hours == visits
+        or before.clock_at(tx.now).has_reached_all(key.1, visits)
+    })
+
+    kept_past = tx.keeps_rule("nothing is recorded ahead of time", are_hours_past)
+    proved require kept_past
   }
 }

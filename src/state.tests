@@ -1,5 +1,7 @@
 // These tests break each rule in `State.rules` on purpose. The mutations never do, so nothing else
 // would notice if a rule were weakened or removed.
+import ../share/hours { at, visit }
+import ./cast { today }
 
 fn sample_state() -> State {
   var sample = State {}
@@ -7,10 +9,10 @@ fn sample_state() -> State {
   sample
 }
 
-// Returns whether the rules let Ann make this edit, if she has this role.
+// Returns whether the rules let Ann make this edit at noon, if she has this role.
 fn is_allowed(role: Role, make_edit: fn(edit State)) -> Bool {
   before = sample_state()
-  var after = copy before, tx = saved_state.fake_tx("ann", Moment.epoch(), role.rank())
+  var after = copy before, tx = saved_state.fake_tx("ann", today.at(at("12:00")), role.rank())
   make_edit(edit after)
   saved_state.run_rules(before, after, edit tx)
   tx.broken_rule is none
@@ -26,4 +28,29 @@ test "only a director sets up the daycare" (role: Role) {
   expect is_allowed(role, db => db.children.put("leo", leo)) == (role is :director)
   expect is_allowed(role, db => { db.daycare.zone = "Asia/Tokyo" }) == (role is :director)
   expect is_allowed(role, db => db.rooms.put("oaks", Room { name: "Oaks" })) == (role is :director)
+}
+
+fn day_from(arrived: Str, left: Str) -> ChildDay {
+  ChildDay { hours: [visit("acorns", arrived, left)] }
+}
+
+test "only staff write the day's records" (role: Role) {
+  expect is_allowed(role, db => db.put_day("mia", today, day_from("09:00", "")))
+    == (role is not :parent)
+}
+
+test "a child's rows open only with that child's file" {
+  expect not is_allowed(
+    :director,
+    db => db.child_days.put(("mia", today), Private("leo", ChildDay {})),
+  )
+}
+
+test "nothing is recorded ahead of time" {
+  expect is_allowed(:director, db => db.put_day("mia", today, day_from("09:00", "12:00")))
+  expect not is_allowed(:director, db => db.put_day("mia", today, day_from("09:00", "12:01")))
+  expect not is_allowed(
+    :director,
+    db => db.put_day("mia", today.with_day(2), day_from("09:00", "")),
+  )
 }

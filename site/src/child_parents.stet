@@ -59,6 +59,7 @@ view LinkForm(child: Profile, everyone: [Person]) {
     .map(person => combobox.Option { value: person.id, label: "{person.name} ({person.email})" })
     .filter(option => text_search.contains(option.label, @search))
 
+  // allow(unchecked-edit): This only adds a parent, and starts out blank.
   <form
     class="row"
     on.submit={

@@ -1,0 +1,115 @@
+// Caregivers sign children in and out, and correct their hours.
+import calls { Edit, Seen }
+import time { Date }
+import server/backend { Staff, Tx }
+import ../share/hours { ClockTime, Hours, Visit }
+import ./access { ChildFile }
+import ./clock { WallClock }
+import ./state { State }
+
+// A child's hours on one day, as a caregiver is shown them.
+pub data Attendance { key child_id: Text, name: Text, date: Date, hours: Hours }
+
+pub fn Attendance.new(db: State, file: ChildFile, date: Date) -> Attendance {
+  Attendance { child_id: file.id, name: file.child.name, date, hours: file.day(db, date).hours }
+}
+
+// A child who is in another room is signed out of that one at the same time.
+export mutation sign_in(
+  staff: Staff,
+  edit db: State,
+  edit tx: Tx,
+  seen: Seen<Attendance>,
+  room_id: Text,
+) {
+  now = db.clock_at(tx.now)
+  file = access.staff_file(db, staff, seen.value.child_id)
+  var visits = current_visits(db, file, now, seen)
+  if not file.child.is_enrolled {
+    fail calls.invalid("{file.child.name} is no longer enrolled.")
+  }
+
+  if hours.open_visit(visits)?.room_id == room_id {
+    fail calls.invalid("{file.child.name} is already signed in.")
+  }
+
+  end_open_visit(edit visits, now.time)
+  visits.push(Visit { room_id, arrived: now.time })
+  save_hours(edit db, file, now.date, visits, now)
+}
+
+export mutation sign_out(staff: Staff, edit db: State, edit tx: Tx, seen: Seen<Attendance>) {
+  now = db.clock_at(tx.now)
+  file = access.staff_file(db, staff, seen.value.child_id)
+  var visits = current_visits(db, file, now, seen)
+  visit = hours.open_visit(visits) else fail calls.invalid("{file.child.name} isn't signed in.")
+
+  // Sign out appears where Sign in was, so a double tap would otherwise empty the child's day.
+  if visit.arrived == now.time {
+    fail calls.invalid(
+      "{file.child.name} has only just arrived. If that's a mistake, correct their hours."
+    )
+  }
+
+  end_open_visit(edit visits, now.time)
+  save_hours(edit db, file, now.date, visits, now)
+}
+
+export mutation correct(
+  staff: Staff,
+  edit db: State,
+  edit tx: Tx,
+  child_id: Text,
+  date: Date,
+  change: Edit<List<Visit>>,
+) -> List<Visit> {
+  file = access.staff_file(db, staff, child_id)
+  var visits = change.over(file.day(db, date).hours)
+  visits.sort_by(visit => visit.arrived)
+  save_hours(edit db, file, date, visits, db.clock_at(tx.now))
+  visits
+}
+
+// Gives today's visits, unless the caregiver's screen showed another day or other hours.
+fn current_visits(
+  db: State,
+  file: ChildFile,
+  now: WallClock,
+  seen: Seen<Attendance>,
+) -> List<Visit> {
+  if seen.value.date != now.date {
+    fail calls.invalid("That page isn't today's. Go to today, and try again.")
+  }
+
+  current = Attendance(db, file, now.date)
+  seen.check_unchanged(current, "Someone else has just changed {file.child.name}'s hours.")
+  current.hours
+}
+
+// A visit that began in this same minute was to the wrong room, so it's dropped.
+fn end_open_visit(edit visits: List<Visit>, now: ClockTime) {
+  visits.retain(visit => visit.left is not none or visit.arrived != now)
+  for edit visit in visits {
+    if visit.left is none { visit.left = now }
+  }
+}
+
+fn save_hours(
+  edit db: State,
+  file: ChildFile,
+  date: Date,
+  take visits: List<Visit>,
+  now: WallClock,
+) {
+  for visit in visits { _ = access.room(db, visit.room_id) }
+  if visits.any(visit => visit.is_backwards()) {
+    fail calls.invalid("{file.child.name} can't leave before arriving.")
+  }
+
+  if not now.has_reached_all(date, visits) { fail calls.invalid("That time hasn't come yet.") }
+
+  var day = file.day(db, date)
+  day.hours = Hours.of(visits)
+    else fail calls.invalid("Those times overlap. Each visit has to end before the next begins.")
+  db.put_day(file.id, date, day)
+}
