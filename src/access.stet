@@ -1,6 +1,7 @@
 // Who may see and do what. Queries and mutations get their rows from these functions, and don't
 // test the user themselves.
 import calls
+import text_search
 import time { Date }
 import server/backend { Staff, User }
 import server/private_rows { Reader }
@@ -46,6 +47,13 @@ pub fn child_file(db: State, user: User, id: Str) -> ChildFile {
 
 pub fn staff_file(db: State, staff: Staff, id: Str) -> ChildFile {
   child_file(db, User.of_staff(staff), id)
+}
+
+// Every child's file, in order of name.
+pub fn all_files(db: State, staff: Staff) -> List<ChildFile> {
+  var files = db.children.all().keys().map(id => staff_file(db, staff, id))
+  files.sort_by(file => text_search.fold(file.child.name))
+  files
 }
 
 pub fn ChildFile.day(self, db: State, date: Date) -> ChildDay {

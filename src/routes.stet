@@ -9,6 +9,7 @@ import ./daycare
 import ./parents
 import ./people
 import ./reset
+import ./room_day
 import ./rooms
 import ./state { database }
 
@@ -28,6 +29,7 @@ pub fn add(edit router: backend.Router) {
   parents.add_routes(edit router)
   people.add_routes(edit router)
   reset.add_routes(edit router)
+  room_day.add_routes(edit router)
   rooms.add_routes(edit router)
   backend.add_sign_out(edit router, database)
   router.background(() => account_mail.send_links(database))

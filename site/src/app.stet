@@ -9,6 +9,7 @@ import ./children_screen
 import ./home_screen
 import ./people_screen
 import ./reset_screens
+import ./room_screen
 import ./settings_screen
 import ./sign_in { SignInForm }
 

@@ -8,7 +8,7 @@ view HomeScreen() at "/" in Shell {
   <main class="flow">
     <h1>"Rooms"</h1>
     <ul class="list">
-      for room in @all_rooms { <li>{room.name}</li> }
+      for room in @all_rooms { <li><a href="/rooms/{room.id}">{room.name}</a></li> }
     </ul>
   </main>
 }

@@ -31,6 +31,14 @@ pub view Shell(children: view()) in Layout {
 
   task live { await Server.follow_changes() }
 
+  // Screens get the date and the time from the server, and those move on though nothing is saved.
+  task follow_the_clock {
+    loop {
+      await sleep(1m)
+      Server.refresh()
+    }
+  }
+
   <div class="shell">
     <header>
       <a class="brand" href="/"><Icon name={icons.sprout}/>{@place.name}</a>

@@ -1,0 +1,93 @@
+// A room's children, with a button to sign each one in or out.
+import avatar { Avatar }
+import calls { Seen }
+import ../../share/hours
+import ../../src/attendance { Attendance }
+import ../../src/room_day { RoomDay }
+import ../../src/rooms { Room }
+import ./wording
+
+pub view Roster(day: RoomDay, all_rooms: [Room]) {
+  live here = day.roster.count(child => hours.open_visit(child.hours)?.room_id == day.room_id)
+  live came = day.roster.count(child => child.hours.any(visit => visit.room_id == day.room_id))
+
+  <section class="stack">
+    <header class="row">
+      <h2>"Children"</h2>
+      <span class="badge end headcount">
+        if day.date == day.now.date { "{@here} here now" } else { "{@came} came" }
+      </span>
+    </header>
+    if day.roster.is_empty() {
+      <p class="empty">"No children are enrolled in this room yet."</p>
+    }
+    <ul class="roster">
+      for child in day.roster {
+        <ChildRow child={child} day={day} all_rooms={all_rooms}/>
+      }
+    </ul>
+    if not day.others.is_empty() {
+      <details>
+        <summary>"Children from other rooms"</summary>
+        <ul>
+          for child in day.others {
+            <ChildRow child={child} day={day} all_rooms={all_rooms}/>
+          }
+        </ul>
+      </details>
+    }
+  </section>
+}
+
+view ChildRow(child: Attendance, day: RoomDay, all_rooms: [Room]) {
+  live is_today = day.date == day.now.date
+
+  <li
+    tabindex="-1"
+    class.here={@is_today and hours.open_visit(child.hours)?.room_id == day.room_id}
+  >
+    <span class="face"><Avatar name={child.name}/></span>
+    <div class="who">
+      <strong>{child.name}</strong>
+      <small class="muted">
+        if child.hours.is_empty() {
+          "Not signed in"
+        } else {
+          {wording.hours_text(child.hours, @is_today, day.room_id, all_rooms)}
+        }
+      </small>
+    </div>
+    if @is_today { <DoorButton child={child} room_id={day.room_id}/> }
+  </li>
+}
+
+// A child who has gone home has no button here, so that a double tap can't sign them back in.
+view DoorButton(child: Attendance, room_id: Str) {
+  match hours.open_visit(child.hours) {
+    some(visit) if visit.room_id == room_id => {
+      <button
+        aria-label="Sign out {child.name}"
+        on.click={await Server.attendance.sign_out(Seen.of(child))}
+      >
+        "Sign out"
+      </button>
+    }
+    some(_) => {
+      <button
+        aria-label="Move here: {child.name}"
+        on.click={await Server.attendance.sign_in(Seen.of(child), room_id)}
+      >
+        "Move here"
+      </button>
+    }
+    none => if child.hours.is_empty() {
+      <button
+        class="arrive"
+        aria-label="Sign in {child.name}"
+        on.click={await Server.attendance.sign_in(Seen.of(child), room_id)}
+      >
+        "Sign in"
+      </button>
+    }
+  }
+}

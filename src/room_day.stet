@@ -1,0 +1,41 @@
+// One room on one day, as its caregivers see it.
+import time { Date }
+import server/backend { Now, Staff }
+import ./access
+import ./attendance { Attendance }
+import ./clock { WallClock }
+import ./state { State }
+
+// `roster` has the room's own children and any who visited it that day. `others` has the rest of
+// those who are enrolled.
+pub data RoomDay {
+  room_id: Text,
+  room_name: Text,
+  date: Date,
+  now: WallClock,
+  roster: List<Attendance> = [],
+  others: List<Attendance> = [],
+}
+
+// With no date, this gives the daycare's today.
+export query get(staff: Staff, db: State, now: Now, room_id: Text, date: Date?) -> RoomDay {
+  clock = db.clock_at(now)
+  var day = RoomDay {
+    room_id,
+    room_name: access.room(db, room_id).name,
+    date: date else clock.date,
+    now: clock,
+  }
+
+  for file in access.all_files(db, staff) {
+    child = Attendance(db, file, day.date)
+    belongs_here = file.child.is_enrolled and file.child.room_id == room_id
+    if belongs_here or child.hours.any(visit => visit.room_id == room_id) {
+      day.roster.push(child)
+    } else if file.child.is_enrolled {
+      day.others.push(child)
+    }
+  }
+
+  day
+}

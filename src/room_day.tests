@@ -1,0 +1,56 @@
+import test_tabs { BrowserTab, css }
+import server/scenarios { wait }
+import ./cast { Cast }
+import ./main { play }
+
+with scenarios, test_tabs
+
+fn hours_shown(tab: BrowserTab) -> List<Text> { tab.texts(css(".roster .who small")) }
+
+test "a caregiver signs children in and out, by the daycare's clock" {
+  play(() => {
+    Cast { rosa, acorns, .. } = Cast()
+    tab = rosa.open_tab("/rooms/{acorns}")
+    expect tab.texts(css(".roster .who strong")) == ["Leo", "Mia"]
+    tab.click("Sign in Mia")
+    expect hours_shown(tab) == ["Not signed in", "Since 4:00 PM"]
+    wait(5m)
+    tab.click("Sign in Leo")
+    expect tab.is_visible("2 here now")
+    tab.double_click("Sign out Mia")
+    expect hours_shown(tab) == ["Since 4:05 PM", "4:00 PM – 4:05 PM"]
+      and tab.is_visible("1 here now")
+
+    tab.click("Previous day")
+    expect tab.is_visible("Yesterday, Sunday, February 28, 2027") and tab.is_visible("0 came")
+    expect not tab.is_visible("Sign in Mia")
+  })
+}
+
+test "moving a child to another room signs them out of the first, on its screen too" {
+  play(() => {
+    Cast { rosa, director, acorns, oaks, .. } = Cast()
+    (first, second) = (rosa.open_tab("/rooms/{acorns}"), director.open_tab("/rooms/{oaks}"))
+    first.click("Sign in Mia")
+    wait(2m)
+    second.click("Children from other rooms")
+    second.click("Move here: Mia")
+    wait(5s)
+    expect hours_shown(first)[1] == "4:00 PM – 4:02 PM · Since 4:02 PM in Oaks"
+    expect hours_shown(second) == ["4:00 PM – 4:02 PM in Acorns · Since 4:02 PM"]
+    expect first.is_visible("0 here now") and second.is_visible("1 here now")
+  })
+}
+
+test "a screen that's left open starts the new day by itself, with nobody signed in" {
+  play(() => {
+    Cast { rosa, acorns, .. } = Cast()
+    wait(7h + 58m)
+    tab = rosa.open_tab("/rooms/{acorns}")
+    tab.click("Sign in Mia")
+    wait(4m)
+    expect tab.is_visible("Today, Tuesday, March 2, 2027") and tab.is_visible("0 here now")
+    tab.click("Previous day")
+    expect hours_shown(tab)[1] == "From 11:58 PM, not signed out" and tab.is_visible("1 came")
+  })
+}
