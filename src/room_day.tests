@@ -54,3 +54,30 @@ test "a screen that's left open starts the new day by itself, with nobody signed
     expect hours_shown(tab)[1] == "From 11:58 PM, not signed out" and tab.is_visible("1 came")
   })
 }
+
+test "a caregiver fills in hours afterward, signs the child back in, and takes that back" {
+  play(() => {
+    Cast { rosa, acorns, .. } = Cast()
+    tab = rosa.open_tab("/rooms/{acorns}")
+    open_hours(tab, "Mia")
+    tab.type("Arrived", "08:30")
+    tab.type("Left", "01:00")
+    tab.click("Save hours")
+    expect tab.is_visible("Mia can't leave before arriving.")
+    tab.type("Left", "13:00")
+    tab.click("Save hours")
+    tab.click("More for Mia")
+    tab.click("Sign back in")
+    expect hours_shown(tab)[1] == "8:30 AM – 1:00 PM · Since 4:00 PM"
+
+    open_hours(tab, "Mia")
+    tab.click(css(".visit + .visit button"))
+    tab.click("Save hours")
+    expect hours_shown(tab)[1] == "8:30 AM – 1:00 PM"
+  })
+}
+
+pub fn open_hours(tab: BrowserTab, name: Str) {
+  tab.click("More for {name}")
+  tab.click("Correct hours")
+}

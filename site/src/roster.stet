@@ -1,10 +1,13 @@
 // A room's children, with a button to sign each one in or out.
 import avatar { Avatar }
 import calls { Seen }
+import icons { Icon }
+import widgets/menus
 import ../../share/hours
 import ../../src/attendance { Attendance }
 import ../../src/room_day { RoomDay }
 import ../../src/rooms { Room }
+import ./hours_dialog { HoursDialog }
 import ./wording
 
 pub view Roster(day: RoomDay, all_rooms: [Room]) {
@@ -41,6 +44,7 @@ pub view Roster(day: RoomDay, all_rooms: [Room]) {
 
 view ChildRow(child: Attendance, day: RoomDay, all_rooms: [Room]) {
   live is_today = day.date == day.now.date
+  var is_correcting = false
 
   <li
     tabindex="-1"
@@ -58,6 +62,15 @@ view ChildRow(child: Attendance, day: RoomDay, all_rooms: [Room]) {
       </small>
     </div>
     if @is_today { <DoorButton child={child} room_id={day.room_id}/> }
+    <ChildMenu child={child} day={day} on.correct={@is_correcting = true}/>
+    if @is_correcting {
+      <HoursDialog
+        child={child}
+        room_id={day.room_id}
+        all_rooms={all_rooms}
+        on.close={@is_correcting = false}
+      />
+    }
   </li>
 }
 
@@ -90,4 +103,18 @@ view DoorButton(child: Attendance, room_id: Str) {
       </button>
     }
   }
+}
+
+view ChildMenu(child: Attendance, day: RoomDay, on.correct) {
+  live has_gone_home = not child.hours.is_empty() and hours.open_visit(child.hours) is none
+
+  <menus.Menu class="ghost icon" aria-label="More for {child.name}">
+    view label() { <Icon name={icons.ellipsis_vertical}/> }
+    if @has_gone_home and day.date == day.now.date {
+      <menus.MenuItem on.click={await Server.attendance.sign_in(Seen.of(child), day.room_id)}>
+        "Sign back in"
+      </menus.MenuItem>
+    }
+    <menus.MenuItem on.click={on.correct()}>"Correct hours"</menus.MenuItem>
+  </menus.Menu>
 }
