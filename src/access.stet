@@ -5,7 +5,7 @@ import text_search
 import time { Date }
 import server/backend { Staff, User }
 import server/private_rows { Reader }
-import ./report { ChildDay }
+import ./report { ChildDay, Entry }
 import ./roles
 import ./state { Child, Room, State }
 
@@ -15,6 +15,16 @@ pub fn check_director(rank: Int) {
 
 pub fn room(db: State, id: Str) -> Room {
   db.rooms.get(id) else fail calls.not_found("There's no such room.")
+}
+
+// Only staff get entries as they were written. Parents get what `report.assemble` makes of them.
+pub fn entry(db: State, _: Staff, date: Date, id: Str) -> Entry {
+  db.entries.get((date, id)) else fail calls.not_found("That entry has been deleted.")
+}
+
+// Earliest first.
+pub fn room_entries(db: State, _: Staff, room_id: Str, date: Date) -> List<Entry> {
+  db.entries.all().under(date).values().filter(it => it.room_id == room_id).sorted_by(it => it.time)
 }
 
 // A stranger is told the same as someone who asks for a child who doesn't exist.

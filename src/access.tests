@@ -47,7 +47,12 @@ fn set_up_users(name: Str) -> Customer {
   Customer {
     people: [parent],
     staff: [copy director, copy caregiver],
-    staff_only: [only_for_directors, "/_calls/attendance/*", "/_calls/room_day/*"],
+    staff_only: [
+      only_for_directors,
+      "/_calls/attendance/*",
+      "/_calls/entries/*",
+      "/_calls/room_day/*",
+    ],
     refused: [(signed_out, "/_calls/account/me"), (caregiver, only_for_directors)],
     leavers: [(leaver, director.new_call(Server.people.set_disabled(leaver_id, true)))],
   }

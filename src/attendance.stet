@@ -77,10 +77,7 @@ fn current_visits(
   now: WallClock,
   seen: Seen<Attendance>,
 ) -> List<Visit> {
-  if seen.value.date != now.date {
-    fail calls.invalid("That page isn't today's. Go to today, and try again.")
-  }
-
+  _ = now.time_on(seen.value.date)
   current = Attendance(db, file, now.date)
   seen.check_unchanged(current, "Someone else has just changed {file.child.name}'s hours.")
   current.hours

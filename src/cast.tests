@@ -2,15 +2,20 @@
 import calls { Edit }
 import time
 import server/scenarios { TestClient }
+import ../share/hours { at }
 import ./account { signed_in }
 import ./children
 import ./daycare { Settings }
+import ./entries { NewEntry }
 import ./parents
 import ./people { invited }
+import ./report { Kind, NoteText }
+import ./room_day { LoggedEntry }
 import ./rooms
 
 // A scene starts just after 09:00 UTC on this Monday, which is 16:00 at the daycare.
 pub const today = time.Date { year: 2027, month: 3, day: 1 }
+pub const yesterday = time.Date { year: 2027, month: 2, day: 28 }
 
 // Rosa is a caregiver. Ann is Mia's parent, and Bo is Leo's. Both children go to Acorns, and Oaks
 // is empty. The rooms and the children are given by their ids.
@@ -40,3 +45,15 @@ pub fn Cast.new() -> Cast {
   director.send(Server.parents.link(leo, bo_id))
   Cast { director, rosa, ann, bo, ann_id, acorns, oaks, mia, leo }
 }
+
+// Has Rosa write an entry for Acorns, and returns its id.
+pub fn Cast.record(self, kind: Kind, start: Str, text: NoteText, date: time.Date = today) -> Text {
+  @rosa.send(Server.entries.add(@acorns, date, NewEntry {
+    kind,
+    time: at(start),
+    until: none,
+    text,
+  }))
+}
+
+pub fn Cast.log(self) -> List<LoggedEntry> { @rosa.send(Server.room_day.get(@acorns, today)).log }

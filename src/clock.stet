@@ -1,4 +1,5 @@
 // The daycare's own date and time, whatever zone the server or a phone is in.
+import calls
 import time
 import tzdata
 import ../share/hours { ClockTime, Visit }
@@ -10,6 +11,15 @@ pub fn in_zone(zone_name: Text?, now: Moment) -> WallClock {
   zone = tzdata.load(zone_name else "UTC") else panic("a zone is checked before it's saved")
   local = zone.to_local(now)
   WallClock { date: local.date, time: time.TimeOfDay { ..local.time, second: 0, ms: 0 } }
+}
+
+// The time now, for someone whose screen shows `date`. It may have been open since yesterday.
+pub fn WallClock.time_on(self, date: time.Date) -> ClockTime {
+  if date != @date {
+    fail calls.invalid("That page isn't today's. Go to today, and try again.")
+  }
+
+  @time
 }
 
 pub fn WallClock.has_reached(self, date: time.Date, at: ClockTime) -> Bool {

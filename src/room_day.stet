@@ -2,9 +2,13 @@
 import time { Date }
 import server/backend { Now, Staff }
 import ./access
+import ./account
 import ./attendance { Attendance }
 import ./clock { WallClock }
+import ./entries { RoomEntry }
 import ./state { State }
+
+pub data LoggedEntry { entry: RoomEntry, author: Text }
 
 // `roster` has the room's own children and any who visited it that day. `others` has the rest of
 // those who are enrolled.
@@ -15,6 +19,7 @@ pub data RoomDay {
   now: WallClock,
   roster: List<Attendance> = [],
   others: List<Attendance> = [],
+  log: List<LoggedEntry> = [],
 }
 
 // With no date, this gives the daycare's today.
@@ -36,6 +41,11 @@ export query get(staff: Staff, db: State, now: Now, room_id: Text, date: Date?) 
       day.others.push(child)
     }
   }
+
+  day.log = access.room_entries(db, staff, room_id, day.date).map(entry => LoggedEntry {
+    entry: RoomEntry(day.date, entry),
+    author: account.name_of(db, entry.note.author_id),
+  })
 
   day
 }

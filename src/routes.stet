@@ -6,6 +6,7 @@ import ./account_mail
 import ./attendance
 import ./children
 import ./daycare
+import ./entries
 import ./parents
 import ./people
 import ./reset
@@ -26,6 +27,7 @@ pub fn add(edit router: backend.Router) {
   attendance.add_routes(edit router)
   children.add_routes(edit router)
   daycare.add_routes(edit router)
+  entries.add_routes(edit router)
   parents.add_routes(edit router)
   people.add_routes(edit router)
   reset.add_routes(edit router)

@@ -7,7 +7,7 @@ import server/saved_state
 import server/store
 import ../share/hours
 import ./clock { WallClock }
-import ./report { ChildDay }
+import ./report { ChildDay, Entry }
 import ./roles { Role }
 
 // A form shows the message that follows each `where`.
@@ -48,6 +48,9 @@ pub type State {
   pub rooms: store.Table<Text, Room> = store.Table(),                                    // by id
   pub children: store.Table<Text, Child, store.InMemory, ChildIndexes> = store.Table(),  // by id
 
+  // By date and id.
+  pub entries: store.Table<(Date, Text), Entry> = store.Table(),
+
   // By child and date. Each row's owner is the child.
   pub child_days: store.Table<(Text, Date), Private<ChildDay>, store.InMemory, DayIndexes> =
     store.Table(),
@@ -81,7 +84,7 @@ pub State is saved_state.Stored {
   // This runs after every change, whichever mutation made it. If a rule is broken, nothing is
   // saved. A `proved require` line also has `stet prove` show that no mutation can break it.
   fn rules(before: State, after: State, edit tx: saved_state.Tx) {
-    State { daycare, names, rooms, children, child_days } = after
+    State { daycare, names, rooms, children, entries, child_days } = after
     is_director = roles.is_director(tx.role)
 
     only_own_name = names.all_changes(before.names, (member_id, _, _) => member_id == tx.user_id)
@@ -94,7 +97,8 @@ pub State is saved_state.Stored {
       tx.keeps_rule("only a director sets up the daycare", is_director or is_setup_unchanged)
     proved require kept_setup
 
-    are_records_unchanged = child_days.all_changes(before.child_days, (_, _, _) => false)
+    are_records_unchanged = entries.all_changes(before.entries, (_, _, _) => false)
+      and child_days.all_changes(before.child_days, (_, _, _) => false)
     kept_records = tx.keeps_rule(
       "only staff write the day's records",
       roles.is_staff(tx.role) or are_records_unchanged,
@@ -113,7 +117,15 @@ pub State is saved_state.Stored {
         or before.clock_at(tx.now).has_reached_all(key.1, visits)
     })
 
-    kept_past = tx.keeps_rule("nothing is recorded ahead of time", are_hours_past)
+    are_entries_past = entries.all_changes(before.entries, (key, _, new_entry) => {
+      entry = new_entry else return true
+      now = before.clock_at(tx.now)
+      now.has_reached(key.0, entry.time)
+        and now.has_reached(key.0, entry.note.until else entry.time)
+    })
+
+    kept_past =
+      tx.keeps_rule("nothing is recorded ahead of time", are_hours_past and are_entries_past)
     proved require kept_past
   }
 }

@@ -2,6 +2,7 @@
 // would notice if a rule were weakened or removed.
 import ../share/hours { at, visit }
 import ./cast { today }
+import ./report { Note }
 
 fn sample_state() -> State {
   var sample = State {}
@@ -34,7 +35,19 @@ fn day_from(arrived: Str, left: Str) -> ChildDay {
   ChildDay { hours: [visit("acorns", arrived, left)] }
 }
 
+fn add_nap(edit db: State, start: Str, until: Str) {
+  note = Note { text: "Slept", until: at(until), author_id: "ann" }
+  db.entries.put((today, "1"), Entry {
+    id: "1",
+    room_id: "acorns",
+    kind: :nap,
+    time: at(start),
+    note,
+  })
+}
+
 test "only staff write the day's records" (role: Role) {
+  expect is_allowed(role, db => add_nap(edit db, "11:00", "12:00")) == (role is not :parent)
   expect is_allowed(role, db => db.put_day("mia", today, day_from("09:00", "")))
     == (role is not :parent)
 }
@@ -47,6 +60,8 @@ test "a child's rows open only with that child's file" {
 }
 
 test "nothing is recorded ahead of time" {
+  expect not is_allowed(:director, db => add_nap(edit db, "11:00", "12:01"))
+  expect not is_allowed(:director, db => add_nap(edit db, "12:01", "12:00"))
   expect is_allowed(:director, db => db.put_day("mia", today, day_from("09:00", "12:00")))
   expect not is_allowed(:director, db => db.put_day("mia", today, day_from("09:00", "12:01")))
   expect not is_allowed(

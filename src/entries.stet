@@ -1,0 +1,95 @@
+// Caregivers record meals, naps and activities once, for a whole room.
+import calls { Edit, Seen }
+import time { Date }
+import server/backend { Staff, Tx }
+import ../share/hours { ClockTime }
+import ./access
+import ./clock { WallClock }
+import ./report { Entry, Kind, Note, NoteText }
+import ./state { State }
+
+// With no `time`, it's happening now.
+pub data NewEntry { kind: Kind = :meal, time: ClockTime?, until: ClockTime?, text: NoteText }
+
+pub data Details { kind: Kind, time: ClockTime, until: ClockTime?, text: NoteText }
+
+// An entry, with all that a caregiver should have seen before they delete it.
+pub data RoomEntry { key id: Text, date: Date, details: Details }
+
+pub fn Details.new(entry: Entry) -> Details {
+  Details { kind: entry.kind, time: entry.time, until: entry.note.until, text: entry.note.text }
+}
+
+pub fn RoomEntry.new(date: Date, entry: Entry) -> RoomEntry {
+  RoomEntry { id: entry.id, date, details: Details(entry) }
+}
+
+export mutation add(
+  _: Staff,
+  edit db: State,
+  edit tx: Tx,
+  room_id: Text,
+  date: Date,
+  entry: NewEntry,
+) -> Text {
+  _ = access.room(db, room_id)
+  at = entry.time else db.clock_at(tx.now).time_on(date)
+  id = tx.new_id()
+  _ = save(edit db, tx, date, id, room_id, Details {
+    kind: entry.kind,
+    time: at,
+    until: entry.until,
+    text: entry.text,
+  })
+
+  id
+}
+
+export mutation update(
+  staff: Staff,
+  edit db: State,
+  edit tx: Tx,
+  date: Date,
+  id: Text,
+  change: Edit<Details>,
+) -> Details {
+  entry = access.entry(db, staff, date, id)
+  details = change.over(Details(entry))
+
+  // Saving the form as it was mustn't change who wrote the entry.
+  if details == Details(entry) { return details }
+  save(edit db, tx, date, id, entry.room_id, details)
+}
+
+export mutation end_nap(staff: Staff, edit db: State, edit tx: Tx, date: Date, id: Text) {
+  entry = access.entry(db, staff, date, id)
+  if entry.kind is not :nap or entry.note.until is not none {
+    fail calls.invalid("That isn't a nap that's still going on.")
+  }
+
+  until = db.clock_at(tx.now).time_on(date)
+  _ = save(edit db, tx, date, id, entry.room_id, Details { ..Details(entry), until })
+}
+
+export mutation delete(staff: Staff, edit db: State, seen: Seen<RoomEntry>) {
+  RoomEntry { id, date, .. } = seen.value
+  seen.check_unchanged(RoomEntry(date, access.entry(db, staff, date, id)))
+  db.entries.remove((date, id))
+}
+
+fn save(edit db: State, tx: Tx, date: Date, id: Str, room_id: Str, details: Details) -> Details {
+  until = if details.kind is :nap { details.until } else { none }
+  check_times(db.clock_at(tx.now), date, details.time, until)
+  note = Note { text: details.text, until, author_id: tx.user_id }
+  entry = Entry { id, room_id, kind: details.kind, time: details.time, note }
+  db.entries.put((date, id), entry)
+  Details(entry)
+}
+
+pub fn check_times(now: WallClock, date: Date, start: ClockTime, until: ClockTime?) {
+  if not now.has_reached(date, start) or not now.has_reached(date, until else start) {
+    fail calls.invalid("That time hasn't come yet.")
+  }
+
+  if until is some(end) and end <= start { fail calls.invalid("A nap has to end after it begins.") }
+}

@@ -1,0 +1,80 @@
+import server/scenarios { kill, start, wait }
+import ../share/hours { at }
+import ./cast { Cast, today, yesterday }
+import ./main { play }
+
+with scenarios
+
+test "an entry can be written for an earlier day, but not for a time that's still to come" {
+  play(() => {
+    Cast { rosa, acorns, .. } = Cast()
+    mistakes: List<(Date, ClockTime?, ClockTime?, Text)> = [
+      (today, at("16:01"), none, "hasn't come yet"),
+      (today, at("15:00"), at("16:01"), "hasn't come yet"),
+      (today.with_day(2), at("09:00"), none, "hasn't come yet"),
+      (today, at("13:00"), at("13:00"), "has to end after it begins"),
+      (yesterday, none, none, "isn't today's"),
+    ]
+
+    for (date, begins, until, reason) in mistakes {
+      nap = NewEntry { kind: :nap, time: begins, until, text: "Slept" }
+      expect rosa.send(Server.entries.add(acorns, date, nap)) fails e and e.message.contains(reason)
+    }
+
+    _ = rosa.send(Server.entries.add(acorns, yesterday, NewEntry {
+      time: at("17:00"),
+      until: none,
+      text: "Pears",
+    }))
+  })
+}
+
+test "an entry isn't edited or deleted from a screen that's out of date" {
+  play(() => {
+    cast = Cast()
+    id = cast.record(:meal, "11:30", "Pasta")
+    seen = copy cast.log()[0].entry
+    _ = cast.director.send(Server.entries.update(today, id, Edit.of(seen.details, seen.details)))
+    expect cast.log()[0].author == "Rosa"
+    _ = cast.director.send(Server.entries.update(today, id, Edit.of(seen.details, Details {
+      ..seen.details,
+      text: "Rice",
+    })))
+
+    expect cast.log()[0].author == "Director"
+
+    stale = Edit.of(seen.details, Details { ..seen.details, text: "Soup" })
+    expect cast.rosa.send(Server.entries.update(today, id, stale)) fails e
+      and e.code == "changed_elsewhere"
+    expect cast.rosa.send(Server.entries.delete(Seen.of(seen))) fails e
+      and e.code == "changed_elsewhere"
+    cast.director.send(Server.entries.delete(Seen.of(cast.log()[0].entry)))
+    expect cast.rosa.send(Server.entries.update(today, id, stale)) fails e
+      and e.message == "That entry has been deleted."
+  })
+}
+
+test "a nap is ended only once" {
+  play(() => {
+    cast = Cast()
+    ending = Server.entries.end_nap(today, cast.record(:nap, "14:00", "Slept"))
+    cast.rosa.send(ending)
+    wait(5m)
+    expect cast.director.send(ending) fails e and e.message.contains("still going on")
+    expect cast.log()[0].entry.details.until == at("16:00")
+  })
+}
+
+test "an entry is saved once, even if it's sent again after the server is killed" {
+  play(() => {
+    cast = Cast()
+    same_call = cast.rosa.with_header("idempotency-key", "first-entry")
+    adding =
+      Server.entries.add(cast.acorns, today, NewEntry { time: none, until: none, text: "Pears" })
+    _ = same_call.send(adding)
+    kill()
+    start([])
+    _ = same_call.send(adding)
+    expect cast.log().size == 1
+  })
+}
