@@ -16,3 +16,11 @@
 .sign-in-again[open] { display: grid; gap: 1rem }
 .sign-in-again > .row { order: -1 }
 .sign-in-again::backdrop { background: var(--background) }
+
+/* Each kind of entry has the same colors wherever it's shown. */
+.kind-meal { --kind-tint: light-dark(#fdecd2, #4a3312); --kind-ink: light-dark(#8f4d00, #f6c177) }
+.kind-nap { --kind-tint: light-dark(#e7e5fb, #322e5c); --kind-ink: light-dark(#4c43a8, #bdb6f7) }
+.kind-activity { --kind-tint: light-dark(#fce3e6, #52262e); --kind-ink: light-dark(#a52f4a, #f7a8b8) }
+
+.timeline { margin: 0; padding: 0; list-style: none }
+.written { margin: 0; white-space: pre-line; overflow-wrap: anywhere }

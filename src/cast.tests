@@ -2,8 +2,9 @@
 import calls { Edit }
 import time
 import server/scenarios { TestClient }
-import ../share/hours { at }
+import ../share/hours { at, visit, Visit }
 import ./account { signed_in }
+import ./attendance
 import ./children
 import ./daycare { Settings }
 import ./entries { NewEntry }
@@ -57,3 +58,12 @@ pub fn Cast.record(self, kind: Kind, start: Str, text: NoteText, date: time.Date
 }
 
 pub fn Cast.log(self) -> List<LoggedEntry> { @rosa.send(Server.room_day.get(@acorns, today)).log }
+
+// Has Rosa replace a child's hours with one visit to Acorns. `left` is "" if they're still there.
+pub fn Cast.set_hours(self, child_id: Str, arrived: Str, left: Str, date: time.Date = today) {
+  roster = @rosa.send(Server.room_day.get(@acorns, date)).roster
+  was: List<Visit> = roster.first_where(child => child.child_id == child_id)?.hours else []
+  _ = @rosa.send(Server.attendance.correct(child_id, date, Edit.of(was, [
+    visit(@acorns, arrived, left),
+  ])))
+}

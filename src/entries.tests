@@ -1,3 +1,4 @@
+import test_tabs { css }
 import server/scenarios { kill, start, wait }
 import ../share/hours { at }
 import ./cast { Cast, today, yesterday }
@@ -76,5 +77,76 @@ test "an entry is saved once, even if it's sent again after the server is killed
     start([])
     _ = same_call.send(adding)
     expect cast.log().size == 1
+  })
+}
+
+// ## Through the page
+
+test "a caregiver sees whom an entry reaches, moves it, and deletes it" with test_tabs {
+  play(() => {
+    cast = Cast()
+    cast.set_hours(cast.mia, "08:00", "")
+    cast.set_hours(cast.leo, "10:00", "13:00")
+    tab = cast.rosa.open_tab("/rooms/{cast.acorns}")
+    expect tab.is_visible("Goes to the reports of Mia.")
+    tab.type("What happened", "Pears")
+    tab.click("Add for the room")
+
+    tab.click("Activity")
+    tab.type("What happened", "Painting")
+    tab.type("Time, if not now", "07:00")
+    expect tab.has_text(css(".recipients"), "Nobody is signed in at 7:00 AM")
+    tab.type("Time, if not now", "10:00")
+    expect tab.is_visible("Goes to the reports of Leo and Mia.")
+    tab.click("Add for the room")
+    expect tab.texts(css(".when")) == ["Meal 4:00 PM", "Activity 10:00 AM"]
+    expect tab.texts(css(".reach")) == ["In 1 report · Rosa", "In 2 reports · Rosa"]
+
+    tab.click("More for the activity at 10:00 AM")
+    tab.click("Edit")
+    tab.type("Time", "09:59")
+    tab.click("Save")
+    expect tab.texts(css(".reach")) == ["In 1 report · Rosa", "In 1 report · Rosa"]
+
+    tab.click("More for the meal at 4:00 PM")
+    tab.click("Delete")
+    tab.click("Delete")
+    expect tab.texts(css(".written")) == ["Painting"]
+    tab.visit("/rooms/{cast.oaks}")
+    expect tab.is_visible("Nothing has been written for this day yet.")
+  })
+}
+
+test "a nap is written as it begins, and ended with one press" with test_tabs {
+  play(() => {
+    cast = Cast()
+    tab = cast.rosa.open_tab("/rooms/{cast.acorns}")
+    tab.click("Nap")
+    tab.type("What happened", "Slept")
+    tab.type("Time, if not now", "14:15")
+    tab.click("Add for the room")
+    tab.click("They're awake")
+    expect tab.texts(css(".when")) == ["Nap 2:15 PM – 4:00 PM (1h 45m)"]
+  })
+}
+
+test "a caregiver is warned before naming a child to the whole room" with test_tabs {
+  play(() => {
+    cast = Cast()
+    tab = cast.rosa.open_tab("/rooms/{cast.acorns}")
+    tab.type("What happened", "Pasta, but Leo wouldn't eat")
+    expect tab.has_text(css(".alert"), "This names Leo, and other families will read it.")
+  })
+}
+
+test "an entry is added once, whatever the network does" with test_tabs {
+  play(() => {
+    cast = Cast()
+    tab = cast.rosa.open_tab("/rooms/{cast.acorns}")
+    tab.type("What happened", "Pears")
+    tab.set_network(each(:lost_request(1), :lost_reply(1), :repeat(5s)))
+    tab.click("Add for the room")
+    wait(45s)
+    expect cast.log().size == 1 and tab.value("What happened") == ""
   })
 }

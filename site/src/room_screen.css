@@ -1,0 +1,10 @@
+.halves { display: grid; grid-template-columns: minmax(0, 5fr) minmax(0, 7fr); gap: 3rem; align-items: start }
+.segmented { display: none }
+
+/* A narrow screen shows one half at a time. */
+@media (max-width: 52rem) {
+  .halves { display: block }
+  .halves > :not(.chosen) { display: none }
+  .segmented { display: flex; width: 100% }
+  .segmented button { flex: 1 }
+}
