@@ -8,6 +8,7 @@ import ./attendance
 import ./children
 import ./daycare { Settings }
 import ./entries { NewEntry }
+import ./exceptions { Wording }
 import ./parents
 import ./people { invited }
 import ./report { Kind, NoteText }
@@ -66,4 +67,8 @@ pub fn Cast.set_hours(self, child_id: Str, arrived: Str, left: Str, date: time.D
   _ = @rosa.send(Server.attendance.correct(child_id, date, Edit.of(was, [
     visit(@acorns, arrived, left),
   ])))
+}
+
+pub fn Cast.add_exception(self, entry_id: Str, child_id: Str, text: NoteText) {
+  @rosa.send(Server.exceptions.add(today, entry_id, child_id, Wording { text, until: none }))
 }

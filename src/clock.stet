@@ -33,3 +33,12 @@ pub fn WallClock.has_reached_all(self, date: time.Date, visits: [Visit]) -> Bool
     visit => @has_reached(date, visit.arrived) and @has_reached(date, visit.left else visit.arrived)
   )
 }
+
+// Refuses the times of an entry or an exception, unless they're past and in order.
+pub fn WallClock.check_times(self, date: time.Date, start: ClockTime, until: ClockTime?) {
+  if not @has_reached(date, start) or not @has_reached(date, until else start) {
+    fail calls.invalid("That time hasn't come yet.")
+  }
+
+  if until is some(end) and end <= start { fail calls.invalid("A nap has to end after it begins.") }
+}

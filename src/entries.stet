@@ -3,8 +3,8 @@ import calls { Edit, Seen }
 import time { Date }
 import server/backend { Staff, Tx }
 import ../share/hours { ClockTime }
-import ./access
-import ./clock { WallClock }
+import ./access { ChildFile }
+import ./exceptions { Exception }
 import ./report { Entry, Kind, Note, NoteText }
 import ./state { State }
 
@@ -14,14 +14,19 @@ pub data NewEntry { kind: Kind = :meal, time: ClockTime?, until: ClockTime?, tex
 pub data Details { kind: Kind, time: ClockTime, until: ClockTime?, text: NoteText }
 
 // An entry, with all that a caregiver should have seen before they delete it.
-pub data RoomEntry { key id: Text, date: Date, details: Details }
+pub data RoomEntry { key id: Text, date: Date, details: Details, exceptions: List<Exception> }
 
 pub fn Details.new(entry: Entry) -> Details {
   Details { kind: entry.kind, time: entry.time, until: entry.note.until, text: entry.note.text }
 }
 
-pub fn RoomEntry.new(date: Date, entry: Entry) -> RoomEntry {
-  RoomEntry { id: entry.id, date, details: Details(entry) }
+pub fn RoomEntry.new(db: State, files: [ChildFile], date: Date, entry: Entry) -> RoomEntry {
+  RoomEntry {
+    id: entry.id,
+    date,
+    details: Details(entry),
+    exceptions: exceptions.to_entry(db, files, date, entry.id),
+  }
 }
 
 export mutation add(
@@ -73,23 +78,17 @@ export mutation end_nap(staff: Staff, edit db: State, edit tx: Tx, date: Date, i
 
 export mutation delete(staff: Staff, edit db: State, seen: Seen<RoomEntry>) {
   RoomEntry { id, date, .. } = seen.value
-  seen.check_unchanged(RoomEntry(date, access.entry(db, staff, date, id)))
+  files = access.all_files(db, staff)
+  seen.check_unchanged(RoomEntry(db, files, date, access.entry(db, staff, date, id)))
   db.entries.remove((date, id))
+  for file in files { exceptions.forget(edit db, file, date, id) }
 }
 
 fn save(edit db: State, tx: Tx, date: Date, id: Str, room_id: Str, details: Details) -> Details {
   until = if details.kind is :nap { details.until } else { none }
-  check_times(db.clock_at(tx.now), date, details.time, until)
+  db.clock_at(tx.now).check_times(date, details.time, until)
   note = Note { text: details.text, until, author_id: tx.user_id }
   entry = Entry { id, room_id, kind: details.kind, time: details.time, note }
   db.entries.put((date, id), entry)
   Details(entry)
-}
-
-pub fn check_times(now: WallClock, date: Date, start: ClockTime, until: ClockTime?) {
-  if not now.has_reached(date, start) or not now.has_reached(date, until else start) {
-    fail calls.invalid("That time hasn't come yet.")
-  }
-
-  if until is some(end) and end <= start { fail calls.invalid("A nap has to end after it begins.") }
 }

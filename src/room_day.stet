@@ -32,7 +32,8 @@ export query get(staff: Staff, db: State, now: Now, room_id: Text, date: Date?) 
     now: clock,
   }
 
-  for file in access.all_files(db, staff) {
+  files = access.all_files(db, staff)
+  for file in files {
     child = Attendance(db, file, day.date)
     belongs_here = file.child.is_enrolled and file.child.room_id == room_id
     if belongs_here or child.hours.any(visit => visit.room_id == room_id) {
@@ -43,7 +44,7 @@ export query get(staff: Staff, db: State, now: Now, room_id: Text, date: Date?) 
   }
 
   day.log = access.room_entries(db, staff, room_id, day.date).map(entry => LoggedEntry {
-    entry: RoomEntry(day.date, entry),
+    entry: RoomEntry(db, files, day.date, entry),
     author: account.name_of(db, entry.note.author_id),
   })
 

@@ -7,6 +7,7 @@ import ./attendance
 import ./children
 import ./daycare
 import ./entries
+import ./exceptions
 import ./parents
 import ./people
 import ./reset
@@ -28,6 +29,7 @@ pub fn add(edit router: backend.Router) {
   children.add_routes(edit router)
   daycare.add_routes(edit router)
   entries.add_routes(edit router)
+  exceptions.add_routes(edit router)
   parents.add_routes(edit router)
   people.add_routes(edit router)
   reset.add_routes(edit router)

@@ -1,0 +1,93 @@
+// An exception is what one child's parents read in place of a room's entry.
+import calls { Edit, Seen }
+import time { Date }
+import server/backend { Staff, Tx }
+import ../share/hours { ClockTime }
+import ./access { ChildFile }
+import ./report { Entry, Note, NoteText }
+import ./state { State }
+
+pub data Wording { text: NoteText, until: ClockTime? }
+
+pub data Exception { key child_id: Text, name: Text, date: Date, entry_id: Text, wording: Wording }
+
+fn find(db: State, file: ChildFile, date: Date, entry_id: Str) -> Exception? {
+  day = file.day(db, date)
+  Note { text, until, .. } = try day.exceptions.get(entry_id)
+  Exception {
+    child_id: file.id,
+    name: file.child.name,
+    date,
+    entry_id,
+    wording: Wording { text, until },
+  }
+}
+
+pub fn to_entry(db: State, files: [ChildFile], date: Date, entry_id: Str) -> List<Exception> {
+  files.filter_map(file => find(db, file, date, entry_id))
+}
+
+export mutation add(
+  staff: Staff,
+  edit db: State,
+  edit tx: Tx,
+  date: Date,
+  entry_id: Text,
+  child_id: Text,
+  wording: Wording,
+) {
+  (entry, file) = (access.entry(db, staff, date, entry_id), access.staff_file(db, staff, child_id))
+  if report.line_for(file.day(db, date), entry) is none {
+    fail calls.invalid("{file.child.name} wasn't signed in to this room at that time.")
+  }
+
+  if find(db, file, date, entry_id) is not none {
+    fail calls.invalid("{file.child.name} already has an exception to this entry.")
+  }
+
+  _ = save(edit db, tx, file, date, entry, wording)
+}
+
+export mutation update(
+  staff: Staff,
+  edit db: State,
+  edit tx: Tx,
+  date: Date,
+  entry_id: Text,
+  child_id: Text,
+  change: Edit<Wording>,
+) -> Wording {
+  (entry, file) = (access.entry(db, staff, date, entry_id), access.staff_file(db, staff, child_id))
+  current =
+    find(db, file, date, entry_id) else fail calls.not_found("That exception has been removed.")
+  save(edit db, tx, file, date, entry, change.over(current.wording))
+}
+
+export mutation remove(staff: Staff, edit db: State, seen: Seen<Exception>) {
+  Exception { child_id, date, entry_id, .. } = seen.value
+  file = access.staff_file(db, staff, child_id)
+  current = find(db, file, date, entry_id) else return
+  seen.check_unchanged(current)
+  forget(edit db, file, date, entry_id)
+}
+
+pub fn forget(edit db: State, file: ChildFile, date: Date, entry_id: Str) {
+  var day = file.day(db, date)
+  if day.exceptions.swap_remove(entry_id) is not none { db.put_day(file.id, date, day) }
+}
+
+fn save(
+  edit db: State,
+  tx: Tx,
+  file: ChildFile,
+  date: Date,
+  entry: Entry,
+  wording: Wording,
+) -> Wording {
+  until = if entry.kind is :nap { wording.until } else { none }
+  db.clock_at(tx.now).check_times(date, entry.time, until)
+  var day = file.day(db, date)
+  day.exceptions[entry.id] = Note { text: wording.text, until, author_id: tx.user_id }
+  db.put_day(file.id, date, day)
+  Wording { ..wording, until }
+}

@@ -1,0 +1,89 @@
+import tasks
+import test_tabs { css }
+import server/scenarios { wait }
+import ../share/hours { at }
+import ./cast { Cast, today }
+import ./entries
+import ./main { play }
+
+with scenarios
+
+test "a caregiver adds an exception for a child who was there, edits it and removes it"
+    with test_tabs {
+  play(() => {
+    cast = Cast()
+    cast.set_hours(cast.mia, "08:00", "")
+    _ = cast.record(:nap, "12:30", "Slept")
+    tab = cast.rosa.open_tab("/rooms/{cast.acorns}")
+    tab.click("Add an exception to the nap at 12:30 PM")
+    expect tab.texts(css("dialog fieldset label")) == ["Mia"]
+    tab.click(css("dialog fieldset input"))
+    tab.type("What their parents will read", "Woke early")
+    tab.type("Slept until", "13:00")
+    tab.click("Add exception")
+    expect tab.texts(css(".exception > *")) == ["Mia: Woke early", "Until 1:00 PM"]
+
+    tab.click(css(".exception"))
+    tab.type("What their parents will read", "Stayed awake")
+    tab.type("Slept until", "")
+    tab.click("Save")
+    expect tab.texts(css(".exception > *")) == ["Mia: Stayed awake"]
+
+    cast.set_hours(cast.mia, "14:00", "")
+    wait(5s)
+    expect tab.has_text(css(".exception"), "Not in their report")
+    tab.click(css(".exception"))
+    tab.click("Remove")
+    expect tab.count(css(".exception")) == 0
+  })
+}
+
+test "an exception is refused for a child who wasn't there, or with an end that doesn't fit" {
+  play(() => {
+    cast = Cast()
+    cast.set_hours(cast.mia, "08:00", "12:30")
+    cast.set_hours(cast.leo, "08:00", "")
+    nap = cast.record(:nap, "12:30", "Slept")
+    expect cast.add_exception(nap, cast.mia, "Awake") fails e
+      and e.message == "Mia wasn't signed in to this room at that time."
+    for until in ["12:00", "16:30"] {
+      adding =
+        Server.exceptions.add(today, nap, cast.leo, Wording { text: "Dozed", until: at(until) })
+      expect cast.rosa.send(adding) fails e and e.kind is :invalid
+    }
+  })
+}
+
+test "of two caregivers who add the same child's exception at once, neither overwrites the other" {
+  play(() => {
+    cast = Cast()
+    cast.set_hours(cast.mia, "08:00", "")
+    (lunch, writers) = (cast.record(:meal, "11:30", "Pasta"), [copy cast.rosa, copy cast.director])
+    simulate(only: [], () => {
+      replies = tasks.map_index(2, i => {
+        writers[i].post_call(Server.exceptions.add(today, lunch, cast.mia, Wording {
+          text: "Writer {i}",
+          until: none,
+        }))
+      })
+
+      loser = replies.find_where(reply => reply.contains("already has an exception")) else never
+      expect cast.log()[0].entry.exceptions[0].wording.text == "Writer {1 - loser}"
+    })
+  })
+}
+
+test "an entry isn't deleted by someone who hasn't seen its exception" {
+  play(() => {
+    cast = Cast()
+    cast.set_hours(cast.mia, "08:00", "")
+    lunch = cast.record(:meal, "11:30", "Pasta")
+    stale = Seen.of(cast.log()[0].entry)
+    cast.add_exception(lunch, cast.mia, "Skipped lunch")
+    expect cast.director.send(Server.entries.delete(stale)) fails e
+      and e.code == "changed_elsewhere"
+    cast.director.send(Server.entries.delete(Seen.of(cast.log()[0].entry)))
+    expect cast.add_exception(lunch, cast.mia, "Ate well") fails e
+      and e.message == "That entry has been deleted."
+  })
+}
