@@ -5,7 +5,7 @@ import text_search
 import time { Date }
 import server/backend { Staff, User }
 import server/private_rows { Reader }
-import ./report { ChildDay, Entry }
+import ./report { ChildDay, Entry, Report }
 import ./roles
 import ./state { Child, Room, State }
 
@@ -69,4 +69,8 @@ pub fn all_files(db: State, staff: Staff) -> List<ChildFile> {
 pub fn ChildFile.day(self, db: State, date: Date) -> ChildDay {
   stored = db.child_days.get((@id, date)) else return ChildDay {}
   stored.read(@reader) else panic("a day is owned by the child in its key")
+}
+
+pub fn ChildFile.report(self, db: State, date: Date) -> Report {
+  report.assemble(@day(db, date), db.entries.all().under(date).values())
 }

@@ -4,6 +4,7 @@ import server/http
 import ./account
 import ./account_mail
 import ./attendance
+import ./child_report
 import ./children
 import ./daycare
 import ./entries
@@ -26,6 +27,7 @@ pub fn config() -> http.Config {
 pub fn add(edit router: backend.Router) {
   account.add_routes(edit router)
   attendance.add_routes(edit router)
+  child_report.add_routes(edit router)
   children.add_routes(edit router)
   daycare.add_routes(edit router)
   entries.add_routes(edit router)

@@ -8,6 +8,7 @@ import ./child_screen
 import ./children_screen
 import ./home_screen
 import ./people_screen
+import ./report_screen
 import ./reset_screens
 import ./room_screen
 import ./settings_screen

@@ -2,6 +2,7 @@
 import ../../share/hours { ClockTime }
 import ../../src/attendance { Attendance }
 import ../../src/room_day { RoomDay }
+import ./wording
 
 pub fn present_at(day: RoomDay, at: ClockTime) -> List<Attendance> {
   day.roster.filter(child => child.hours.any(visit => visit.covers(day.room_id, at)))
@@ -13,7 +14,7 @@ const punctuation = ascii_set(" \t\r\n.,;:!?()\"'/")
 pub fn named_in(text: Str, names: [Text]) -> List<Text> {
   spaced = text.replace("’", " ").bytes.map(byte => if punctuation.has(byte) { ' ' } else { byte })
   words = spaced.words().list()
-  names.map(name => Text(name.trim().cut(' ').0)).filter(name => words.has(name.bytes))
+  names.map(name => wording.first_name(name)).filter(name => words.has(name.bytes))
 }
 
 expect named_in("Leo’s tower fell, and Zoë (of course) laughed.", ["Leo Park", "Mia", "Zoë"])

@@ -24,3 +24,7 @@ li:not(:last-child)::before {
 .row { --gap: 0.25rem; flex-wrap: nowrap; min-height: 2.5rem; margin-bottom: -0.5rem }
 .when { flex: 1; margin: 0; color: var(--muted-foreground); font-size: 0.875rem }
 .when strong { margin-inline-end: 0.25rem; color: var(--kind-ink) }
+
+li:last-child { padding-bottom: 0 }
+.milestone { --kind-tint: var(--selected); --kind-ink: var(--primary-text) }
+.milestone p { align-self: center; margin: 0; font-weight: 600 }

@@ -38,7 +38,15 @@ pub view TimelineItem(
   </li>
 }
 
-pub fn span_text(start: ClockTime, until: ClockTime?) -> Text {
+// An arrival or a departure.
+pub view Milestone(icon: icons.Drawing, children: view()) {
+  <li class="milestone">
+    <span class="mark"><Icon name={icon}/></span>
+    <p>children()</p>
+  </li>
+}
+
+fn span_text(start: ClockTime, until: ClockTime?) -> Text {
   end = until else return locale.time(start)
   length = Duration.from_ms(end.ms_since_midnight() - start.ms_since_midnight())
   "{locale.time(start)} – {locale.time(end)} ({locale.duration(length)})"

@@ -1,8 +1,10 @@
-// How times, days and rooms are put into words.
+// How names, times, days and rooms are put into words.
 import locale
 import time { Date }
 import ../../share/hours { Visit }
 import ../../src/rooms { Room }
+
+pub fn first_name(name: Str) -> Text { name.trim().cut(' ').0 }
 
 pub fn day_title(date: Date, today: Date) -> Text {
   in_full = locale.date(date, :full)

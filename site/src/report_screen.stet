@@ -1,0 +1,78 @@
+// One child's day, as their parents read it.
+import icons { Icon }
+import locale
+import time { Date }
+import ../../share/hours { ClockTime, Visit }
+import ../../src/child_report { ReportPage }
+import ../../src/rooms
+import ./day_picker { DayPicker }
+import ./layout { Shell }
+import ./timeline { Milestone, TimelineItem }
+import ./wording
+
+view ReportScreen(child_id: Text, edit date: Date? = none) at "/reports/{child_id}" in Shell {
+  live page = await Server.child_report.get(child_id, @date)
+  live all_rooms = await Server.rooms.list()
+  live name = wording.first_name(@page.child_name)
+
+  <title>"{@name}'s day"</title>
+  <main class="flow narrow">
+    <header>
+      <hgroup>
+        <h1>"{@name}'s day"</h1>
+        <p>{wording.day_title(@page.date, @page.today)}</p>
+      </hgroup>
+      <DayPicker date={@page.date} today={@page.today} on.pick={@date = value}/>
+    </header>
+    if @page.report.hours.is_empty() {
+      <p class="empty">
+        if @page.date >= @page.today {
+          "{@name} hasn't been signed in yet."
+        } else {
+          "{@name} wasn't here on this day."
+        }
+      </p>
+    } else {
+      <article class="card stack">
+        <ol class="timeline">
+          for i, visit in @page.report.hours key i {
+            <VisitStory
+              page={@page}
+              visit={visit}
+              room_name={wording.room_name(@all_rooms, visit.room_id)}
+            />
+          }
+        </ol>
+        if not @page.authors.is_empty() {
+          <p class="signature">"From {locale.list(@page.authors)}"</p>
+        }
+      </article>
+    }
+  </main>
+}
+
+// Visits never overlap, so each of the report's lines is drawn under just one of them.
+view VisitStory(page: ReportPage, visit: Visit, room_name: Str) {
+  live name = wording.first_name(page.child_name)
+
+  <Milestone icon={icons.sun}>"Came to {room_name} at {locale.time(visit.arrived)}"</Milestone>
+  for i, line in page.report.lines if visit.covers(visit.room_id, line.time) key i {
+    <TimelineItem kind={line.kind} start={line.time} until={line.note.until}>
+      view corner() {
+        if line.is_exception { <span class="badge personal">"Just {@name}"</span> }
+      }
+      <p class="written">{line.note.text}</p>
+    </TimelineItem>
+  }
+  match visit.left {
+    some(left) => <Milestone icon={icons.door_open}>
+      "Left {room_name} at {locale.time(left)}"
+    </Milestone>
+    none if page.date == page.today => <Milestone icon={icons.ellipsis}>
+      "Still here, so there may be more to come"
+    </Milestone>
+    none => <Milestone icon={icons.triangle_alert}>
+      "No sign-out was recorded, so some of this may be from after {@name} left"
+    </Milestone>
+  }
+}

@@ -1,0 +1,39 @@
+// One child's report, for their parents and for staff.
+import time { Date }
+import server/backend { Now, User }
+import ./access
+import ./account
+import ./report { Report }
+import ./state { State }
+
+pub data ReportPage {
+  child_name: Text,
+  date: Date,
+  today: Date,
+  report: Report,
+  authors: List<Text>,
+}
+
+// With no date, this gives the daycare's today.
+export query get(user: User, db: State, now: Now, child_id: Text, date: Date?) -> ReportPage {
+  file = access.child_file(db, user, child_id)
+  today = db.clock_at(now).date
+  day = date else today
+  current = file.report(db, day)
+  ReportPage {
+    child_name: file.child.name,
+    date: day,
+    today,
+    report: current,
+    authors: authors(db, current),
+  }
+}
+
+fn authors(db: State, current: Report) -> List<Text> {
+  var ids = List<Text>()
+  for line in current.lines {
+    if not ids.has(line.note.author_id) { ids.push(line.note.author_id) }
+  }
+
+  ids.map(id => account.name_of(db, id))
+}

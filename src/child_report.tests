@@ -1,0 +1,105 @@
+import test_tabs { css }
+import server/scenarios { anonymous, kill, start, wait }
+import ./cast { Cast, yesterday }
+import ./main { play }
+import ./parents
+import ./room_day { open_hours }
+
+with scenarios
+
+// Mia came for the morning and skipped lunch. Leo came late, stayed on, and didn't paint.
+pub fn ordinary_day() -> Cast {
+  cast = Cast()
+  cast.set_hours(cast.mia, "08:00", "12:15")
+  cast.set_hours(cast.leo, "09:30", "")
+  _ = cast.record(:meal, "08:30", "Porridge")
+  cast.add_exception(cast.record(:meal, "11:30", "Pasta"), cast.mia, "Skipped lunch")
+  cast.add_exception(cast.record(:activity, "10:00", "Painting"), cast.leo, "Built a tower")
+  _ = cast.record(:nap, "12:30", "Slept")
+  _ = cast.record(:meal, "11:00", "Soup", date: yesterday)
+  cast
+}
+
+test "each parent reads their own child's day, and is sent nothing of the rest" with test_tabs {
+  play(() => {
+    cast = ordinary_day()
+    ann = cast.ann.open_tab("/reports/{cast.mia}")
+    expect ann.texts(css(".timeline p")) == [
+      "Came to Acorns at 8:00 AM",
+      "Meal 8:30 AM",
+      "Porridge",
+      "Activity 10:00 AM",
+      "Painting",
+      "Meal 11:30 AM",
+      "Skipped lunch",
+      "Left Acorns at 12:15 PM",
+    ]
+    expect ann.texts(css("li:has(.personal) .written")) == ["Skipped lunch"]
+      and ann.is_visible("From Rosa")
+    expect ann.received_text().contains("Porridge")
+    for hidden in ["Pasta", "Slept", "Soup", "tower", "Leo", "09:30"] {
+      expect not ann.received_text().contains(hidden)
+    }
+
+    bo = cast.bo.open_tab("/reports/{cast.leo}")
+    expect bo.texts(css(".written")) == ["Built a tower", "Pasta", "Slept"]
+    expect bo.is_visible("Still here, so there may be more to come")
+    bo.click("Previous day")
+    expect bo.is_visible("Leo wasn't here on this day.")
+  })
+}
+
+test "correcting an arrival time corrects the report, even while it's open" with test_tabs {
+  play(() => {
+    cast = ordinary_day()
+    (bo, rosa) =
+      (cast.bo.open_tab("/reports/{cast.leo}"), cast.rosa.open_tab("/rooms/{cast.acorns}"))
+    corrections: List<(Text, List<Text>)> = [
+      ("10:01", ["Pasta", "Slept"]),
+      ("08:30", ["Porridge", "Built a tower", "Pasta", "Slept"]),
+    ]
+
+    for (arrival, expected) in corrections {
+      open_hours(rosa, "Leo")
+      rosa.type("Arrived", arrival)
+      rosa.click("Save hours")
+      wait(5s)
+      expect bo.texts(css(".written")) == expected
+    }
+  })
+}
+
+test "another child's report is refused just as a made-up child's is" {
+  play(() => {
+    cast = ordinary_day()
+    for id in [copy cast.leo, "nobody"] {
+      expect cast.ann.send(Server.child_report.get(id, none)) fails e
+        and e.kind is :not_found
+        and e.message == "We can't find that child."
+    }
+
+    expect anonymous().send(Server.child_report.get(cast.mia, none)) fails e
+      and e.kind is :signed_out
+  })
+}
+
+test "a parent who is removed loses the child's reports at once" with test_tabs {
+  play(() => {
+    cast = ordinary_day()
+    tab = cast.ann.open_tab("/reports/{cast.mia}")
+    expect tab.is_visible("Porridge")
+    cast.director.send(Server.parents.unlink(cast.mia, cast.ann_id))
+    wait(5s)
+    expect tab.is_visible("We can't find that child.") and not tab.is_visible("Porridge")
+  })
+}
+
+test "a report is the same after a restart" {
+  play(() => {
+    cast = ordinary_day()
+    earlier = cast.ann.send(Server.child_report.get(cast.mia, none))
+    kill()
+    start([])
+    expect cast.ann.send(Server.child_report.get(cast.mia, none)) == earlier
+  })
+}
