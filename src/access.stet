@@ -3,7 +3,7 @@
 import calls
 import text_search
 import time { Date }
-import server/backend { Staff, User }
+import server/backend { Staff, Tx, User }
 import server/private_rows { Reader }
 import ./report { ChildDay, Entry, Report }
 import ./roles
@@ -36,7 +36,9 @@ pub fn child_to_manage(db: State, rank: Int, id: Str) -> Child {
 }
 
 // The right to read what's recorded about one child. Only `child_file` can make one.
-pub check ChildFile { pub readonly id: Text, pub readonly child: Child, reader: Reader }
+pub type ChildFile { pub readonly id: Text, pub readonly child: Child, reader: Reader }
+  // A file opens no other child's rows.
+  claim @reader.owner == @id
 
 pub fn child_file(db: State, user: User, id: Str) -> ChildFile {
   // Staff and the child's own parents get the file, and nobody else does.
@@ -44,8 +46,7 @@ pub fn child_file(db: State, user: User, id: Str) -> ChildFile {
     == (db.children.get(id) is some(found)
       and (roles.is_staff(user.role) or found.parent_ids.has(user.id)))
 
-  // It opens no other child's rows.
-  claim if succeeds { result.id == id and result.reader.owner == id }
+  claim if succeeds { result.id == id }
 
   child = db.children.get(id) else fail calls.not_found(no_such_child)
   if not roles.is_staff(user.role) and not child.parent_ids.has(user.id) {
@@ -57,6 +58,16 @@ pub fn child_file(db: State, user: User, id: Str) -> ChildFile {
 
 pub fn staff_file(db: State, staff: Staff, id: Str) -> ChildFile {
   child_file(db, User.of_staff(staff), id)
+}
+
+// Staff can read any report, but only a parent can say that it was read at home.
+pub fn own_child_file(db: State, user: User, tx: Tx, id: Str) -> ChildFile {
+  file = child_file(db, user, id)
+  if not file.has_parent(tx.user_id) {
+    fail calls.forbidden("Only a child's parents can tick their report.")
+  }
+
+  file
 }
 
 // Every child's file, in order of name.
@@ -74,3 +85,10 @@ pub fn ChildFile.day(self, db: State, date: Date) -> ChildDay {
 pub fn ChildFile.report(self, db: State, date: Date) -> Report {
   report.assemble(@day(db, date), db.entries.all().under(date).values())
 }
+
+pub fn ChildFile.report_as_ticked(self, db: State, date: Date, parent_id: Str) -> Report? {
+  stored = try db.ticks.get((@id, date, parent_id))
+  stored.read(@reader)?.report
+}
+
+pub fn ChildFile.has_parent(self, user_id: Str) -> Bool { @child.parent_ids.has(user_id) }

@@ -3,8 +3,9 @@ import time { Date }
 import server/backend { Now, User }
 import ./access
 import ./account
-import ./report { Report }
+import ./report { Line, Report }
 import ./state { State }
+import ./ticks { ReadStatus }
 
 pub data ReportPage {
   child_name: Text,
@@ -12,6 +13,8 @@ pub data ReportPage {
   today: Date,
   report: Report,
   authors: List<Text>,
+  status: ReadStatus?,    // This is none for anyone but a parent of the child.
+  new_lines: List<Line>,  // These have come or changed since the user's tick.
 }
 
 // With no date, this gives the daycare's today.
@@ -20,12 +23,15 @@ export query get(user: User, db: State, now: Now, child_id: Text, date: Date?) -
   today = db.clock_at(now).date
   day = date else today
   current = file.report(db, day)
+  ticked = file.report_as_ticked(db, day, user.id) else current
   ReportPage {
     child_name: file.child.name,
     date: day,
     today,
     report: current,
     authors: authors(db, current),
+    status: if file.has_parent(user.id) { ticks.status(db, file, day, user.id) } else { none },
+    new_lines: current.lines.filter(line => not ticked.lines.has(line)),
   }
 }
 

@@ -81,7 +81,7 @@ export mutation delete(staff: Staff, edit db: State, seen: Seen<RoomEntry>) {
   files = access.all_files(db, staff)
   seen.check_unchanged(RoomEntry(db, files, date, access.entry(db, staff, date, id)))
   db.entries.remove((date, id))
-  for file in files { exceptions.forget(edit db, file, date, id) }
+  exceptions.forget_all(edit db, files, date, id)
 }
 
 fn save(edit db: State, tx: Tx, date: Date, id: Str, room_id: Str, details: Details) -> Details {

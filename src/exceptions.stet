@@ -2,9 +2,10 @@
 import calls { Edit, Seen }
 import time { Date }
 import server/backend { Staff, Tx }
+import server/private_rows { Private }
 import ../share/hours { ClockTime }
 import ./access { ChildFile }
-import ./report { Entry, Note, NoteText }
+import ./report { ChildDay, Entry, Note, NoteText }
 import ./state { State }
 
 pub data Wording { text: NoteText, until: ClockTime? }
@@ -60,7 +61,9 @@ export mutation update(
   (entry, file) = (access.entry(db, staff, date, entry_id), access.staff_file(db, staff, child_id))
   current =
     find(db, file, date, entry_id) else fail calls.not_found("That exception has been removed.")
-  save(edit db, tx, file, date, entry, change.over(current.wording))
+  wording = change.over(current.wording)
+  if wording == current.wording { return wording }
+  save(edit db, tx, file, date, entry, wording)
 }
 
 export mutation remove(staff: Staff, edit db: State, seen: Seen<Exception>) {
@@ -71,7 +74,29 @@ export mutation remove(staff: Staff, edit db: State, seen: Seen<Exception>) {
   forget(edit db, file, date, entry_id)
 }
 
-pub fn forget(edit db: State, file: ChildFile, date: Date, entry_id: Str) {
+// Removes every child's exception to an entry.
+pub fn forget_all(edit db: State, files: [ChildFile], date: Date, entry_id: Str) {
+  for file in files {
+    // The proofs of `State.rules` need to know that this changes nobody's hours.
+    invariant every key: (Text, Date) {
+      has_same_hours(key.0, (old db).child_days.row(key), db.child_days.row(key))
+    }
+
+    forget(edit db, file, date, entry_id)
+  }
+}
+
+spec fn has_same_hours(
+  child_id: Text,
+  before: Private<ChildDay>?,
+  after: Private<ChildDay>?,
+) -> Bool {
+  reader = private_rows.read_as(child_id)
+  identical(before, after)
+    or (after?.owner == child_id and after?.read(reader)?.hours == before?.read(reader)?.hours)
+}
+
+fn forget(edit db: State, file: ChildFile, date: Date, entry_id: Str) {
   var day = file.day(db, date)
   if day.exceptions.swap_remove(entry_id) is not none { db.put_day(file.id, date, day) }
 }

@@ -39,6 +39,10 @@ test "moving a child to another room signs them out of the first, on its screen 
     expect hours_shown(first)[1] == "4:00 PM – 4:02 PM · Since 4:02 PM in Oaks"
     expect hours_shown(second) == ["4:00 PM – 4:02 PM in Acorns · Since 4:02 PM"]
     expect first.is_visible("0 here now") and second.is_visible("1 here now")
+
+    // A move that's taken back in the same minute leaves no visit to the other room.
+    first.click("Move here: Mia")
+    expect hours_shown(first)[1] == "4:00 PM – 4:02 PM · Since 4:02 PM"
   })
 }
 

@@ -7,7 +7,7 @@ import server/saved_state
 import server/store
 import ../share/hours
 import ./clock { WallClock }
-import ./report { ChildDay, Entry }
+import ./report { ChildDay, Entry, Report }
 import ./roles { Role }
 
 // A form shows the message that follows each `where`.
@@ -40,6 +40,9 @@ pub DayIndexes is store.Indexes<(Text, Date), Private<ChildDay>> {
   }
 }
 
+// The report as it was when a parent ticked it as read.
+pub data Tick { report: Report }
+
 pub type State {
   pub daycare: Daycare = Daycare {},
 
@@ -54,6 +57,9 @@ pub type State {
   // By child and date. Each row's owner is the child.
   pub child_days: store.Table<(Text, Date), Private<ChildDay>, store.InMemory, DayIndexes> =
     store.Table(),
+
+  // By child, date and parent. Each row's owner is the child.
+  pub ticks: store.Table<(Text, Date, Text), Private<Tick>> = store.Table(),
 }
 
 pub State is store.Tables
@@ -84,7 +90,7 @@ pub State is saved_state.Stored {
   // This runs after every change, whichever mutation made it. If a rule is broken, nothing is
   // saved. A `proved require` line also has `stet prove` show that no mutation can break it.
   fn rules(before: State, after: State, edit tx: saved_state.Tx) {
-    State { daycare, names, rooms, children, entries, child_days } = after
+    State { daycare, names, rooms, children, entries, child_days, ticks } = after
     is_director = roles.is_director(tx.role)
 
     only_own_name = names.all_changes(before.names, (member_id, _, _) => member_id == tx.user_id)
@@ -105,8 +111,17 @@ pub State is saved_state.Stored {
     )
     proved require kept_records
 
-    has_right_owner =
-      child_days.all_changes(before.child_days, (key, _, day) => day?.owner == key.0)
+    only_own_ticks = ticks.all_changes(before.ticks, (key, _, _) => {
+      key.2 == tx.user_id and children.get(key.0) is some(child) and child.parent_ids.has(key.2)
+    })
+
+    kept_ticks = tx.keeps_rule("a parent ticks only for themselves and their child", only_own_ticks)
+    proved require kept_ticks
+
+    has_right_owner = child_days.all_changes(
+      before.child_days,
+      (key, _, day) => day?.owner == key.0,
+    ) and ticks.all_changes(before.ticks, (key, _, tick) => tick is none or tick?.owner == key.0)
     kept_owners = tx.keeps_rule("a child's rows open only with that child's file", has_right_owner)
     proved require kept_owners
 

@@ -7,6 +7,8 @@ import ./report { Note }
 fn sample_state() -> State {
   var sample = State {}
   sample.rooms.insert("acorns", Room { name: "Acorns" })
+  sample.children.insert("mia", Child { name: "Mia", room_id: "acorns", parent_ids: ["ann", "cy"] })
+  sample.children.insert("leo", Child { name: "Leo", room_id: "acorns", parent_ids: ["bo"] })
   sample
 }
 
@@ -52,7 +54,20 @@ test "only staff write the day's records" (role: Role) {
     == (role is not :parent)
 }
 
+fn add_tick(edit db: State, child_id: Str, parent_id: Str, owner: Str) {
+  db.ticks.put((child_id, today, parent_id), Private(owner, Tick {
+    report: Report { hours: [], lines: [] },
+  }))
+}
+
+test "a parent ticks only for themselves and their child" (role: Role) {
+  expect is_allowed(role, db => add_tick(edit db, "mia", "ann", "mia"))
+  expect not is_allowed(role, db => add_tick(edit db, "mia", "cy", "mia"))
+  expect not is_allowed(role, db => add_tick(edit db, "leo", "ann", "leo"))
+}
+
 test "a child's rows open only with that child's file" {
+  expect not is_allowed(:parent, db => add_tick(edit db, "mia", "ann", "leo"))
   expect not is_allowed(
     :director,
     db => db.child_days.put(("mia", today), Private("leo", ChildDay {})),

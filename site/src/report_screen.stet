@@ -7,6 +7,7 @@ import ../../src/child_report { ReportPage }
 import ../../src/rooms
 import ./day_picker { DayPicker }
 import ./layout { Shell }
+import ./read_tick { ReadTick }
 import ./timeline { Milestone, TimelineItem }
 import ./wording
 
@@ -33,6 +34,9 @@ view ReportScreen(child_id: Text, edit date: Date? = none) at "/reports/{child_i
         }
       </p>
     } else {
+      if @page.status == :changed {
+        <p class="alert warning">"This report has changed since you read it."</p>
+      }
       <article class="card stack">
         <ol class="timeline">
           for i, visit in @page.report.hours key i {
@@ -47,6 +51,15 @@ view ReportScreen(child_id: Text, edit date: Date? = none) at "/reports/{child_i
           <p class="signature">"From {locale.list(@page.authors)}"</p>
         }
       </article>
+      if @page.status is some(status) {
+        <ReadTick
+          key={"{@page.date}"}
+          child_id={child_id}
+          date={@page.date}
+          report={@page.report}
+          status={status}
+        />
+      }
     }
   </main>
 }
@@ -59,6 +72,7 @@ view VisitStory(page: ReportPage, visit: Visit, room_name: Str) {
   for i, line in page.report.lines if visit.covers(visit.room_id, line.time) key i {
     <TimelineItem kind={line.kind} start={line.time} until={line.note.until}>
       view corner() {
+        if page.new_lines.has(line) { <span class="badge warning">"New"</span> }
         if line.is_exception { <span class="badge personal">"Just {@name}"</span> }
       }
       <p class="written">{line.note.text}</p>

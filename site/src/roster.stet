@@ -1,6 +1,6 @@
 // A room's children, with a button to sign each one in or out.
 import avatar { Avatar }
-import calls { Seen }
+import calls
 import icons { Icon }
 import widgets/menus
 import ../../share/hours
@@ -76,11 +76,13 @@ view ChildRow(child: Attendance, day: RoomDay, all_rooms: [Room]) {
 
 // A child who has gone home has no button here, so that a double tap can't sign them back in.
 view DoorButton(child: Attendance, room_id: Str) {
+  live decision = calls.deciding_on(child)
+
   match hours.open_visit(child.hours) {
     some(visit) if visit.room_id == room_id => {
       <button
         aria-label="Sign out {child.name}"
-        on.click={await Server.attendance.sign_out(Seen.of(child))}
+        on.click={await Server.attendance.sign_out(@decision.seen)}
       >
         "Sign out"
       </button>
@@ -88,7 +90,7 @@ view DoorButton(child: Attendance, room_id: Str) {
     some(_) => {
       <button
         aria-label="Move here: {child.name}"
-        on.click={await Server.attendance.sign_in(Seen.of(child), room_id)}
+        on.click={await Server.attendance.sign_in(@decision.seen, room_id)}
       >
         "Move here"
       </button>
@@ -97,7 +99,7 @@ view DoorButton(child: Attendance, room_id: Str) {
       <button
         class="arrive"
         aria-label="Sign in {child.name}"
-        on.click={await Server.attendance.sign_in(Seen.of(child), room_id)}
+        on.click={await Server.attendance.sign_in(@decision.seen, room_id)}
       >
         "Sign in"
       </button>
@@ -106,12 +108,13 @@ view DoorButton(child: Attendance, room_id: Str) {
 }
 
 view ChildMenu(child: Attendance, day: RoomDay, on.correct) {
+  live decision = calls.deciding_on(child)
   live has_gone_home = not child.hours.is_empty() and hours.open_visit(child.hours) is none
 
   <menus.Menu class="ghost icon" aria-label="More for {child.name}">
     view label() { <Icon name={icons.ellipsis_vertical}/> }
     if @has_gone_home and day.date == day.now.date {
-      <menus.MenuItem on.click={await Server.attendance.sign_in(Seen.of(child), day.room_id)}>
+      <menus.MenuItem on.click={await Server.attendance.sign_in(@decision.seen, day.room_id)}>
         "Sign back in"
       </menus.MenuItem>
     }

@@ -1,0 +1,5 @@
+.primary { flex: 1; min-height: 3rem }
+
+@media print {
+  .tick { display: none }
+}
