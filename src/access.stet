@@ -70,6 +70,10 @@ pub fn own_child_file(db: State, user: User, tx: Tx, id: Str) -> ChildFile {
   file
 }
 
+pub fn own_child_ids(db: State, user: User) -> List<Text> {
+  db.children.all_with_key(it => it.parent, user.id).keys()
+}
+
 // Every child's file, in order of name.
 pub fn all_files(db: State, staff: Staff) -> List<ChildFile> {
   var files = db.children.all().keys().map(id => staff_file(db, staff, id))

@@ -9,6 +9,7 @@ import ./children
 import ./daycare
 import ./entries
 import ./exceptions
+import ./family
 import ./parents
 import ./people
 import ./reset
@@ -33,6 +34,7 @@ pub fn add(edit router: backend.Router) {
   daycare.add_routes(edit router)
   entries.add_routes(edit router)
   exceptions.add_routes(edit router)
+  family.add_routes(edit router)
   parents.add_routes(edit router)
   people.add_routes(edit router)
   reset.add_routes(edit router)

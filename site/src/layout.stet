@@ -60,6 +60,9 @@ view Navigation(me: Me) {
         <NavLink href="/people" icon={icons.users} sections={["people"]}>"People"</NavLink>
         <NavLink href="/settings" icon={icons.settings} sections={["settings"]}>"Settings"</NavLink>
       }
+      if me.has_children {
+        <NavLink href="/family" icon={icons.heart} sections={["family"]}>"My family"</NavLink>
+      }
     </nav>
   }
 }

@@ -1,4 +1,5 @@
-// The end of a report, where a parent ticks it as read.
+// The button with which a parent ticks a report as read, and the badge that shows whether they
+// have.
 import calls
 import icons { Icon }
 import time { Date }
@@ -26,4 +27,12 @@ pub view ReadTick(child_id: Str, date: Date, report: Report, status: ReadStatus)
       </button>
     }
   </div>
+}
+
+pub view ReadBadge(status: ReadStatus) {
+  match status {
+    :unread => <span class="badge primary">"Unread"</span>
+    :changed => <span class="badge warning">"Changed"</span>
+    :read => <span class="badge"><Icon name={icons.check}/>"Read"</span>
+  }
 }

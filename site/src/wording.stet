@@ -15,6 +15,10 @@ pub fn day_title(date: Date, today: Date) -> Text {
   }
 }
 
+pub fn short_day(date: Date) -> Text {
+  "{locale.date(date, :weekday)}, {locale.date(date, :month_and_day)}"
+}
+
 pub fn visit_times(visit: Visit, is_today: Bool) -> Text {
   arrived = locale.time(visit.arrived)
   match visit.left {
