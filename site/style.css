@@ -23,4 +23,5 @@
 .kind-activity { --kind-tint: light-dark(#fce3e6, #52262e); --kind-ink: light-dark(#a52f4a, #f7a8b8) }
 
 .timeline { margin: 0; padding: 0; list-style: none }
+.timeline.latest { padding: 0.75rem; border-radius: var(--radius); background: var(--muted) }
 .written { margin: 0; white-space: pre-line; overflow-wrap: anywhere }

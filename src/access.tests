@@ -52,6 +52,7 @@ fn set_up_users(name: Str) -> Customer {
       "/_calls/attendance/*",
       "/_calls/entries/*",
       "/_calls/exceptions/*",
+      "/_calls/overview/*",
       "/_calls/room_day/*",
     ],
     refused: [(signed_out, "/_calls/account/me"), (caregiver, only_for_directors)],

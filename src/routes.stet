@@ -10,6 +10,7 @@ import ./daycare
 import ./entries
 import ./exceptions
 import ./family
+import ./overview
 import ./parents
 import ./people
 import ./reset
@@ -35,6 +36,7 @@ pub fn add(edit router: backend.Router) {
   entries.add_routes(edit router)
   exceptions.add_routes(edit router)
   family.add_routes(edit router)
+  overview.add_routes(edit router)
   parents.add_routes(edit router)
   people.add_routes(edit router)
   reset.add_routes(edit router)

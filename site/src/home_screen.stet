@@ -1,9 +1,10 @@
-// The first screen.
+// The first screen. Parents get their children, and staff get the rooms.
 import ../../src/account
 import ../../src/family
 import ../../src/rooms
 import ./family_screen { FamilyCards }
 import ./layout { Shell }
+import ./room_cards { RoomCards }
 
 view HomeScreen() at "/" in Shell {
   live me = await Server.account.me()
@@ -12,12 +13,7 @@ view HomeScreen() at "/" in Shell {
 
   if @me.role is :parent {
     <FamilyCards own={@own} all_rooms={@all_rooms}/>
-    return
+  } else {
+    <RoomCards is_director={@me.role is :director} all_rooms={@all_rooms}/>
   }
-  <main class="flow">
-    <h1>"Rooms"</h1>
-    <ul class="list">
-      for room in @all_rooms { <li><a href="/rooms/{room.id}">{room.name}</a></li> }
-    </ul>
-  </main>
 }
