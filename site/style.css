@@ -8,9 +8,15 @@
   --font-heading: ui-rounded, "Iowan Old Style", Georgia, "Liberation Serif", serif;
 }
 
+main form, main p { max-width: none }
+main > section { border-top: 1px solid var(--border) }
+.stack > * { margin-block: 0 }
+[role=combobox] { width: 100% }
+
 .sign-in { width: 100%; max-width: 25rem; margin: 8vh auto 0; padding: 2rem }
-.sign-in hgroup { display: grid; justify-items: center; text-align: center }
+.sign-in hgroup { display: grid; gap: 0.5rem; justify-items: center; text-align: center }
 .sign-in hgroup svg { width: 3rem; height: 3rem; color: var(--primary-text) }
+.sign-in .primary { width: 100%; min-height: 2.75rem }
 .signed-out { visibility: hidden }
 .sign-in-again { width: 26rem; border: 0; background: none; box-shadow: none }
 .sign-in-again[open] { display: grid; gap: 1rem }

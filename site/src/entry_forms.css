@@ -17,3 +17,4 @@
 .kinds label:has(:checked) { border-color: var(--kind-ink); background: var(--kind-tint); color: var(--kind-ink) }
 .kinds label:has(:focus-visible) { outline: 2px solid var(--ring); outline-offset: 2px }
 .times { align-items: end }
+.times button { min-height: 2.5rem }

@@ -9,6 +9,7 @@ import ../../src/room_day { RoomDay }
 import ./audience
 import ./form_parts { Field }
 import ./timeline { KindIcon }
+import ./wording
 
 pub view NewEntryForm(day: RoomDay) {
   var draft = Draft<NewEntry>.blank()
@@ -114,7 +115,7 @@ view NoteField(edit text: Draft<NoteText>, kind: Kind, day: RoomDay) {
 }
 
 view Recipients(day: RoomDay, at: ClockTime) {
-  live names = audience.present_at(day, at).map(child => child.name)
+  live names = audience.present_at(day, at).map(child => wording.first_name(child.name))
 
   <small class="recipients" class.muted={not @names.is_empty()} class.warning={@names.is_empty()}>
     if @names.is_empty() {

@@ -52,19 +52,21 @@ pub view Shell(children: view()) in Layout {
 }
 
 view Navigation(me: Me) {
-  if me.role is not :parent {
-    <nav>
+  <nav>
+    if me.role is :parent {
+      <NavLink href="/" icon={icons.heart} sections={[""]}>"My family"</NavLink>
+    } else {
       <NavLink href="/" icon={icons.blocks} sections={["", "rooms"]}>"Rooms"</NavLink>
-      if me.role is :director {
-        <NavLink href="/children" icon={icons.baby} sections={["children"]}>"Children"</NavLink>
-        <NavLink href="/people" icon={icons.users} sections={["people"]}>"People"</NavLink>
-        <NavLink href="/settings" icon={icons.settings} sections={["settings"]}>"Settings"</NavLink>
-      }
       if me.has_children {
         <NavLink href="/family" icon={icons.heart} sections={["family"]}>"My family"</NavLink>
       }
-    </nav>
-  }
+    }
+    if me.role is :director {
+      <NavLink href="/children" icon={icons.baby} sections={["children"]}>"Children"</NavLink>
+      <NavLink href="/people" icon={icons.users} sections={["people"]}>"People"</NavLink>
+      <NavLink href="/settings" icon={icons.settings} sections={["settings"]}>"Settings"</NavLink>
+    }
+  </nav>
 }
 
 // The link is marked as current if the address begins with one of `sections`.

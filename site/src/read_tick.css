@@ -1,4 +1,4 @@
-.primary { flex: 1; min-height: 3rem }
+button.primary { flex: 1; min-height: 3rem }
 
 @media print {
   .tick { display: none }

@@ -73,7 +73,7 @@ view VisitStory(page: ReportPage, visit: Visit, room_name: Str) {
     <TimelineItem kind={line.kind} start={line.time} until={line.note.until}>
       view corner() {
         if page.new_lines.has(line) { <span class="badge warning">"New"</span> }
-        if line.is_exception { <span class="badge personal">"Just {@name}"</span> }
+        if line.is_exception { <span class="badge personal">"About {@name}"</span> }
       }
       <p class="written">{line.note.text}</p>
     </TimelineItem>

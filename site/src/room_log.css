@@ -1,5 +1,6 @@
 .exception {
   display: grid;
+  justify-content: start;
   gap: 0.125rem;
   width: 100%;
   padding: 0.5rem 0.75rem;

@@ -2,6 +2,7 @@ ul { margin: 0; padding: 0; list-style: none }
 li { display: flex; flex-wrap: wrap; align-items: center; gap: 0.375rem 0.625rem; padding-block: 0.75rem }
 li + li { border-top: 1px solid var(--border) }
 .who { display: grid; flex: 1; min-width: 0; overflow-wrap: anywhere }
+li > button { min-height: 2.5rem }
 .arrive { border-color: transparent; background: var(--selected); color: var(--primary-text) }
 
 /* A green dot marks each child who is in the room now. */
