@@ -50,6 +50,7 @@ fn set_up_users(name: Str) -> Customer {
     staff_only: [
       only_for_directors,
       "/_calls/attendance/*",
+      "/_calls/daily_reports/*",
       "/_calls/entries/*",
       "/_calls/exceptions/*",
       "/_calls/overview/*",

@@ -6,6 +6,7 @@ import ./account_mail
 import ./attendance
 import ./child_report
 import ./children
+import ./daily_reports
 import ./daycare
 import ./entries
 import ./exceptions
@@ -32,6 +33,7 @@ pub fn add(edit router: backend.Router) {
   attendance.add_routes(edit router)
   child_report.add_routes(edit router)
   children.add_routes(edit router)
+  daily_reports.add_routes(edit router)
   daycare.add_routes(edit router)
   entries.add_routes(edit router)
   exceptions.add_routes(edit router)

@@ -6,6 +6,7 @@ import ./layout { Layout }
 import ./account_screen
 import ./child_screen
 import ./children_screen
+import ./daily_reports_screen
 import ./family_screen
 import ./home_screen
 import ./people_screen

@@ -57,6 +57,9 @@ view Navigation(me: Me) {
       <NavLink href="/" icon={icons.heart} sections={[""]}>"My family"</NavLink>
     } else {
       <NavLink href="/" icon={icons.blocks} sections={["", "rooms"]}>"Rooms"</NavLink>
+      <NavLink href="/reports" icon={icons.book_open_check} sections={["reports"]}>
+        "Reports"
+      </NavLink>
       if me.has_children {
         <NavLink href="/family" icon={icons.heart} sections={["family"]}>"My family"</NavLink>
       }

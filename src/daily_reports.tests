@@ -1,0 +1,30 @@
+import test_tabs { css }
+import server/scenarios { wait }
+import ./child_report { ordinary_day }
+import ./main { play }
+import ./ticks { tick }
+
+test "staff see what's in each of the day's reports, and who has read it"
+    with scenarios, test_tabs {
+  play(() => {
+    cast = ordinary_day()
+    tick(cast.ann, cast.mia)
+    cast.add_exception(cast.record(:meal, "15:00", "Pears"), cast.leo, "Had an apple")
+    _ = cast.record(:activity, "15:30", "Singing")
+    tab = cast.rosa.open_tab("/reports")
+    expect tab.texts(css("tbody td")).chunks(6).map(row => row.join(" | ")) == [
+      "Leo | Acorns | Since 9:30 AM | 5 | 2 | Waiting for Bo",
+      "Mia | Acorns | 8:00 AM – 12:15 PM | 3 | 1 | Ann has read it",
+    ]
+
+    cast.set_hours(cast.mia, "09:00", "12:15")
+    wait(5s)
+    expect tab.is_visible("Changed since Ann read it")
+    tab.click("Mia")
+    expect tab.texts(css(".written")) == ["Painting", "Skipped lunch"]
+      and not tab.is_visible("Tick as read")
+    tab.back()
+    tab.click("Previous day")
+    expect tab.is_visible("Nobody was signed in on this day.")
+  })
+}
