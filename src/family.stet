@@ -42,7 +42,7 @@ fn own_child(db: State, file: ChildFile, dates: [Date], parent_id: Str) -> OwnCh
   }
 }
 
-fn summarize(db: State, file: ChildFile, date: Date, parent_id: Str) -> DaySummary {
+pub fn summarize(db: State, file: ChildFile, date: Date, parent_id: Str) -> DaySummary {
   current = file.report(db, date)
   DaySummary {
     date,
