@@ -39,7 +39,7 @@ const only_for_directors = """
 
 const only_for_staff = """
   /_calls/attendance/* /_calls/daily_reports/* /_calls/entries/* /_calls/exceptions/*
-  /_calls/overview/* /_calls/room_day/*
+  /_calls/messages/* /_calls/overview/* /_calls/room_day/*
   """
 
 // This is called for each of two families, on one server.

@@ -43,7 +43,13 @@ pub fn report_hides_other_children(
 }
 
 // A parent's first screen is a list of these summaries.
-pub fn summary_hides_other_children(edit db: State, user: User, child_id: Text, date: Date, secret: Secret) -> ProofOnly<Bool> fails nothing {
+pub fn summary_hides_other_children(
+  edit db: State,
+  user: User,
+  child_id: Text,
+  date: Date,
+  secret: Secret,
+) -> ProofOnly<Bool> fails nothing {
   claim result
 
   if not is_other_family(db, user, secret.child_id) { return proof_only(true) }

@@ -8,21 +8,23 @@ pub type NoteText = Text
   where not it.is_blank() and it.char_count() <= 1_000,
     "Say what happened, in up to 1,000 characters."
 
+pub type Message = Text where it.char_count() <= 1_000, "Keep the message to 1,000 characters."
+
 // What a caregiver wrote, for a room or for one child. `until` is when a nap ended.
 pub data Note { text: NoteText, until: ClockTime? = none, author_id: Text }
 
 pub data Entry { id: Text, room_id: Text, kind: Kind, time: ClockTime, note: Note }
 
 // All that's recorded about one child on one day. Each exception is under its entry's id.
-pub data ChildDay { hours: Hours = [], exceptions: Map<Text, Note> = Map() }
+pub data ChildDay { hours: Hours = [], exceptions: Map<Text, Note> = Map(), message: Message = "" }
 
 pub data Line { kind: Kind, time: ClockTime, note: Note, is_exception: Bool }
 
-pub data Report { hours: Hours, lines: List<Line> }
+pub data Report { hours: Hours, lines: List<Line>, message: Message = "" }
 
 // `entries` are those of every room on that day.
 pub fn assemble(day: ChildDay, entries: [Entry]) -> Report {
-  claim result.hours == day.hours
+  claim result.hours == day.hours and result.message == day.message
 
   // There's a line for each entry that the child was there for, and no other, in order of time.
   claim every line in result.lines {
@@ -44,7 +46,7 @@ pub fn assemble(day: ChildDay, entries: [Entry]) -> Report {
   }
 
   lines.sort_by(line => line.time)
-  Report { hours: day.hours, lines }
+  Report { hours: day.hours, lines, message: day.message }
 }
 
 // What the child's parents read for this entry, or none if the child wasn't there.

@@ -11,6 +11,7 @@ import ./daycare
 import ./entries
 import ./exceptions
 import ./family
+import ./messages
 import ./overview
 import ./parents
 import ./people
@@ -38,6 +39,7 @@ pub fn add(edit router: backend.Router) {
   entries.add_routes(edit router)
   exceptions.add_routes(edit router)
   family.add_routes(edit router)
+  messages.add_routes(edit router)
   overview.add_routes(edit router)
   parents.add_routes(edit router)
   people.add_routes(edit router)

@@ -2,17 +2,20 @@
 import icons { Icon }
 import locale
 import time { Date }
-import ../../share/hours { ClockTime, Visit }
+import ../../share/hours { Visit }
+import ../../src/account
 import ../../src/child_report { ReportPage }
-import ../../src/rooms
+import ../../src/rooms { Room }
 import ./day_picker { DayPicker }
 import ./layout { Shell }
+import ./message_home { MessageHome }
 import ./read_tick { ReadTick }
 import ./timeline { Milestone, TimelineItem }
 import ./wording
 
 view ReportScreen(child_id: Text, edit date: Date? = none) at "/reports/{child_id}" in Shell {
   live page = await Server.child_report.get(child_id, @date)
+  live me = await Server.account.me()
   live all_rooms = await Server.rooms.list()
   live name = wording.first_name(@page.child_name)
 
@@ -37,20 +40,8 @@ view ReportScreen(child_id: Text, edit date: Date? = none) at "/reports/{child_i
       if @page.status == :changed {
         <p class="alert warning">"This report has changed since you read it."</p>
       }
-      <article class="card stack">
-        <ol class="timeline">
-          for i, visit in @page.report.hours key i {
-            <VisitStory
-              page={@page}
-              visit={visit}
-              room_name={wording.room_name(@all_rooms, visit.room_id)}
-            />
-          }
-        </ol>
-        if not @page.authors.is_empty() {
-          <p class="signature">"From {locale.list(@page.authors)}"</p>
-        }
-      </article>
+      <MessageHome child_id={child_id} page={@page} may_write={@me.role is not :parent}/>
+      <DayStory page={@page} all_rooms={@all_rooms}/>
       if @page.status is some(status) {
         <ReadTick
           key={"{@page.date}"}
@@ -62,6 +53,23 @@ view ReportScreen(child_id: Text, edit date: Date? = none) at "/reports/{child_i
       }
     }
   </main>
+}
+
+view DayStory(page: ReportPage, all_rooms: [Room]) {
+  <article class="card stack">
+    <ol class="timeline">
+      for i, visit in page.report.hours key i {
+        <VisitStory
+          page={page}
+          visit={visit}
+          room_name={wording.room_name(all_rooms, visit.room_id)}
+        />
+      }
+    </ol>
+    if not page.authors.is_empty() {
+      <p class="signature">"From {locale.list(page.authors)}"</p>
+    }
+  </article>
 }
 
 // Visits never overlap, so each of the report's lines is drawn under just one of them.

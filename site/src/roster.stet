@@ -119,6 +119,8 @@ view ChildMenu(child: Attendance, day: RoomDay, on.correct) {
       </menus.MenuItem>
     }
     <menus.MenuItem on.click={on.correct()}>"Correct hours"</menus.MenuItem>
-    <menus.MenuLink href="/reports/{child.child_id}?date={child.date}">"See report"</menus.MenuLink>
+    <menus.MenuLink href="/reports/{child.child_id}?date={child.date}">
+      "Report and message home"
+    </menus.MenuLink>
   </menus.Menu>
 }

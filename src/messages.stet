@@ -1,0 +1,27 @@
+// A message home is for what belongs to no entry, such as asking for spare clothes.
+import calls { Edit }
+import time { Date }
+import server/backend { Staff }
+import ./access
+import ./report { Message }
+import ./state { State }
+
+// Saving a blank message removes it.
+export mutation save(
+  staff: Staff,
+  edit db: State,
+  child_id: Text,
+  date: Date,
+  change: Edit<Message>,
+) -> Message {
+  file = access.staff_file(db, staff, child_id)
+  var day = file.day(db, date)
+  if day.hours.is_empty() {
+    fail calls.invalid("{file.child.name} has no report for that day.")
+  }
+
+  message = change.over(day.message)
+  day.message = message
+  db.put_day(child_id, date, day)
+  message
+}
