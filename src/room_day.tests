@@ -1,6 +1,7 @@
 import test_tabs { BrowserTab, css }
 import server/scenarios { wait }
 import ./cast { Cast }
+import ./child_report { ordinary_day }
 import ./main { play }
 
 with scenarios, test_tabs
@@ -84,4 +85,22 @@ test "a caregiver fills in hours afterward, signs the child back in, and takes t
 pub fn open_hours(tab: BrowserTab, name: Str) {
   tab.click("More for {name}")
   tab.click("Correct hours")
+}
+
+test "each child's bar shows their hours, and the entries in their report" {
+  play(() => {
+    cast = ordinary_day()
+    tab = cast.rosa.open_tab("/rooms/{cast.acorns}")
+
+    // The bars span the 660 minutes from 7:00. Leo came at 150 and it's now 540. Mia was there from
+    // 60 to 315. Their exceptions are at 180 and 270.
+    expect style_of(tab, 1, ".stay") == "left:22.7%;width:59.1%;"
+    expect style_of(tab, 2, ".stay") == "left:9.1%;width:38.6%;"
+    expect style_of(tab, 1, ".ring") == "left:27.3%;" and style_of(tab, 2, ".ring") == "left:40.9%;"
+    expect tab.count(css(".dot")) == 6 and tab.count(css(".dot.kind-nap")) == 1
+  })
+}
+
+fn style_of(tab: BrowserTab, row: Int, part: Str) -> Text {
+  (tab.attribute(css(".roster li:nth-child({row}) {part}"), "style") else "").replace(" ", "")
 }

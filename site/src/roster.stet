@@ -7,6 +7,7 @@ import ../../share/hours
 import ../../src/attendance { Attendance }
 import ../../src/room_day { RoomDay }
 import ../../src/rooms { Room }
+import ./day_bar { DayBar, HourLabels }
 import ./hours_dialog { HoursDialog }
 import ./wording
 
@@ -24,6 +25,7 @@ pub view Roster(day: RoomDay, all_rooms: [Room]) {
     if day.roster.is_empty() {
       <p class="empty">"No children are enrolled in this room yet."</p>
     }
+    if @came > 0 { <HourLabels day={day}/> }
     <ul class="roster">
       for child in day.roster {
         <ChildRow child={child} day={day} all_rooms={all_rooms}/>
@@ -63,6 +65,7 @@ view ChildRow(child: Attendance, day: RoomDay, all_rooms: [Room]) {
     </div>
     if @is_today { <DoorButton child={child} room_id={day.room_id}/> }
     <ChildMenu child={child} day={day} on.correct={@is_correcting = true}/>
+    if child.hours.any(visit => visit.room_id == day.room_id) { <DayBar child={child} day={day}/> }
     if @is_correcting {
       <HoursDialog
         child={child}
