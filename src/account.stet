@@ -1,12 +1,13 @@
 // Signing in, and a user's own account.
+import calls { Edit }
 import server/backend { Password, Session, User }
 import ./access
 import ./roles { Role }
-import ./state { database, State }
+import ./state { database, Name, State }
 
-pub data Me { name: Text, role: Role, has_children: Bool }
+pub data Me { name: Name, role: Role, has_children: Bool }
 
-pub fn name_of(db: State, user_id: Str) -> Text { db.names.get(user_id) else "" }
+pub fn name_of(db: State, user_id: Str) -> Name { db.names.get(user_id) else "Someone" }
 
 export query me(user: User, db: State) -> Me {
   Me {
@@ -14,6 +15,12 @@ export query me(user: User, db: State) -> Me {
     role: roles.with_rank(user.role),
     has_children: not access.own_child_ids(db, user).is_empty(),
   }
+}
+
+export mutation rename(user: User, edit db: State, change: Edit<Name>) -> Name {
+  name = change.over(name_of(db, user.id))
+  db.names.put(user.id, name)
+  name
 }
 
 export mutation sign_in(edit session: Session, email: Text, password: Password) by anyone {

@@ -39,3 +39,24 @@ test "signing in takes the right password, which its owner can change" with scen
     expect tab.is_visible("Your password has been changed.")
   })
 }
+
+test "the first director gives their own name" with scenarios, test_tabs {
+  play(() => {
+    director = signed_in("admin")
+    tab = director.open_tab("/account")
+    tab.type("Your name", "Dana")
+    tab.click("Change name")
+    expect director.send(Server.account.me()).name == "Dana"
+  })
+}
+
+test "signing out clears every tab" with scenarios, test_tabs {
+  play(() => {
+    first = open_tab("/")
+    sign_in_by_form(first, "admin", "a-password")
+    second = open_tab("/")
+    second.click("Your account")
+    second.click("Sign out")
+    expect first.is_visible("Sign in") and not first.is_visible("Your account")
+  })
+}

@@ -21,7 +21,13 @@ pub view ParentsSection(child: Profile, everyone: [Person]) {
       <p class="empty">"Nobody at home can read {child.details.name}'s reports yet."</p>
     }
     <ul class="list parents">
-      for parent in child.parents { <ParentRow child={child} parent={parent}/> }
+      for parent in child.parents {
+        <ParentRow
+          child={child}
+          parent={parent}
+          account={everyone.first_where(it => it.id == parent.id)}
+        />
+      }
     </ul>
     <LinkForm child={child} everyone={everyone}/>
   </section>
@@ -30,7 +36,7 @@ pub view ParentsSection(child: Profile, everyone: [Person]) {
   }
 }
 
-view ParentRow(child: Profile, parent: Parent) {
+view ParentRow(child: Profile, parent: Parent, account: Person?) {
   fn remove() {
     detail: Text = "They won't be able to read any of {child.details.name}'s reports."
     if await dialog.confirm(
@@ -45,7 +51,15 @@ view ParentRow(child: Profile, parent: Parent) {
 
   <li>
     <Avatar name={parent.name}/>
-    <p>{parent.name}</p>
+    <div>
+      <p>{parent.name}</p>
+      if account is some(person) {
+        <small>
+          {person.email}
+          if person.is_invited { " (invited)" }
+        </small>
+      }
+    </div>
     <button class="ghost" aria-label="Remove {parent.name}" on.click={await remove()}>
       "Remove"
     </button>

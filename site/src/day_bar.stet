@@ -40,9 +40,14 @@ pub view DayBar(child: Attendance, day: RoomDay) {
   <div class="track" aria-hidden="true">
     for i, visit in child.hours if visit.room_id == day.room_id key i {
       (from, to) = (@scale.percent(visit.arrived), @scale.percent(end_of(visit, day)))
-      <span class="stay" style.left="{from.round_to(1)}%" style.width="{(to - from).round_to(1)}%"></span>
+      <span
+        class="stay"
+        style.left="{from.round_to(1)}%"
+        style.width="{(to - from).round_to(1)}%"
+      ></span>
     }
-    for entry in day.log.map(logged => logged.entry) if child.hours.any(it => it.covers(day.room_id, entry.details.time)) {
+    for entry in day.log.map(logged => logged.entry)
+        if child.hours.any(it => it.covers(day.room_id, entry.details.time)) {
       <span
         class="dot kind-{entry.details.kind.name}"
         class.ring={entry.exceptions.any(it => it.child_id == child.child_id)}

@@ -26,7 +26,13 @@ fn person_row(person: Person) -> PersonRow {
     name: person.name,
     email: person.email,
     role: role_label(person.role),
-    status: if person.is_disabled { "Disabled" } else if person.is_invited { "Invited" } else { "Active" },
+    status: if person.is_disabled {
+      "Disabled"
+    } else if person.is_invited {
+      "Invited"
+    } else {
+      "Active"
+    },
   }
 }
 
@@ -41,7 +47,9 @@ view PeopleScreen() at "/people" in Shell {
         <h1>"People"</h1>
         <p>"A parent sees nothing until you add them to a child, under Children."</p>
       </hgroup>
-      <button class="primary" on.click={@is_inviting = true}><Icon name={icons.plus}/>"Invite someone"</button>
+      <button class="primary" on.click={@is_inviting = true}>
+        <Icon name={icons.plus}/>"Invite someone"
+      </button>
     </header>
     <PeopleTable everyone={@everyone}/>
   </main>
@@ -78,7 +86,11 @@ table what_it_allows(role: Role) -> Str {
 
 view PersonMenu(person: Person) {
   fn give(role: Role) {
-    if await dialog.confirm("Make {person.name} a {role.name}?", what_it_allows(role), accept: "Change role") {
+    if await dialog.confirm(
+      "Make {person.name} a {role.name}?",
+      what_it_allows(role),
+      accept: "Change role",
+    ) {
       await Server.people.set_role(person.id, role)
     }
   }
@@ -98,7 +110,9 @@ view PersonMenu(person: Person) {
     </menus.MenuItem>
     if person.is_invited {
       <menus.MenuItem on.click={await invite_again()}>"Invite again"</menus.MenuItem>
-      <menus.MenuItem on.click={await Server.people.withdraw(person.id)}>"Withdraw invitation"</menus.MenuItem>
+      <menus.MenuItem on.click={await Server.people.withdraw(person.id)}>
+        "Withdraw invitation"
+      </menus.MenuItem>
     }
   </menus.Menu>
 }
