@@ -39,7 +39,7 @@ test "a director invites another, demotes them, and disables them" with scenario
     expect ann.send(Server.people.list()) fails e and e.kind is :forbidden
     office.click("More for ann@example.com")
     office.click("Disable")
-    expect office.texts(css("tbody td"))[..4] == ["ann", "ann@example.com", "Caregiver", "Disabled"]
+    expect office.texts(css("tbody td"))[1..3] == ["Caregiver", "Disabled"]
     expect ann.send(Server.people.list()) fails e and e.kind is :signed_out
   })
 }

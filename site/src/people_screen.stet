@@ -59,8 +59,7 @@ view PeopleScreen() at "/people" in Shell {
 view PeopleTable(everyone: [Person]) {
   live rows = everyone.map(person_row)
   live columns = [
-    data_table.column("name", "Name"),
-    data_table.column("email", "Email"),
+    data_table.column("name", "Name", also_shows: ["email"]),
     data_table.column("role", "Role", filter: true),
     data_table.column("status", "Status", filter: true),
     data_table.actions_column("Actions"),
@@ -69,7 +68,10 @@ view PeopleTable(everyone: [Person]) {
 
   <DataTable table={@table} label="Accounts">
     view cell(row, field) {
-      if field != "actions" {
+      if field == "name" {
+        <div>{row.name}</div>
+        <small class="muted">{row.email}</small>
+      } else if field != "actions" {
         "{@table.cell_text(row, field)}"
       } else if everyone.first_where(it => it.id == row.id) is some(person) and person.may_change {
         <PersonMenu person={person}/>

@@ -31,6 +31,9 @@ pub view Roster(day: RoomDay, all_rooms: [Room]) {
         <ChildRow child={child} day={day} all_rooms={all_rooms}/>
       }
     </ul>
+    if @came > 0 and not day.log.is_empty() {
+      <small class="muted">"Each dot is an entry in that child's report. A ring is an exception."</small>
+    }
     if not day.others.is_empty() {
       <details>
         <summary>"Children from other rooms"</summary>
