@@ -33,6 +33,32 @@ export mutation rename(
   name
 }
 
+// This is for a room that was added by mistake. One that has been used stays, since reports name
+// it.
+export mutation remove(staff: Staff, edit db: State, edit tx: Tx, id: Text) {
+  access.check_director(tx.role)
+  name = access.room(db, id).name
+  if is_in_use(db, staff, id) {
+    fail calls.invalid("{name} has children or past reports, so it can only be renamed.")
+  }
+
+  db.rooms.remove(id)
+}
+
+fn is_in_use(db: State, staff: Staff, id: Str) -> Bool {
+  for row in db.children.all() {
+    if row.value().room_id == id { return true }
+  }
+
+  for row in db.entries.all() {
+    if row.value().room_id == id { return true }
+  }
+
+  db.child_days.all().keys().any(((child_id, date)) => {
+    access.staff_file(db, staff, child_id).day(db, date).hours.any(visit => visit.room_id == id)
+  })
+}
+
 fn check_name_is_free(db: State, id: Str, name: Str) {
   for row in db.rooms.all() {
     if row.key() != id and unicode.name_key(row.value().name) == unicode.name_key(name) {
