@@ -2,6 +2,7 @@ import tasks
 import server/scenarios { wait }
 import ../share/hours { visit }
 import ./cast { Cast, today }
+import ./child_report
 import ./children { Details }
 import ./main { play }
 
@@ -23,6 +24,18 @@ test "of two caregivers who sign a child in to different rooms at once, one is t
       expect replies.count(reply => reply.status() == 200) == 1
       expect replies.count(reply => reply.contains("Someone else has just changed")) == 1
     })
+  })
+}
+
+test "a child is signed in once, even if the server crashes or its disk fails" {
+  set_time_limit(2m)
+  play(() => {
+    cast = Cast()
+    same_call = cast.rosa.with_header("idempotency-key", "mia-arrives")
+    signing_in = Server.attendance.sign_in(seen_with(cast, []), cast.acorns)
+    _ = simulate(() => same_call.post_call(signing_in))
+    same_call.send(signing_in)
+    expect cast.ann.send(Server.child_report.get(cast.mia, today)).report.hours.size == 1
   })
 }
 

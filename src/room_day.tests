@@ -21,6 +21,7 @@ test "a caregiver signs children in and out, by the daycare's clock" {
     tab.double_click("Sign out Mia")
     expect hours_shown(tab) == ["Since 4:05 PM", "4:00 PM – 4:05 PM"]
       and tab.is_visible("1 here now")
+    expect not tab.is_visible("Sign in Mia")
 
     tab.click("Previous day")
     expect tab.is_visible("Yesterday, Sunday, February 28, 2027") and tab.is_visible("0 came")
