@@ -5,6 +5,7 @@ import ./cast { Cast, today }
 import ./child_report
 import ./children { Details }
 import ./main { play }
+import ./room_day
 
 with scenarios
 
@@ -64,7 +65,7 @@ test "a screen that was left open overnight can't sign anyone in to yesterday" {
   })
 }
 
-test "a child who has left the daycare can't be signed in" {
+test "a child who has left the daycare isn't listed, and can't be signed in" {
   play(() => {
     cast = Cast()
     was = cast.director.send(Server.children.get(cast.mia)).details
@@ -75,6 +76,8 @@ test "a child who has left the daycare can't be signed in" {
 
     expect cast.rosa.send(Server.attendance.sign_in(seen_with(cast, []), cast.acorns)) fails e
       and e.message == "Mia is no longer enrolled."
+    day = cast.rosa.send(Server.room_day.get(cast.acorns, today))
+    expect (day.roster + day.others).map(child => child.name) == ["Leo"]
   })
 }
 

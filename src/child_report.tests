@@ -1,6 +1,10 @@
+import calls { Edit }
 import test_tabs { css }
 import server/scenarios { anonymous, kill, start, wait }
-import ./cast { Cast, yesterday }
+import ../share/hours { visit, Visit }
+import ./attendance
+import ./cast { Cast, today, yesterday }
+import ./entries
 import ./main { play }
 import ./parents
 import ./room_day { open_hours }
@@ -46,6 +50,22 @@ test "each parent reads their own child's day, and is sent nothing of the rest" 
     expect bo.is_visible("Still here, so there may be more to come")
     bo.click("Previous day")
     expect bo.is_visible("Leo wasn't here on this day.")
+  })
+}
+
+test "a day of two visits is told in order, with a nap that ends when the child was picked up"
+    with test_tabs {
+  play(() => {
+    cast = ordinary_day()
+    cast.rosa.send(Server.entries.end_nap(today, cast.log()[3].entry.id))
+    was: List<Visit> = [visit(cast.acorns, "08:00", "12:15")]
+    change =
+      Edit.of(was, [visit(cast.acorns, "08:00", "09:00"), visit(cast.acorns, "12:00", "13:10")])
+    _ = cast.rosa.send(Server.attendance.correct(cast.mia, today, change))
+    expect cast.ann.open_tab("/reports/{cast.mia}").texts(css(".milestone, .when")) == [
+      "Came to Acorns at 8:00 AM", "Meal 8:30 AM", "Left Acorns at 9:00 AM",
+      "Came to Acorns at 12:00 PM", "Nap 12:30 PM – 1:10 PM (40m)", "Left Acorns at 1:10 PM",
+    ]
   })
 }
 

@@ -20,6 +20,13 @@ test "staff see what's in each of the day's reports, and who has read it"
     cast.set_hours(cast.mia, "09:00", "12:15")
     wait(5s)
     expect tab.is_visible("Changed since Ann read it")
+
+    // In descending order, reports that are waiting come first. One that has changed is among them.
+    tick(cast.bo, cast.leo)
+    wait(5s)
+    for _ in 0..2 { tab.click(css("th button", text: "At home")) }
+    expect tab.texts(css(".row-link")) == ["Mia", "Leo"]
+
     tab.click("Mia")
     expect tab.texts(css(".written")) == ["Painting", "Skipped lunch"]
       and not tab.is_visible("Tick as read")

@@ -87,3 +87,16 @@ test "an entry isn't deleted by someone who hasn't seen its exception" {
       and e.message == "That entry has been deleted."
   })
 }
+
+test "an exception isn't removed by someone who hasn't seen its latest words" {
+  play(() => {
+    cast = Cast()
+    cast.set_hours(cast.mia, "08:00", "")
+    cast.add_exception(cast.record(:meal, "11:30", "Pasta"), cast.mia, "Skipped lunch")
+    seen = copy cast.log()[0].entry.exceptions[0]
+    change = Edit.of(seen.wording, Wording { text: "Felt sick", until: none })
+    _ = cast.rosa.send(Server.exceptions.update(today, seen.entry_id, cast.mia, change))
+    expect cast.director.send(Server.exceptions.remove(Seen.of(seen))) fails e
+      and e.code == "changed_elsewhere"
+  })
+}
