@@ -8,7 +8,7 @@
 
 ## Rules that always hold
 Who may do what:
-- A **parent** reads their own children's reports, and ticks them as read. They change nothing else but their password.
+- A **parent** reads their own children's reports, and ticks them as read. They change nothing else but their own name and password.
 - A **caregiver** signs children in and out, corrects hours, writes entries and exceptions, and reads every report.
 - A **director** does all that a caregiver does. Only a director sets up the daycare and its rooms, enrolls children, says who their parents are, and manages accounts.
 - Someone who isn't signed in sees nothing. Nobody gets an account without an invitation.
@@ -26,3 +26,18 @@ Records:
 7. Nothing is recorded for a time that hasn't come yet.
 
 ## Other rules
+- Dates and times are the daycare's own, to the minute, and a day ends at its midnight. The clock is in UTC until a director chooses a time zone. Choosing another doesn't move the times that are recorded.
+- A child can have several visits in a day, to any rooms. Moving to a room signs them out of the last one.
+- A child can't be signed out in the minute that they arrived, since that's usually a double tap. A move in that minute replaces the visit.
+- Any caregiver can correct any day, however old. An entry or an exception is signed by whoever last changed it.
+- A nap is in a report if the child was there as it began. Its end is cut to the time that they left. An exception has its own end, or none.
+- An exception can only be added for a child who was there, and a child has at most one to an entry. Deleting an entry deletes its exceptions.
+- A caregiver can put one message for home on a child's report.
+- A day on which a child wasn't signed in has no report, so it can't be ticked or given a message.
+- Parents can read and tick a report while the day is still going on. Any later change to it, even a sign-out, marks it as changed, and its new lines are pointed out.
+- Each parent has their own tick, and can take it back. Staff see everyone's, and parents see only their own.
+- A parent's first screen lists the last 14 days. Older reports are reached by date.
+- Staff are reminded of the ten latest missed sign-outs at a time.
+- A parent who is added to a child can read all of that child's reports, and one who is removed can read none. Staff can be parents too.
+- A child who has left can't be signed in, but their days can still be corrected and read. Children are never deleted.
+- Everyone who is signed in can see the names of the daycare and its rooms. Two rooms can't share a name, and a room can only be removed if it has no children, visits or entries.
