@@ -44,13 +44,4 @@ pub proof fn never_in_two_places(hours: Hours, earlier: Int, later: Int, at: Clo
   require 0 <= earlier < later < hours.size
   claim not (hours[earlier].covers(hours[earlier].room_id, at)
     and hours[later].covers(hours[later].room_id, at))
-
-  ends_before_every_later_visit(hours, earlier, later)
-}
-
-proof fn ends_before_every_later_visit(hours: Hours, earlier: Int, later: Int) {
-  require 0 <= earlier < later < hours.size
-  claim hours[earlier].ends_before(hours[later])
-
-  if earlier + 1 < later { ends_before_every_later_visit(hours, earlier, later - 1) }
 }
