@@ -12,10 +12,13 @@ import ./daycare
 import ./entries { NewEntry }
 import ./exceptions { Wording }
 import ./main { play }
+import ./messages
 import ./parents
 import ./people { invited }
+import ./report { Message }
 import ./room_day
 import ./rooms
+import ./state { Name }
 import ./ticks { tick }
 
 with scenarios
@@ -118,6 +121,7 @@ fn finish_leos_day(cast: Cast, lunch: Str, left: Str, text: Str) -> scenarios.Re
 
 // Has the outsiders make the calls whose arguments the tests above can't make up.
 fn pry(cast: Cast) {
+  _ = cast.ann.send(Server.account.rename(Edit.of(Name("Ann"), Name("Annie"))))
   tick(cast.ann, cast.mia)
   expect tick(cast.ann, cast.leo) fails e and e.kind is :not_found
   day = cast.rosa.send(Server.room_day.get(cast.acorns, today))
@@ -136,6 +140,9 @@ fn pry(cast: Cast) {
       ),
       outsider.post_call(Server.room_day.get(cast.acorns, today)),
       outsider.post_call(Server.entries.end_nap(today, day.log[3].entry.id)),
+      outsider.post_call(
+        Server.messages.save(cast.leo, today, Edit.of(Message(""), Message("Hi")))
+      ),
       outsider.post_call(Server.entries.delete(Seen.of(painting))),
       outsider.post_call(
         Server.exceptions.update(
