@@ -31,7 +31,8 @@ pub fn WallClock.has_reached(self, date: time.Date, at: ClockTime) -> Bool {
 pub fn WallClock.has_reached_all(self, date: time.Date, visits: [Visit]) -> Bool {
   // The rules and the code both call this, so only this claim would notice a mistake in it.
   claim result == every visit in visits {
-    @has_reached(date, visit.arrived) and not (visit.left is some(left) and not @has_reached(date, left))
+    @has_reached(date, visit.arrived)
+      and not (visit.left is some(left) and not @has_reached(date, left))
   }
 
   visits.all(

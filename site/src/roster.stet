@@ -32,7 +32,9 @@ pub view Roster(day: RoomDay, all_rooms: [Room]) {
       }
     </ul>
     if @came > 0 and not day.log.is_empty() {
-      <small class="muted">"Each dot is an entry in that child's report. A ring is an exception."</small>
+      <small class="muted">
+        "Each dot is an entry in that child's report. A ring is an exception."
+      </small>
     }
     if not day.others.is_empty() {
       <details>

@@ -76,7 +76,13 @@ view RoomRow(room: Room) {
       <button class="ghost" aria-label="Rename {room.name}" on.click={@is_renaming = true}>
         "Rename"
       </button>
-      <button class="ghost" aria-label="Remove {room.name}" on.click={await Server.rooms.remove(room.id)}>"Remove"</button>
+      <button
+        class="ghost"
+        aria-label="Remove {room.name}"
+        on.click={await Server.rooms.remove(room.id)}
+      >
+        "Remove"
+      </button>
     }
   </li>
 }
