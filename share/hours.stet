@@ -45,3 +45,10 @@ pub proof fn never_in_two_places(hours: Hours, earlier: Int, later: Int, at: Clo
   claim not (hours[earlier].covers(hours[earlier].room_id, at)
     and hours[later].covers(hours[later].room_id, at))
 }
+
+// This doesn't ask `is_backwards`, or a mistake there would change the rule along with the code.
+pub proof fn never_leaves_before_arriving(hours: Hours) {
+  claim every visit in hours {
+    if visit.left is some(left) { visit.arrived <= left }
+  }
+}

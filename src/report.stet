@@ -61,6 +61,9 @@ pub fn line_for(day: ChildDay, entry: Entry) -> Line? {
     }
   }
 
+  // Nor that a nap took no time, or ended before it began.
+  claim if result is some(line) and line.note.until is some(until) { line.time < until }
+
   visit = try day.hours.first_where(visit => visit.covers(entry.room_id, entry.time))
   exception = day.exceptions.get(entry.id)
   var note = exception else entry.note
@@ -79,20 +82,37 @@ fn end_of_nap(entry: Entry, written: ClockTime?, visit: Visit) -> ClockTime? {
 // These are written from the spec, and on purpose share no code with the functions above.
 
 spec fn was_there_for(day: ChildDay, entry: Entry) -> Bool {
-  any visit in day.hours {
-    visit.room_id == entry.room_id
-      and visit.arrived <= entry.time
-      and not (visit.left is some(left) and left <= entry.time)
-  }
+  any visit in day.hours { is_during(entry, visit) }
 }
 
-spec fn tells_of(line: Line, day: ChildDay, entry: Entry) -> Bool {
-  has_right_words = match day.exceptions.get(entry.id) {
-    some(exception) => line.is_exception and line.note.text == exception.text
-    none => not line.is_exception and line.note.text == entry.note.text
-  }
+spec fn is_during(entry: Entry, visit: Visit) -> Bool {
+  visit.room_id == entry.room_id
+    and visit.arrived <= entry.time
+    and not (visit.left is some(left) and left <= entry.time)
+}
 
-  has_right_words and line.kind == entry.kind and line.time == entry.time
+// This settles every field of the line.
+spec fn tells_of(line: Line, day: ChildDay, entry: Entry) -> Bool {
+  source = day.exceptions.get(entry.id) else entry.note
+  line.kind == entry.kind
+    and line.time == entry.time
+    and line.is_exception == day.exceptions.has(entry.id)
+    and line.note.text == source.text
+    and line.note.author_id == source.author_id
+    and has_right_end(line, day, entry, source)
+}
+
+// A nap ends when the caregiver said, or when the child left if that's sooner. Nothing else has an
+// end.
+spec fn has_right_end(line: Line, day: ChildDay, entry: Entry, source: Note) -> Bool {
+  if entry.kind is :nap and source.until is some(woke) and entry.time < woke {
+    any visit in day.hours {
+      is_during(entry, visit)
+        and line.note.until == if visit.left is some(left) and left < woke { left } else { woke }
+    }
+  } else {
+    line.note.until is none
+  }
 }
 
 // Nothing that was written for the room reaches a child who was away or has an exception.
