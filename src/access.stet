@@ -5,6 +5,7 @@ import text_search
 import time { Date }
 import server/backend { Staff, Tx, User }
 import server/private_rows { Reader }
+import ./records
 import ./report { ChildDay, Entry, Report }
 import ./roles
 import ./state { Child, Room, State }
@@ -74,6 +75,17 @@ pub fn own_child_ids(db: State, user: User) -> List<Text> {
   db.children.all_with_key(it => it.parent, user.id).keys()
 }
 
+pub fn own_files(db: State, user: User) -> List<ChildFile> {
+  claim succeeds and every file in result { records.is_parent(db, user.id, file.id) }
+  claim succeeds and every id: Text {
+    if records.is_parent(db, user.id, id) {
+      any file in result { file.id == id }
+    }
+  }
+
+  own_child_ids(db, user).map(id => child_file(db, user, id))
+}
+
 // Every child's file, in order of name.
 pub fn all_files(db: State, staff: Staff) -> List<ChildFile> {
   var files = db.children.all().keys().map(id => staff_file(db, staff, id))
@@ -87,7 +99,22 @@ pub fn ChildFile.day(self, db: State, date: Date) -> ChildDay {
 }
 
 pub fn ChildFile.report(self, db: State, date: Date) -> Report {
-  report.assemble(@day(db, date), db.entries.all().under(date).values())
+  claim records.is_true_report(result, db, @id, date)
+  claim identical(
+    result,
+    report.assemble(records.saved_day(db, @id, date), db.entries.all().under(date).values()),
+  )
+
+  (day, entries) = (@day(db, date), db.entries.all().under(date).values())
+  prove every found in entries {
+    any key: (Date, Text) { key.0 == date and db.entries.row(key) == found }
+  }
+
+  prove every id: Text {
+    if db.entries.row((date, id)) is some(saved) { entries.has(saved) }
+  }
+
+  report.assemble(day, entries)
 }
 
 pub fn ChildFile.report_as_ticked(self, db: State, date: Date, parent_id: Str) -> Report? {

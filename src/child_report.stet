@@ -3,7 +3,9 @@ import time { Date }
 import server/backend { Now, User }
 import ./access
 import ./account
+import ./records
 import ./report { Line, Report }
+import ./roles
 import ./state { State }
 import ./ticks { ReadStatus }
 
@@ -19,6 +21,22 @@ pub data ReportPage {
 
 // With no date, this gives the daycare's today.
 export query get(user: User, db: State, now: Now, child_id: Text, date: Date?) -> ReportPage {
+  // Staff and the child's own parents get an answer, and nobody else does.
+  claim succeeds
+    == (records.is_parent(db, user.id, child_id)
+      or (roles.is_staff(user.role) and db.children.row(child_id) is not none))
+
+  // It's for the child and the date that were asked for, and follows what's saved now.
+  claim if succeeds { result.date == (date else db.clock_at(now).date) }
+  claim if succeeds {
+    records.is_true_report(result.report, db, child_id, result.date)
+  }
+
+  // The copy that a tick keeps may have lines that have since been corrected away. None is sent.
+  claim if succeeds {
+    every line in result.new_lines { result.report.lines.has(line) }
+  }
+
   file = access.child_file(db, user, child_id)
   today = db.clock_at(now).date
   day = date else today

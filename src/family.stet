@@ -3,7 +3,8 @@ import time { Date }
 import server/backend { Now, User }
 import ../share/hours { Hours }
 import ./access { ChildFile }
-import ./report { Line }
+import ./records
+import ./report { Line, Report }
 import ./state { State }
 import ./ticks { ReadStatus }
 
@@ -23,16 +24,27 @@ pub data Family { today: Date, children: List<OwnChild> }
 const recent_days = 14
 
 export query get(user: User, db: State, now: Now) -> Family {
+  // It lists the user's own children and no others, and sums up each day from its true report.
+  claim succeeds and every child in result.children { records.is_parent(db, user.id, child.id) }
+  claim succeeds and every id: Text {
+    if records.is_parent(db, user.id, id) {
+      any child in result.children { child.id == id }
+    }
+  }
+
+  claim succeeds and every child in result.children {
+    every day in child.days { is_true_summary(day, db, child.id) }
+  }
+
   today = db.clock_at(now).date
   dates = (today.plus_days(1 - recent_days) else today).through(today).reversed()
-  children = access.own_child_ids(db, user).map(id => {
-    own_child(db, access.child_file(db, user, id), dates, user.id)
-  })
-
+  children = access.own_files(db, user).map(file => own_child(db, file, dates, user.id))
   Family { today, children }
 }
 
 fn own_child(db: State, file: ChildFile, dates: [Date], parent_id: Str) -> OwnChild {
+  claim result.id == file.id and every day in result.days { is_true_summary(day, db, file.id) }
+
   days = dates.map(date => summarize(db, file, date, parent_id))
   OwnChild {
     id: file.id,
@@ -43,6 +55,8 @@ fn own_child(db: State, file: ChildFile, dates: [Date], parent_id: Str) -> OwnCh
 }
 
 pub fn summarize(db: State, file: ChildFile, date: Date, parent_id: Str) -> DaySummary {
+  claim result.date == date and is_true_summary(result, db, file.id)
+
   current = file.report(db, date)
   DaySummary {
     date,
@@ -50,5 +64,14 @@ pub fn summarize(db: State, file: ChildFile, date: Date, parent_id: Str) -> DayS
     line_count: current.lines.size,
     latest: current.lines.last(),
     status: ticks.status(db, file, date, parent_id),
+  }
+}
+
+spec fn is_true_summary(summary: DaySummary, db: State, child_id: Text) -> Bool {
+  any whole: Report {
+    records.is_true_report(whole, db, child_id, summary.date)
+      and summary.hours == whole.hours
+      and summary.line_count == whole.lines.size
+      and summary.latest == whole.lines.last()
   }
 }

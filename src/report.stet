@@ -81,7 +81,7 @@ fn end_of_nap(entry: Entry, written: ClockTime?, visit: Visit) -> ClockTime? {
 // ## What the claims mean
 // These are written from the spec, and on purpose share no code with the functions above.
 
-spec fn was_there_for(day: ChildDay, entry: Entry) -> Bool {
+pub spec fn was_there_for(day: ChildDay, entry: Entry) -> Bool {
   any visit in day.hours { is_during(entry, visit) }
 }
 
@@ -92,7 +92,7 @@ spec fn is_during(entry: Entry, visit: Visit) -> Bool {
 }
 
 // This settles every field of the line.
-spec fn tells_of(line: Line, day: ChildDay, entry: Entry) -> Bool {
+pub spec fn tells_of(line: Line, day: ChildDay, entry: Entry) -> Bool {
   source = day.exceptions.get(entry.id) else entry.note
   line.kind == entry.kind
     and line.time == entry.time

@@ -25,6 +25,10 @@ pub data ChildIndexes { parent: store.Index<Text> }
 
 pub ChildIndexes is store.Indexes<Text, Child> {
   fn add_keys(edit self, _id: Text, child: Child) {
+    claim every id: Text {
+      @parent.has(id) == ((old @parent).has(id) or child.parent_ids.has(id))
+    }
+
     for parent_id in child.parent_ids { @parent.add(parent_id) }
   }
 }
