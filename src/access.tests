@@ -119,6 +119,21 @@ fn finish_leos_day(cast: Cast, lunch: Str, left: Str, text: Str) -> scenarios.Re
   cast.rosa.post_call(Server.exceptions.add(today, lunch, cast.leo, Wording { text, until: none }))
 }
 
+test "a parent can't tell whether anyone else has ticked a report, even their own child's" {
+  set_time_limit(10m)
+  two_worlds.run(play, worlds => {
+    (cast, (cy, cy_id)) = (ordinary_day(), invited("Cy"))
+    cast.director.send(Server.parents.link(cast.mia, cy_id))
+    shown = Seen.of(cy.send(Server.child_report.get(cast.mia, today)).report)
+    _ = worlds.secretly(owner: cy, outsiders: [cast.ann, anonymous()], () => {
+      tick(cast.bo, cast.leo)
+      cy.post_call(Server.ticks.mark_read(cast.mia, today, shown))
+    })
+
+    pry(cast)
+  })
+}
+
 // Has the outsiders make the calls whose arguments the tests above can't make up.
 fn pry(cast: Cast) {
   _ = cast.ann.send(Server.account.rename(Edit.of(Name("Ann"), Name("Annie"))))

@@ -36,13 +36,23 @@ export query get(user: User, db: State, now: Now) -> Family {
     every day in child.days { is_true_summary(day, db, child.id) }
   }
 
+  // The proof in privacy.stet compares the screen a child at a time.
+  spec files = access.own_files(db, user)
+  claim succeeds and result.children.size == files.size and every i in 0..files.size {
+    identical(result.children[i], own_child(db, files[i], recent_dates(result.today), user.id))
+  }
+
   today = db.clock_at(now).date
-  dates = (today.plus_days(1 - recent_days) else today).through(today).reversed()
+  dates = recent_dates(today)
   children = access.own_files(db, user).map(file => own_child(db, file, dates, user.id))
   Family { today, children }
 }
 
-fn own_child(db: State, file: ChildFile, dates: [Date], parent_id: Str) -> OwnChild {
+pub fn recent_dates(today: Date) -> List<Date> {
+  (today.plus_days(1 - recent_days) else today).through(today).reversed()
+}
+
+pub fn own_child(db: State, file: ChildFile, dates: [Date], parent_id: Str) -> OwnChild {
   claim result.id == file.id and every day in result.days { is_true_summary(day, db, file.id) }
 
   days = dates.map(date => summarize(db, file, date, parent_id))
@@ -68,6 +78,8 @@ pub fn summarize(db: State, file: ChildFile, date: Date, parent_id: Str) -> DayS
 }
 
 spec fn is_true_summary(summary: DaySummary, db: State, child_id: Text) -> Bool {
+  opaque
+
   any whole: Report {
     records.is_true_report(whole, db, child_id, summary.date)
       and summary.hours == whole.hours
