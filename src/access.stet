@@ -20,7 +20,9 @@ pub fn room(db: State, id: Str) -> Room {
 
 // Only staff get entries as they were written. Parents get what `report.assemble` makes of them.
 pub fn entry(db: State, _: Staff, date: Date, id: Str) -> Entry {
-  db.entries.get((date, id)) else fail calls.not_found("That entry has been deleted.")
+  found = db.entries.get((date, id)) else fail calls.not_found("That entry has been deleted.")
+  if found.id != id { panic("an entry is saved under its own id") }
+  found
 }
 
 // Earliest first.

@@ -5,6 +5,7 @@ import server/backend { Staff, Tx }
 import ../share/hours { ClockTime, Hours, Visit }
 import ./access { ChildFile }
 import ./clock { WallClock }
+import ./records { saved_day }
 import ./state { State }
 
 // A child's hours on one day, as a caregiver is shown them.
@@ -22,6 +23,8 @@ export mutation sign_in(
   seen: Seen<Attendance>,
   room_id: Text,
 ) {
+  claim records.only_hours_differ(old db, db, seen.value.child_id, seen.value.date)
+
   now = db.clock_at(tx.now)
   file = access.staff_file(db, staff, seen.value.child_id)
   var visits = current_visits(db, file, now, seen)
@@ -39,6 +42,8 @@ export mutation sign_in(
 }
 
 export mutation sign_out(staff: Staff, edit db: State, edit tx: Tx, seen: Seen<Attendance>) {
+  claim records.only_hours_differ(old db, db, seen.value.child_id, seen.value.date)
+
   now = db.clock_at(tx.now)
   file = access.staff_file(db, staff, seen.value.child_id)
   var visits = current_visits(db, file, now, seen)
@@ -63,6 +68,14 @@ export mutation correct(
   date: Date,
   change: Edit<List<Visit>>,
 ) -> List<Visit> {
+  claim records.only_hours_differ(old db, db, child_id, date)
+  claim if succeeds {
+    is_permutation(
+      saved_day(db, child_id, date).hours,
+      change.over(saved_day(old db, child_id, date).hours),
+    )
+  }
+
   file = access.staff_file(db, staff, child_id)
   var visits = change.over(file.day(db, date).hours)
   visits.sort_by(visit => visit.arrived)
@@ -98,6 +111,12 @@ fn save_hours(
   take visits: List<Visit>,
   now: WallClock,
 ) {
+  claim records.only_hours_differ(old db, db, file.id, date)
+  claim if succeeds {
+    identical(saved_day(db, file.id, date).hours, old visits)
+      and now.has_reached_all(date, old visits)
+  }
+
   for visit in visits { _ = access.room(db, visit.room_id) }
   if visits.any(visit => visit.is_backwards()) {
     fail calls.invalid("{file.child.name} can't leave before arriving.")

@@ -5,6 +5,7 @@ import server/backend { Staff, Tx }
 import ../share/hours { ClockTime }
 import ./access { ChildFile }
 import ./exceptions { Exception }
+import ./records
 import ./report { Entry, Kind, Note, NoteText }
 import ./state { State }
 
@@ -37,6 +38,8 @@ export mutation add(
   date: Date,
   entry: NewEntry,
 ) -> Text {
+  claim if succeeds { records.only_entry_differs(old db, db, date, result) }
+
   _ = access.room(db, room_id)
   at = entry.time else db.clock_at(tx.now).time_on(date)
   id = tx.new_id()
@@ -58,6 +61,13 @@ export mutation update(
   id: Text,
   change: Edit<Details>,
 ) -> Details {
+  claim records.only_entry_differs(old db, db, date, id)
+  claim if succeeds {
+    (old db).entries.row((date, id)) is some(was)
+      and db.entries.row((date, id)) is some(saved)
+      and is_edited_to(change.over(Details(was)), tx.user_id, was, saved)
+  }
+
   entry = access.entry(db, staff, date, id)
   details = change.over(Details(entry))
 
@@ -67,6 +77,18 @@ export mutation update(
 }
 
 export mutation end_nap(staff: Staff, edit db: State, edit tx: Tx, date: Date, id: Text) {
+  claim records.only_entry_differs(old db, db, date, id)
+  claim if succeeds {
+    (old db).entries.row((date, id)) is some(was)
+      and db.entries.row((date, id)) is some(saved)
+      and is_edited_to(
+        Details { ..Details(was), until: db.clock_at(tx.now).time },
+        tx.user_id,
+        was,
+        saved,
+      )
+  }
+
   entry = access.entry(db, staff, date, id)
   if entry.kind is not :nap or entry.note.until is not none {
     fail calls.invalid("That isn't a nap that's still going on.")
@@ -77,6 +99,11 @@ export mutation end_nap(staff: Staff, edit db: State, edit tx: Tx, date: Date, i
 }
 
 export mutation delete(staff: Staff, edit db: State, seen: Seen<RoomEntry>) {
+  spec key = (seen.value.date, seen.value.id)
+  claim if succeeds { db.entries.row(key) is none }
+  claim db.entries.differs_only_at((old db).entries, key)
+  claim records.only_exceptions_are_gone(State { ..old db, entries: db.entries }, db, key.0, key.1)
+
   RoomEntry { id, date, .. } = seen.value
   files = access.all_files(db, staff)
   seen.check_unchanged(RoomEntry(db, files, date, access.entry(db, staff, date, id)))
@@ -91,4 +118,12 @@ fn save(edit db: State, tx: Tx, date: Date, id: Str, room_id: Str, details: Deta
   entry = Entry { id, room_id, kind: details.kind, time: details.time, note }
   db.entries.put((date, id), entry)
   Details(entry)
+}
+
+// An entry that's changed is signed by whoever changed it. Only a nap keeps the end that was typed.
+spec fn is_edited_to(typed: Details, author_id: Text, was: Entry, saved: Entry) -> Bool {
+  if typed == Details(was) { return saved == was }
+  until = if typed.kind is :nap { typed.until } else { none }
+  note = Note { text: typed.text, until, author_id }
+  saved == Entry { ..was, kind: typed.kind, time: typed.time, note }
 }

@@ -2,9 +2,9 @@
 import calls { Edit, Seen }
 import time { Date }
 import server/backend { Staff, Tx }
-import server/private_rows { Private }
 import ../share/hours { ClockTime }
 import ./access { ChildFile }
+import ./records { saved_day }
 import ./report { ChildDay, Entry, Note, NoteText }
 import ./state { State }
 
@@ -37,6 +37,12 @@ export mutation add(
   child_id: Text,
   wording: Wording,
 ) {
+  claim records.only_exception_differs(old db, db, child_id, date, entry_id)
+  claim if succeeds {
+    not saved_day(old db, child_id, date).exceptions.has(entry_id)
+      and is_saved(wording, tx.user_id, db, child_id, date, entry_id)
+  }
+
   (entry, file) = (access.entry(db, staff, date, entry_id), access.staff_file(db, staff, child_id))
   if report.line_for(file.day(db, date), entry) is none {
     fail calls.invalid("{file.child.name} wasn't signed in to this room at that time.")
@@ -58,6 +64,16 @@ export mutation update(
   child_id: Text,
   change: Edit<Wording>,
 ) -> Wording {
+  claim records.only_exception_differs(old db, db, child_id, date, entry_id)
+  claim if succeeds {
+    saved_day(old db, child_id, date).exceptions.get(entry_id) is some(Note { text, until, .. })
+      and if change.over(Wording { text, until }) == Wording { text, until } {
+        identical(db, old db)
+      } else {
+        is_saved(change.over(Wording { text, until }), tx.user_id, db, child_id, date, entry_id)
+      }
+  }
+
   (entry, file) = (access.entry(db, staff, date, entry_id), access.staff_file(db, staff, child_id))
   current =
     find(db, file, date, entry_id) else fail calls.not_found("That exception has been removed.")
@@ -67,6 +83,12 @@ export mutation update(
 }
 
 export mutation remove(staff: Staff, edit db: State, seen: Seen<Exception>) {
+  spec asked = seen.value
+  claim records.only_exception_differs(old db, db, asked.child_id, asked.date, asked.entry_id)
+  claim if succeeds {
+    not saved_day(db, asked.child_id, asked.date).exceptions.has(asked.entry_id)
+  }
+
   Exception { child_id, date, entry_id, .. } = seen.value
   file = access.staff_file(db, staff, child_id)
   current = find(db, file, date, entry_id) else return
@@ -76,27 +98,20 @@ export mutation remove(staff: Staff, edit db: State, seen: Seen<Exception>) {
 
 // Removes every child's exception to an entry.
 pub fn forget_all(edit db: State, files: [ChildFile], date: Date, entry_id: Str) {
+  claim records.only_exceptions_are_gone(old db, db, date, entry_id)
+
   for file in files {
-    // The proofs of `State.rules` need to know that this changes nobody's hours.
-    invariant every key: (Text, Date) {
-      has_same_hours(key.0, (old db).child_days.row(key), db.child_days.row(key))
-    }
+    invariant records.only_exceptions_are_gone(old db, db, date, entry_id)
 
     forget(edit db, file, date, entry_id)
   }
 }
 
-spec fn has_same_hours(
-  child_id: Text,
-  before: Private<ChildDay>?,
-  after: Private<ChildDay>?,
-) -> Bool {
-  reader = private_rows.read_as(child_id)
-  identical(before, after)
-    or (after?.owner == child_id and after?.read(reader)?.hours == before?.read(reader)?.hours)
-}
-
 fn forget(edit db: State, file: ChildFile, date: Date, entry_id: Str) {
+  claim records.only_exceptions_are_gone(old db, db, date, entry_id)
+  claim records.only_exception_differs(old db, db, file.id, date, entry_id)
+  claim not saved_day(db, file.id, date).exceptions.has(entry_id)
+
   var day = file.day(db, date)
   if day.exceptions.swap_remove(entry_id) is not none { db.put_day(file.id, date, day) }
 }
@@ -115,4 +130,18 @@ fn save(
   day.exceptions[entry.id] = Note { text: wording.text, until, author_id: tx.user_id }
   db.put_day(file.id, date, day)
   Wording { ..wording, until }
+}
+
+// Only an exception to a nap keeps the end that was typed.
+spec fn is_saved(
+  typed: Wording,
+  author_id: Text,
+  db: State,
+  child_id: Text,
+  date: Date,
+  entry_id: Text,
+) -> Bool {
+  until = if db.entries.row((date, entry_id))?.kind == :nap { typed.until } else { none }
+  saved_day(db, child_id, date).exceptions.get(entry_id)
+    == Note { text: typed.text, until, author_id }
 }

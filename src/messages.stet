@@ -3,6 +3,7 @@ import calls { Edit }
 import time { Date }
 import server/backend { Staff }
 import ./access
+import ./records { saved_day }
 import ./report { Message }
 import ./state { State }
 
@@ -14,6 +15,11 @@ export mutation save(
   date: Date,
   change: Edit<Message>,
 ) -> Message {
+  claim records.only_message_differs(old db, db, child_id, date)
+  claim if succeeds {
+    saved_day(db, child_id, date).message == change.over(saved_day(old db, child_id, date).message)
+  }
+
   file = access.staff_file(db, staff, child_id)
   var day = file.day(db, date)
   if day.hours.is_empty() {

@@ -1,7 +1,7 @@
 // What claims mean by the saved records. These read the tables directly, and on purpose don't ask
 // access.stet, or a wrong key there would change the claims along with the code.
 import time { Date }
-import server/private_rows
+import server/private_rows { Private }
 import ./report { ChildDay, Report, tells_of, was_there_for }
 import ./state { State }
 
@@ -42,4 +42,78 @@ pub spec fn is_true_report(shown: Report, db: State, child_id: Text, date: Date)
     and has_nothing_missing
     and has_no_repeats
     and is_in_order
+}
+
+// ## What a change leaves alone
+// Each of these says that nothing in the store is different, apart from the one thing that it
+// names.
+
+pub spec fn only_hours_differ(before: State, after: State, child_id: Text, date: Date) -> Bool {
+  (was, day) = (saved_day(before, child_id, date), saved_day(after, child_id, date))
+  only_day_differs(before, after, child_id, date)
+    and identical(day, ChildDay { ..was, hours: day.hours })
+}
+
+pub spec fn only_message_differs(before: State, after: State, child_id: Text, date: Date) -> Bool {
+  (was, day) = (saved_day(before, child_id, date), saved_day(after, child_id, date))
+  only_day_differs(before, after, child_id, date)
+    and identical(day, ChildDay { ..was, message: day.message })
+}
+
+pub spec fn only_exception_differs(
+  before: State,
+  after: State,
+  child_id: Text,
+  date: Date,
+  entry_id: Text,
+) -> Bool {
+  (was, day) = (saved_day(before, child_id, date), saved_day(after, child_id, date))
+  only_day_differs(before, after, child_id, date) and agree_but_for_exception(was, day, entry_id)
+}
+
+pub spec fn only_entry_differs(before: State, after: State, date: Date, id: Text) -> Bool {
+  identical(after, State { ..before, entries: after.entries })
+    and after.entries.differs_only_at(before.entries, (date, id))
+}
+
+// They may be any children's, but are all to this one entry.
+pub spec fn only_exceptions_are_gone(
+  before: State,
+  after: State,
+  date: Date,
+  entry_id: Text,
+) -> Bool {
+  identical(after, State { ..before, child_days: after.child_days }) and every key: (Text, Date) {
+    (was, row) = (before.child_days.row(key), after.child_days.row(key))
+    identical(was, row) or (key.1 == date and has_lost_exception(key.0, was, row, entry_id))
+  }
+}
+
+spec fn has_lost_exception(
+  child_id: Text,
+  before: Private<ChildDay>?,
+  after: Private<ChildDay>?,
+  entry_id: Text,
+) -> Bool {
+  reader = private_rows.read_as(child_id)
+  before?.read(reader) is some(was)
+    and after?.read(reader) is some(day)
+    and agree_but_for_exception(was, day, entry_id)
+    and not day.exceptions.has(entry_id)
+}
+
+pub spec fn only_tick_differs(before: State, after: State, key: (Text, Date, Text)) -> Bool {
+  identical(after, State { ..before, ticks: after.ticks })
+    and after.ticks.differs_only_at(before.ticks, key)
+}
+
+spec fn only_day_differs(before: State, after: State, child_id: Text, date: Date) -> Bool {
+  identical(after, State { ..before, child_days: after.child_days })
+    and after.child_days.differs_only_at(before.child_days, (child_id, date))
+}
+
+spec fn agree_but_for_exception(was: ChildDay, day: ChildDay, entry_id: Text) -> Bool {
+  identical(day, ChildDay { ..was, exceptions: day.exceptions }) and every id: Text {
+    id == entry_id or day.exceptions.get(id) == was.exceptions.get(id)
+  }
 }

@@ -5,6 +5,7 @@ import time { Date }
 import server/backend { Tx, User }
 import server/private_rows { Private }
 import ./access { ChildFile }
+import ./records
 import ./report { Report }
 import ./state { State, Tick }
 
@@ -30,6 +31,8 @@ export mutation mark_read(
     db.ticks.get((child_id, date, tx.user_id)) == Private(child_id, Tick { report: seen.value })
   }
 
+  claim records.only_tick_differs(old db, db, (child_id, date, tx.user_id))
+
   file = access.own_child_file(db, user, tx, child_id)
   current = file.report(db, date)
   seen.check_unchanged(current, "This report has just changed. Please look it over again.")
@@ -38,6 +41,9 @@ export mutation mark_read(
 }
 
 export mutation mark_unread(user: User, edit db: State, edit tx: Tx, child_id: Text, date: Date) {
+  claim records.only_tick_differs(old db, db, (child_id, date, tx.user_id))
+  claim if succeeds { db.ticks.row((child_id, date, tx.user_id)) is none }
+
   _ = access.own_child_file(db, user, tx, child_id)
   db.ticks.remove((child_id, date, tx.user_id))
 }
