@@ -16,7 +16,11 @@ pub spec fn saved_day(db: State, child_id: Text, date: Date) -> ChildDay {
 // Rules 1 and 2: `shown` has one line for each of that date's entries that this child was there
 // for, with any exception in its place, and no other line.
 pub spec fn is_true_report(shown: Report, db: State, child_id: Text, date: Date) -> Bool {
-  day = saved_day(db, child_id, date)
+  is_report_of(shown, saved_day(db, child_id, date), db, date)
+}
+
+// This takes only the entries from `db`.
+pub spec fn is_report_of(shown: Report, day: ChildDay, db: State, date: Date) -> Bool {
   has_nothing_extra = every line in shown.lines {
     any key: (Date, Text) {
       key.0 == date
