@@ -26,6 +26,7 @@ pub data Cast {
   rosa: TestClient,
   ann: TestClient,
   bo: TestClient,
+  rosa_id: Text,
   ann_id: Text,
   acorns: Text,
   oaks: Text,
@@ -41,11 +42,11 @@ pub fn Cast.new() -> Cast {
   oaks = director.send(Server.rooms.add("Oaks"))
   mia = director.send(Server.children.enroll("Mia", acorns))
   leo = director.send(Server.children.enroll("Leo", acorns))
-  ((rosa, _), (ann, ann_id), (bo, bo_id)) =
+  ((rosa, rosa_id), (ann, ann_id), (bo, bo_id)) =
     (invited("Rosa", :caregiver), invited("Ann"), invited("Bo"))
   director.send(Server.parents.link(mia, ann_id))
   director.send(Server.parents.link(leo, bo_id))
-  Cast { director, rosa, ann, bo, ann_id, acorns, oaks, mia, leo }
+  Cast { director, rosa, ann, bo, rosa_id, ann_id, acorns, oaks, mia, leo }
 }
 
 // Has Rosa write an entry for Acorns, and returns its id.
