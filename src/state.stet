@@ -143,8 +143,22 @@ pub State is saved_state.Stored {
         and now.has_reached(key.0, entry.note.until else entry.time)
     })
 
-    kept_past =
-      tx.keeps_rule("nothing is recorded ahead of time", are_hours_past and are_entries_past)
+    // An end that's already saved isn't tested again, since another time zone may have been chosen.
+    are_exceptions_past = child_days.all_changes(before.child_days, (key, old_day, new_day) => {
+      reader = private_rows.read_as(key.0)
+      day = new_day?.read(reader) else return true
+      was = old_day?.read(reader) else ChildDay {}
+      now = before.clock_at(tx.now)
+      day.exceptions.all((entry_id, note) => {
+        until = note.until else return true
+        was.exceptions.get(entry_id)?.until == until or now.has_reached(key.1, until)
+      })
+    })
+
+    kept_past = tx.keeps_rule(
+      "nothing is recorded ahead of time",
+      are_hours_past and are_entries_past and are_exceptions_past,
+    )
     proved require kept_past
   }
 }

@@ -14,7 +14,10 @@ fn sample_state() -> State {
 
 // Returns whether the rules let Ann make this edit at noon, if she has this role.
 fn is_allowed(role: Role, make_edit: fn(edit State)) -> Bool {
-  before = sample_state()
+  is_allowed_in(sample_state(), role, make_edit)
+}
+
+fn is_allowed_in(before: State, role: Role, make_edit: fn(edit State)) -> Bool {
   var after = copy before, tx = saved_state.fake_tx("ann", today.at(at("12:00")), role.rank())
   make_edit(edit after)
   saved_state.run_rules(before, after, edit tx)
@@ -82,5 +85,28 @@ test "nothing is recorded ahead of time" {
   expect not is_allowed(
     :director,
     db => db.put_day("mia", today.with_day(2), day_from("09:00", "")),
+  )
+}
+
+fn day_waking_at(until: Str) -> ChildDay {
+  var day = day_from("09:00", "")
+  day.exceptions["1"] = Note { text: "Woke early", until: at(until), author_id: "ann" }
+  day
+}
+
+test "an exception doesn't end ahead of time" {
+  expect is_allowed(:caregiver, db => db.put_day("mia", today, day_waking_at("12:00")))
+  expect not is_allowed(:caregiver, db => db.put_day("mia", today, day_waking_at("12:01")))
+}
+
+test "an exception that another time zone has put ahead of the clock doesn't block its day" {
+  var before = sample_state()
+  before.put_day("mia", today, day_waking_at("14:00"))
+  with_message = ChildDay { ..day_waking_at("14:00"), message: "Bring socks" }
+  expect is_allowed_in(before, :caregiver, db => db.put_day("mia", today, with_message))
+  expect not is_allowed_in(
+    before,
+    :caregiver,
+    db => db.put_day("mia", today, day_waking_at("13:00")),
   )
 }
