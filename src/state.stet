@@ -107,13 +107,42 @@ pub State is saved_state.Stored {
       tx.keeps_rule("only a director sets up the daycare", is_director or is_setup_unchanged)
     proved require kept_setup
 
-    are_records_unchanged = entries.all_changes(before.entries, (_, _, _) => false)
-      and child_days.all_changes(before.child_days, (_, _, _) => false)
+    are_entries_unchanged = entries.all_changes(before.entries, (_, _, _) => false)
+    are_records_unchanged =
+      are_entries_unchanged and child_days.all_changes(before.child_days, (_, _, _) => false)
     kept_records = tx.keeps_rule(
       "only staff write the day's records",
       roles.is_staff(tx.role) or are_records_unchanged,
     )
     proved require kept_records
+
+    kept_apart = tx.keeps_rule(
+      "setting up leaves the day's records alone",
+      is_setup_unchanged or are_records_unchanged,
+    )
+    proved require kept_apart
+
+    // A lost exception would tell a parent that their child ate the lunch that they skipped.
+    none_is_lost = child_days.all_changes(before.child_days, (key, old_day, new_day) => {
+      reader = private_rows.read_as(key.0)
+      was = old_day?.read(reader) else return true
+      day = new_day?.read(reader) else ChildDay {}
+      was.exceptions.all((entry_id, _) => {
+        day.exceptions.has(entry_id)
+          or not entries.has((key.1, entry_id))
+          or (are_entries_unchanged and only_removes(entry_id, was, day))
+      })
+    })
+
+    kept_exceptions =
+      tx.keeps_rule("an exception is removed only by itself or with its entry", none_is_lost)
+    proved require kept_exceptions
+
+    // Exceptions are found by that id, so an entry that was given another would lose them too.
+    has_own_id =
+      entries.all_changes(before.entries, (key, _, entry) => entry is none or entry?.id == key.1)
+    kept_ids = tx.keeps_rule("an entry is saved under its own id", has_own_id)
+    proved require kept_ids
 
     only_own_ticks = ticks.all_changes(before.ticks, (key, _, _) => {
       key.2 == tx.user_id and children.get(key.0) is some(child) and child.parent_ids.has(key.2)
@@ -161,4 +190,11 @@ pub State is saved_state.Stored {
     )
     proved require kept_past
   }
+}
+
+fn only_removes(entry_id: Str, was: ChildDay, day: ChildDay) -> Bool {
+  day.hours == was.hours
+    and day.message == was.message
+    and was.exceptions.all((id, _) => id == entry_id or day.exceptions.has(id))
+    and day.exceptions.all((id, note) => was.exceptions.get(id) == note)
 }

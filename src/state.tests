@@ -110,3 +110,66 @@ test "an exception that another time zone has put ahead of the clock doesn't blo
     db => db.put_day("mia", today, day_waking_at("13:00")),
   )
 }
+
+// Mia has exceptions to the entries "1" and "2".
+fn state_with_exceptions() -> (State, ChildDay) {
+  var db = sample_state(), day = day_from("09:00", "")
+  note = Note { text: "Skipped it", author_id: "ann" }
+  for id in ["1", "2"] {
+    db.entries.put((today, id), Entry {
+      id,
+      room_id: "acorns",
+      kind: :meal,
+      time: at("10:00"),
+      note,
+    })
+
+    day.exceptions[id] = note
+  }
+
+  db.put_day("mia", today, day)
+  (db, day)
+}
+
+test "an exception is removed only by itself or with its entry" {
+  (before, was) = state_with_exceptions()
+  var removed = was
+  note = removed.exceptions.swap_remove("1") else never
+  expect is_allowed_in(before, :caregiver, db => db.put_day("mia", today, removed))
+  expect is_allowed_in(before, :caregiver, db => {
+    db.entries.remove((today, "1"))
+    db.put_day("mia", today, removed)
+  })
+
+  expect not is_allowed_in(before, :caregiver, db => {
+    add_nap(edit db, "11:00", "12:00")
+    db.put_day("mia", today, removed)
+  })
+
+  var swapped = removed
+  swapped.exceptions["3"] = note
+  mistakes = [
+    ChildDay { ..was, exceptions: Map() },
+    ChildDay { ..removed, message: "Bring socks" },
+    ChildDay { ..removed, hours: [] },
+    swapped,
+  ]
+
+  for day in mistakes {
+    expect not is_allowed_in(before, :caregiver, db => db.put_day("mia", today, day))
+  }
+}
+
+test "an entry is saved under its own id" {
+  (before, _) = state_with_exceptions()
+  expect not is_allowed_in(before, :caregiver, db => {
+    _ = db.entries.update((today, "1"), entry => { entry.id = "3" })
+  })
+}
+
+test "setting up leaves the day's records alone" {
+  expect not is_allowed(:director, db => {
+    db.daycare.zone = "Asia/Tokyo"
+    db.put_day("mia", today, day_from("09:00", ""))
+  })
+}
