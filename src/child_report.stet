@@ -32,6 +32,15 @@ export query get(user: User, db: State, now: Now, child_id: Text, date: Date?) -
     records.is_true_report(result.report, db, child_id, result.date)
   }
 
+  claim if succeeds {
+    result.status
+      == if records.is_parent(db, user.id, child_id) {
+        some(ticks.status_of(result.report, db, child_id, result.date, user.id))
+      } else {
+        none
+      }
+  }
+
   // The copy that a tick keeps may have lines that have since been corrected away. None is sent.
   claim if succeeds {
     every line in result.new_lines { result.report.lines.has(line) }

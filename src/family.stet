@@ -33,7 +33,7 @@ export query get(user: User, db: State, now: Now) -> Family {
   }
 
   claim succeeds and every child in result.children {
-    every day in child.days { is_true_summary(day, db, child.id) }
+    every day in child.days { is_true_summary(day, db, child.id, user.id) }
   }
 
   // The proof in privacy.stet compares the screen a child at a time.
@@ -53,7 +53,8 @@ pub fn recent_dates(today: Date) -> List<Date> {
 }
 
 pub fn own_child(db: State, file: ChildFile, dates: [Date], parent_id: Str) -> OwnChild {
-  claim result.id == file.id and every day in result.days { is_true_summary(day, db, file.id) }
+  claim result.id == file.id
+    and every day in result.days { is_true_summary(day, db, file.id, parent_id) }
 
   days = dates.map(date => summarize(db, file, date, parent_id))
   OwnChild {
@@ -65,7 +66,7 @@ pub fn own_child(db: State, file: ChildFile, dates: [Date], parent_id: Str) -> O
 }
 
 pub fn summarize(db: State, file: ChildFile, date: Date, parent_id: Str) -> DaySummary {
-  claim result.date == date and is_true_summary(result, db, file.id)
+  claim result.date == date and is_true_summary(result, db, file.id, parent_id)
 
   current = file.report(db, date)
   DaySummary {
@@ -77,7 +78,7 @@ pub fn summarize(db: State, file: ChildFile, date: Date, parent_id: Str) -> DayS
   }
 }
 
-spec fn is_true_summary(summary: DaySummary, db: State, child_id: Text) -> Bool {
+spec fn is_true_summary(summary: DaySummary, db: State, child_id: Text, parent_id: Text) -> Bool {
   opaque
 
   any whole: Report {
@@ -85,5 +86,6 @@ spec fn is_true_summary(summary: DaySummary, db: State, child_id: Text) -> Bool 
       and summary.hours == whole.hours
       and summary.line_count == whole.lines.size
       and summary.latest == whole.lines.last()
+      and summary.status == ticks.status_of(whole, db, child_id, summary.date, parent_id)
   }
 }

@@ -13,6 +13,10 @@ pub spec fn saved_day(db: State, child_id: Text, date: Date) -> ChildDay {
   db.child_days.row((child_id, date))?.read(private_rows.read_as(child_id)) else ChildDay {}
 }
 
+pub spec fn saved_tick(db: State, child_id: Text, date: Date, parent_id: Text) -> Report? {
+  db.ticks.row((child_id, date, parent_id))?.read(private_rows.read_as(child_id))?.report
+}
+
 // Rules 1 and 2: `shown` has one line for each of that date's entries that this child was there
 // for, with any exception in its place, and no other line.
 pub spec fn is_true_report(shown: Report, db: State, child_id: Text, date: Date) -> Bool {

@@ -13,9 +13,25 @@ pub type ReadStatus = unread | read | changed
 
 pub fn status(db: State, file: ChildFile, date: Date, parent_id: Str) -> ReadStatus {
   claim (result == :read) == (file.report_as_ticked(db, date, parent_id) == file.report(db, date))
+  claim result == status_of(file.report(db, date), db, file.id, date, parent_id)
 
   ticked = file.report_as_ticked(db, date, parent_id) else return :unread
   if ticked == file.report(db, date) { :read } else { :changed }
+}
+
+// Rule 5: a report counts as read only while this parent's own saved tick is for just those words.
+pub spec fn status_of(
+  shown: Report,
+  db: State,
+  child_id: Text,
+  date: Date,
+  parent_id: Text,
+) -> ReadStatus {
+  match records.saved_tick(db, child_id, date, parent_id) {
+    none => :unread
+    some(ticked) if ticked == shown => :read
+    some(_) => :changed
+  }
 }
 
 export mutation mark_read(
