@@ -1,6 +1,7 @@
 # Notes
 
 ## Open questions
+- **Is the daycare ever open in the night that the clocks go back?** Saved times can't tell the two 01:30s apart. Here the daycare's clock waits at 01:59 through the repeated hour, so that nothing is recorded out of order. All of that hour then counts as one minute: a child who arrives during it gets all of its entries, and one who leaves during it gets none. Overnight care would need times that are saved with their offset.
 - **Does an exception show if the child wasn't there?** The spec says that it always replaces its entry. Here it only ever stands in its entry's place. If corrected hours take the entry out of a report, the exception goes too, and it comes back if they're corrected again.
 - **Is a child there in the minute that they leave?** Here the minute of arrival counts and the minute of leaving doesn't, so a child who changes rooms at 10:00 is in just one of them.
 - **What if nobody signs a child out?** Here they count as signed in until the end of that day, and never on the next. The report says so, and caregivers are reminded until one of them corrects it.
@@ -30,7 +31,7 @@ Records:
 - A child can have several visits in a day, to any rooms. Moving to a room signs them out of the last one.
 - A child can't be signed out in the minute that they arrived, since that's usually a double tap. A move in that minute replaces the visit.
 - Any caregiver can correct any day, however old. An entry or an exception is signed by whoever last changed it.
-- A nap is in a report if the child was there as it began. Its end is cut to the time that they left. An exception has its own end, or none.
+- A nap is in a report if the child was there as it began. Its end is cut to the time that they left. An exception has its own end, or none. A nap's length is worked out from those times, so it's an hour off if the clocks changed meanwhile.
 - An exception can only be added for a child who was there, and a child has at most one to an entry. Deleting an entry deletes its exceptions.
 - A caregiver can put one message for home on a child's report.
 - A day on which a child wasn't signed in has no report, so it can't be ticked or given a message.

@@ -34,9 +34,9 @@ pub data Cast {
   leo: Text,
 }
 
-pub fn Cast.new() -> Cast {
+pub fn Cast.new(zone: Str = "Asia/Bangkok") -> Cast {
   director = signed_in("admin")
-  settings = Settings { name: "Little Oaks", zone: "Asia/Bangkok" }
+  settings = Settings { name: "Little Oaks", zone }
   _ = director.send(Server.daycare.update(Edit.of(director.send(Server.daycare.get()), settings)))
   acorns = director.send(Server.rooms.add("Acorns"))
   oaks = director.send(Server.rooms.add("Oaks"))

@@ -9,7 +9,15 @@ pub data WallClock { date: time.Date, time: ClockTime }
 // The clock is in UTC until a director chooses a zone.
 pub fn in_zone(zone_name: Text?, now: Moment) -> WallClock {
   zone = tzdata.load(zone_name else "UTC") else panic("a zone is checked before it's saved")
-  local = zone.to_local(now)
+  var local = zone.to_local(now)
+
+  // When the clocks go back, this one waits for them to catch up. If it repeated that hour, a child
+  // could be refused their sign-out, or be given an entry from after they had left.
+  if zone.to_moment(local) is :ambiguous(first, _) and first < now {
+    change = zone.next_change(first) else panic("a time only repeats after a change")
+    local = zone.to_local(change - 1ms)
+  }
+
   WallClock { date: local.date, time: time.TimeOfDay { ..local.time, second: 0, ms: 0 } }
 }
 
