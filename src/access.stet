@@ -90,6 +90,14 @@ pub fn own_files(db: State, user: User) -> List<ChildFile> {
 
 // Every child's file, in order of name.
 pub fn all_files(db: State, staff: Staff) -> List<ChildFile> {
+  claim if succeeds {
+    every id: Text {
+      if db.children.row(id) is not none {
+        any file in result { file.id == id }
+      }
+    }
+  }
+
   var files = db.children.all().keys().map(id => staff_file(db, staff, id))
   files.sort_by(file => text_search.fold(file.child.name))
   files

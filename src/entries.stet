@@ -101,6 +101,14 @@ export mutation end_nap(staff: Staff, edit db: State, edit tx: Tx, date: Date, i
 export mutation delete(staff: Staff, edit db: State, seen: Seen<RoomEntry>) {
   spec key = (seen.value.date, seen.value.id)
   claim if succeeds { db.entries.row(key) is none }
+  claim if succeeds {
+    every child_id: Text {
+      if db.children.row(child_id) is not none {
+        not records.saved_day(db, child_id, key.0).exceptions.has(key.1)
+      }
+    }
+  }
+
   claim db.entries.differs_only_at((old db).entries, key)
   claim records.only_exceptions_are_gone(State { ..old db, entries: db.entries }, db, key.0, key.1)
 

@@ -99,8 +99,10 @@ export mutation remove(staff: Staff, edit db: State, seen: Seen<Exception>) {
 // Removes every child's exception to an entry.
 pub fn forget_all(edit db: State, files: [ChildFile], date: Date, entry_id: Str) {
   claim records.only_exceptions_are_gone(old db, db, date, entry_id)
+  claim every file in files { not saved_day(db, file.id, date).exceptions.has(entry_id) }
 
-  for file in files {
+  for i, file in files {
+    invariant every done in files[..i] { not saved_day(db, done.id, date).exceptions.has(entry_id) }
     invariant records.only_exceptions_are_gone(old db, db, date, entry_id)
 
     forget(edit db, file, date, entry_id)
