@@ -46,6 +46,11 @@ export mutation update(
   id: Text,
   change: Edit<Details>,
 ) -> Details {
+  // Renaming or moving a child, or their leaving, doesn't change who reads anyone's reports.
+  claim every key: Text {
+    db.children.row(key)?.parent_ids == (old db).children.row(key)?.parent_ids
+  }
+
   child = access.child_to_manage(db, tx.role, id)
   Details { name, room_id, is_enrolled } = change.over(Details(child))
   _ = access.room(db, room_id)

@@ -1,6 +1,10 @@
 import test_tabs { css }
 import server/scenarios
+import ../share/hours { visit, Visit }
 import ./account { signed_in }
+import ./attendance
+import ./cast { today }
+import ./child_report { ordinary_day }
 import ./main { play }
 import ./rooms
 
@@ -31,5 +35,20 @@ test "a child can't be put in a room that doesn't exist" {
   play(() => {
     expect signed_in("admin").send(Server.children.enroll("Mia", "attic")) fails e
       and e.message == "There's no such room."
+  })
+}
+
+test "the days of a child who has left can still be corrected, and read at home" {
+  play(() => {
+    cast = ordinary_day()
+    was = cast.director.send(Server.children.get(cast.mia)).details
+    leaving = Edit.of(was, Details { ..was, is_enrolled: false })
+    _ = cast.director.send(Server.children.update(cast.mia, leaving))
+
+    hours: List<Visit> = [visit(cast.acorns, "08:00", "12:15")]
+    correction = Edit.of(hours, [visit(cast.acorns, "09:00", "12:15")])
+    _ = cast.rosa.send(Server.attendance.correct(cast.mia, today, correction))
+    lines = cast.ann.send(Server.child_report.get(cast.mia, today)).report.lines
+    expect lines.map(line => Text(line.note.text)) == ["Painting", "Skipped lunch"]
   })
 }

@@ -1,7 +1,7 @@
 import test_tabs { css }
 import server/scenarios
 import ./account { signed_in }
-import ./cast { yesterday }
+import ./cast { Cast, yesterday }
 import ./child_report { ordinary_day }
 import ./main { play }
 import ./rooms
@@ -28,6 +28,18 @@ test "caregivers are reminded of a missed sign-out until one of them corrects it
     tab.type("Left", "17:00")
     tab.click("Save hours")
     expect tab.count(css(".unfinished")) == 0
+  })
+}
+
+test "the reminders are for the ten latest missed sign-outs" {
+  play(() => {
+    cast = Cast()
+    for day in 18..=28 {
+      cast.set_hours(cast.mia, "08:00", "", date: yesterday.with_day(day))
+    }
+
+    reminders = cast.rosa.send(Server.overview.get()).unfinished
+    expect reminders.map(missed => Int(missed.date.day)) == [28, 27, 26, 25, 24, 23, 22, 21, 20, 19]
   })
 }
 

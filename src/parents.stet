@@ -5,10 +5,14 @@ import server/members
 import server/password_reset
 import ./access
 import ./account_mail
+import ./records
 import ./state { database, Name, State }
 
 // Any account will do, since a caregiver can be a parent too.
 export mutation link(_: Staff, edit db: State, edit tx: Tx, child_id: Text, parent_id: Text) {
+  claim if succeeds { records.is_parent(db, parent_id, child_id) }
+  claim records.agree_but_for_parent(old db, db, parent_id, child_id)
+
   add_parent(edit db, tx, child_id, parent_id)
 }
 
@@ -23,6 +27,9 @@ fn add_parent(edit db: State, tx: Tx, child_id: Str, parent_id: Str) {
 }
 
 export mutation unlink(_: Staff, edit db: State, edit tx: Tx, child_id: Text, parent_id: Text) {
+  claim if succeeds { not records.is_parent(db, parent_id, child_id) }
+  claim records.agree_but_for_parent(old db, db, parent_id, child_id)
+
   remove_parent(edit db, tx, child_id, parent_id)
 }
 

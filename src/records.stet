@@ -9,6 +9,19 @@ pub spec fn is_parent(db: State, user_id: Text, child_id: Text) -> Bool {
   db.children.row(child_id) is some(child) and child.parent_ids.has(user_id)
 }
 
+// Apart from this one pair, the same people are the parents of the same children.
+pub spec fn agree_but_for_parent(
+  before: State,
+  after: State,
+  parent_id: Text,
+  child_id: Text,
+) -> Bool {
+  every pair: (Text, Text) {
+    pair == (parent_id, child_id)
+      or is_parent(before, pair.0, pair.1) == is_parent(after, pair.0, pair.1)
+  }
+}
+
 pub spec fn saved_day(db: State, child_id: Text, date: Date) -> ChildDay {
   db.child_days.row((child_id, date))?.read(private_rows.read_as(child_id)) else ChildDay {}
 }
