@@ -25,6 +25,7 @@ Records:
 
 6. A child is never in two places at once, and never leaves before arriving.
 7. Nothing is recorded for a time that hasn't come yet.
+8. Changing one part of my child's day leaves the rest alone. An exception goes only when it's removed, or its entry is deleted.
 
 ## Other rules
 - Dates and times are the daycare's own, to the minute, and a day ends at its midnight. The clock is in UTC until a director chooses a time zone. Choosing another doesn't move the times that are recorded.

@@ -16,17 +16,35 @@ To read the code, start with src/report.stet, which assembles a report. src/stat
 
 ## What's proved
 
-- **A report has one line for each entry that the child was signed in for, and no other,** in order of time. If the child has an exception, the line has its words and nothing of the room's note. No nap runs past the time that the child left. This is proved of `report.assemble`. That it's given the right day's rows is only tested.
-- **Only staff and a child's own parents can open that child's hours and exceptions.** Changing them makes no difference to any report that another family asks for, or to any day's summary on their first screen. That the list of those summaries and the other routes give nothing away is only tested.
-- **A tick saves exactly the report that the parent's page sent back,** and counts only while the report is still the same.
-- **A child is never in two places at once.**
-- **No mutation breaks these rules:** only a director changes the daycare, its rooms, its children or their parents; only staff write hours, entries, exceptions and messages; a parent ticks only for themselves and their own child; and no hours or entries are saved for a time that the daycare's clock hasn't reached. Working out that clock from the time zone is only tested, as is refusing an exception that ends in the future.
+The numbers are those of the rules in NOTES.md. src/records.stet and the end of src/report.stet define the words that the claims use.
 
-The proofs take Stet's store and sign-in on trust.
+- **A report has a line for each entry that the child was signed in for, and no other,** in order of time (1). If the child has an exception, the line has its words, author and end, and nothing of the room's note (2). A nap ends when the caregiver said, or when the child left if that's sooner. This is proved of what `child_report.get` sends, from the saved rows of that child and date.
+- **Staff and a child's own parents get that report, and nobody else does.** A parent's first screen lists just their own children, and each day on it agrees with that day's report. Which days it lists is only tested.
+- **Another child's hours, exceptions and message make no difference to any query that a parent may call,** or to the answer when they tick or untick (3). Nor do anyone else's ticks, even for the same child. See src/privacy.stet. That the routes for accounts give nothing away is only tested, as is refusing a parent the staff's queries. Nothing checks how long a reply takes.
+- **A correction to hours, an entry or an exception saves what was typed, and the next report follows it** (4). See src/corrections.stet. What a new entry holds, and the times that signing in and out record, are only tested.
+- **A change leaves the rest of the day alone** (8). Each mutation of hours, an entry, an exception, a message or a tick changes that one thing, and no other record. Deleting an entry also deletes its exceptions, and no others.
+- **A tick saves exactly the report that the parent's page sent back.** A parent sees a report as read only while it's the same as the one in their own tick (5).
+- **A child is never in two places at once, and never leaves before arriving** (6).
+- **Editing a child doesn't change their parents,** and linking or unlinking a parent changes just that pair. Inviting one and withdrawing an invitation are only tested.
+- **No mutation breaks these rules,** which are also checked at each write:
+  - Only a director changes the daycare, its rooms, its children or their parents, and such a change touches no hours, entries, exceptions or messages.
+  - Only staff write those records.
+  - A parent ticks only for themselves and their own child (5).
+  - No hours, entry or exception's end is saved for a time that the daycare's clock hasn't reached (7).
+  - An exception is removed only with its entry, or by a change that leaves the entries and the rest of that child's day alone (8).
+
+The proofs take Stet's store and sign-in on trust. They start from the daycare's clock, and working that out from the time zone is only tested. They say what a mutation does if it's accepted. That a valid one is accepted is only tested, as is refusing one from a screen that's out of date.
+
+## What's checked at run time
+
+Each write is checked for the rule that only a director sets someone else's name. That isn't proved. A request panics if it finds a child's day under another child's id, or is to change an entry that's under another's. It's proved that no mutation saves one there.
 
 ## What's only tested
 
-Everything else, including all of the page and the managing of accounts. Scenes open the real page for several people, and read back its lists, counts and bars. They also try screens that are out of date, two caregivers acting at once, lost replies, crashes, midnight, and strangers who call the server directly.
+Everything else, including all of the page, the staff's lists and the managing of accounts.
+- src/model.tests takes generated steps on the server and on a plain model of NOTES.md. After each, it compares whether the step was accepted, and both children's reports and ticks on two days.
+- src/clock.tests has the days on which the clocks go forward and back. NOTES.md says how exact a report is in the repeated hour.
+- Scenes open the real page for several people, and read back its lists, counts and bars. They also try screens that are out of date, two caregivers acting at once, lost replies, crashes, midnight, and strangers who call the server directly.
 
 Nothing can stop a caregiver from writing about one child in a room's entry. The form warns them if it has a child's first name.
 

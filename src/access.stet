@@ -110,6 +110,8 @@ pub fn ChildFile.day(self, db: State, date: Date) -> ChildDay {
 
 pub fn ChildFile.report(self, db: State, date: Date) -> Report {
   claim records.is_true_report(result, db, @id, date)
+
+  // The proofs in privacy.stet need to know that it depends on no other rows.
   claim identical(
     result,
     report.assemble(records.saved_day(db, @id, date), db.entries.all().under(date).values()),

@@ -1,6 +1,6 @@
 // Proves that what a parent is sent doesn't depend on another child's day, or on anyone else's
-// ticks. Each `pub fn` makes the same real call on two stores that differ only in those. Nothing
-// calls them.
+// ticks. Each proof makes the same real call on two stores that differ only in those. Nothing calls
+// this code.
 import calls { Seen }
 import time { Date }
 import server/backend { Now, Tx, User }
