@@ -126,6 +126,11 @@ fn save(
   entry: Entry,
   wording: Wording,
 ) -> Wording {
+  claim records.only_exception_differs(old db, db, file.id, date, entry.id)
+  claim if succeeds and db.entries.row((date, entry.id)) == entry {
+    is_saved(wording, tx.user_id, db, file.id, date, entry.id)
+  }
+
   until = if entry.kind is :nap { wording.until } else { none }
   db.clock_at(tx.now).check_times(date, entry.time, until)
   var day = file.day(db, date)

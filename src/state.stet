@@ -177,10 +177,10 @@ pub State is saved_state.Stored {
       reader = private_rows.read_as(key.0)
       day = new_day?.read(reader) else return true
       was = old_day?.read(reader) else ChildDay {}
-      now = before.clock_at(tx.now)
       day.exceptions.all((entry_id, note) => {
         until = note.until else return true
-        was.exceptions.get(entry_id)?.until == until or now.has_reached(key.1, until)
+        was.exceptions.get(entry_id)?.until == until
+          or before.clock_at(tx.now).has_reached(key.1, until)
       })
     })
 
