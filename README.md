@@ -20,8 +20,8 @@ The numbers are those of the rules in NOTES.md. src/records.stet and the end of 
 
 - **A report has a line for each entry that the child was signed in for, and no other,** in order of time (1). If the child has an exception, the line has its words, author and end, and nothing of the room's note (2). A nap ends when the caregiver said, or when the child left if that's sooner. This is proved of what `child_report.get` sends, from the saved rows of that child and date.
 - **Staff and a child's own parents get that report, and nobody else does.** A parent's first screen lists just their own children, and each day on it agrees with that day's report. Which days it lists is only tested.
-- **Another child's hours, exceptions and message make no difference to any query that a parent may call,** or to the answer when they tick or untick (3). Nor do anyone else's ticks, even for the same child. See src/privacy.stet. That the routes for accounts give nothing away is only tested, as is refusing a parent the staff's queries. Nothing checks how long a reply takes.
-- **A correction to hours, an entry or an exception saves what was typed, and the next report follows it** (4). See src/corrections.stet. What a new entry holds, and the times that signing in and out record, are only tested.
+- **Another child's hours, exceptions and message make no difference to any query that a parent may call,** or to the answer when they tick or untick (3). Nor do anyone else's ticks, even for the same child. This leaves out a parent who is also staff. See src/privacy.stet. That the routes for accounts give nothing away is only tested, as is refusing a parent the staff's queries. Nothing checks how long a reply takes.
+- **A correction to hours, an entry or an exception saves what was typed, and the next report follows it** (4). See src/corrections.stet. What a new entry holds, and the hours that signing in and out save, are only tested.
 - **A change leaves the rest of the day alone** (8). Each mutation of hours, an entry, an exception, a message or a tick changes that one thing, and no other record. Deleting an entry also deletes its exceptions, and no others.
 - **A tick saves exactly the report that the parent's page sent back.** A parent sees a report as read only while it's the same as the one in their own tick (5).
 - **A child is never in two places at once, and never leaves before arriving** (6).
