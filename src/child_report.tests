@@ -69,6 +69,24 @@ test "a day of two visits is told in order, with a nap that ends when the child 
   })
 }
 
+test "a nap isn't cut short by a sign-out that's taken back at once" with test_tabs {
+  play(() => {
+    cast = Cast()
+    cast.set_hours(cast.mia, "08:00", "")
+    nap = cast.record(:nap, "15:30", "Slept")
+    rosa = cast.rosa.open_tab("/rooms/{cast.acorns}")
+    rosa.click("Sign out Mia")
+    rosa.click("More for Mia")
+    rosa.click("Sign back in")
+    rosa.close()
+
+    wait(90m)
+    cast.rosa.send(Server.entries.end_nap(today, nap))
+    expect cast.ann.open_tab("/reports/{cast.mia}").texts(css(".when"))
+      == ["Nap 3:30 PM – 5:30 PM (2h)"]
+  })
+}
+
 test "correcting an arrival time corrects the report, even while it's open" with test_tabs {
   play(() => {
     cast = ordinary_day()
