@@ -56,8 +56,10 @@ pub fn line_for(day: ChildDay, entry: Entry) -> Line? {
 
   // Nobody is told that their child slept on after being picked up.
   claim if result?.note.until is some(until) {
-    any visit in day.hours {
-      visit.covers(entry.room_id, entry.time) and not (visit.left is some(left) and left < until)
+    every at: ClockTime {
+      if entry.time <= at and at < until {
+        any visit in day.hours { visit.covers(entry.room_id, at) }
+      }
     }
   }
 
@@ -82,13 +84,15 @@ fn end_of_nap(entry: Entry, written: ClockTime?, visit: Visit) -> ClockTime? {
 // These are written from the spec, and on purpose share no code with the functions above.
 
 pub spec fn was_there_for(day: ChildDay, entry: Entry) -> Bool {
-  any visit in day.hours { is_during(entry, visit) }
+  was_in_room(day.hours, entry.room_id, entry.time)
 }
 
-spec fn is_during(entry: Entry, visit: Visit) -> Bool {
-  visit.room_id == entry.room_id
-    and visit.arrived <= entry.time
-    and not (visit.left is some(left) and left <= entry.time)
+pub spec fn was_in_room(visits: [Visit], room_id: Text, at: ClockTime) -> Bool {
+  any visit in visits {
+    visit.room_id == room_id
+      and visit.arrived <= at
+      and not (visit.left is some(left) and left <= at)
+  }
 }
 
 // This settles every field of the line.
@@ -102,14 +106,16 @@ pub spec fn tells_of(line: Line, day: ChildDay, entry: Entry) -> Bool {
     and has_right_end(line, day, entry, source)
 }
 
-// A nap ends when the caregiver said, or when the child left if that's sooner. Nothing else has an
-// end.
+// A nap ends when the caregiver said, or at the first minute that the child wasn't in the room if
+// that's sooner. Nothing else has an end.
 spec fn has_right_end(line: Line, day: ChildDay, entry: Entry, source: Note) -> Bool {
   if entry.kind is :nap and source.until is some(woke) and entry.time < woke {
-    any visit in day.hours {
-      is_during(entry, visit)
-        and line.note.until == if visit.left is some(left) and left < woke { left } else { woke }
-    }
+    line.note.until is some(end)
+      and entry.time < end
+      and (end == woke or (end < woke and not was_in_room(day.hours, entry.room_id, end)))
+      and every at: ClockTime {
+        if entry.time <= at and at < end { was_in_room(day.hours, entry.room_id, at) }
+      }
   } else {
     line.note.until is none
   }
