@@ -32,7 +32,7 @@ Records:
 - A child can have several visits in a day, to any rooms. Moving to a room signs them out of the last one.
 - A child can't be signed out in the minute that they arrived, since that's usually a double tap. A move in that minute replaces the visit.
 - Any caregiver can correct any day, however old. An entry or an exception is signed by whoever last changed it.
-- A nap is in a report if the child was there as it began. Its end is cut to the time that they left. An exception has its own end, or none. A nap's length is worked out from those times, so it's an hour off if the clocks changed meanwhile.
+- A nap is in a report if the child was there as it began. Its end is cut to the time that they left the room, unless they were back in it in the same minute. An exception has its own end, or none. A nap's length is worked out from those times, so it's an hour off if the clocks changed meanwhile.
 - An exception can only be added for a child who was there, and a child has at most one to an entry. Deleting an entry deletes its exceptions.
 - A caregiver can put one message for home on a child's report.
 - A day on which a child wasn't signed in has no report, so it can't be ticked or given a message.

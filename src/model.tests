@@ -113,7 +113,7 @@ fn Model.report(self, child: Child, date: Date) -> ModelReport {
       if entry.time < visit.arrived or entry.time >= left { continue }
       var words = entry.exceptions.get(child) else entry.words
       words.until = match words.until {
-        some(end) if entry.kind is :nap and end > entry.time => if end < left { end } else { left }
+        some(end) if entry.kind is :nap and end > entry.time => cut_short(entry, end, visits)
         else => none
       }
 
@@ -127,6 +127,14 @@ fn Model.report(self, child: Child, date: Date) -> ModelReport {
   }
 
   ModelReport { visits, lines, message: @messages.get((child, date)) else "" }
+}
+
+// A sign-out doesn't end a nap if the child was back in the room in the same minute.
+fn cut_short(nap: ModelEntry, woke: ClockTime, visits: [Visit]) -> ClockTime {
+  here = visits.filter(visit => visit.room_id == nap.room_id and visit.left != visit.arrived)
+  departures =
+    here.filter_map(visit => visit.left).filter(at => not here.any(it => it.arrived == at))
+  departures.first_where(at => nap.time < at and at < woke) else woke
 }
 
 fn Model.status(self, child: Child, date: Date) -> ReadStatus {

@@ -66,18 +66,43 @@ pub fn line_for(day: ChildDay, entry: Entry) -> Line? {
   // Nor that a nap took no time, or ended before it began.
   claim if result is some(line) and line.note.until is some(until) { line.time < until }
 
-  visit = try day.hours.first_where(visit => visit.covers(entry.room_id, entry.time))
+  if not day.hours.any(visit => visit.covers(entry.room_id, entry.time)) { return none }
   exception = day.exceptions.get(entry.id)
   var note = exception else entry.note
-  note.until = end_of_nap(entry, note.until, visit)
+  note.until = end_of_nap(entry, note.until, day.hours)
   Line { kind: entry.kind, time: entry.time, note, is_exception: exception is not none }
 }
 
 // An exception can outlast an edit to its entry's kind or time, so its end may no longer fit.
-fn end_of_nap(entry: Entry, written: ClockTime?, visit: Visit) -> ClockTime? {
+fn end_of_nap(entry: Entry, written: ClockTime?, visits: Hours) -> ClockTime? {
   until = try written
   if entry.kind is not :nap or until <= entry.time { return none }
-  if visit.left is some(left) and left < until { left } else { until }
+  if end_of_stay(visits, entry.room_id, entry.time) is some(left) and left < until {
+    left
+  } else {
+    until
+  }
+}
+
+// The first minute from `start` on that the child wasn't in the room, or none if they never left. A
+// sign-out that's taken back at once leaves two visits that touch, and they count as one stay.
+fn end_of_stay(visits: Hours, room_id: Text, start: ClockTime) -> ClockTime? {
+  claim if result is some(end) { start <= end and not was_in_room(visits, room_id, end) }
+  claim every at: ClockTime {
+    if start <= at and not (result is some(end) and end <= at) { was_in_room(visits, room_id, at) }
+  }
+
+  var end = start
+  for i, visit in visits {
+    invariant start <= end and not was_in_room(visits[..i], room_id, end)
+    invariant every at: ClockTime {
+      if start <= at and at < end { was_in_room(visits, room_id, at) }
+    }
+
+    if visit.covers(room_id, end) { end = try visit.left }
+  }
+
+  end
 }
 
 // ## What the claims mean

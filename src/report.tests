@@ -62,6 +62,15 @@ test "a nap ends no later than the child's visit" {
   expect nap_end(ChildDay { hours: [visit("acorns", "09:00", "13:00")] }) == at("13:00")
 }
 
+test "a nap goes on through visits that touch, but not through a gap or another room" {
+  first = visit("acorns", "09:00", "13:00")
+  second = visit("acorns", "13:00", "13:30")
+  expect nap_end(ChildDay { hours: [first, second] }) == at("13:30")
+  expect nap_end(ChildDay { hours: [first, second, visit("acorns", "13:30", "")] }) == at("14:30")
+  expect nap_end(ChildDay { hours: [first, visit("acorns", "13:01", "")] }) == at("13:00")
+  expect nap_end(ChildDay { hours: [first, visit("oaks", "13:00", "")] }) == at("13:00")
+}
+
 test "an exception to a nap has its own end, or none" {
   var day = ChildDay { hours: [visit("acorns", "09:00", "")] }
   day.exceptions["Slept"] = note("Woke early", until: at("13:10"))
