@@ -1,6 +1,8 @@
-import test_tabs { open_blank_tab }
+import test_tabs { css, open_blank_tab }
 import server/scenarios
 import ./account { sign_in_by_form, signed_in }
+import ./cast { Cast }
+import ./child_report { ordinary_day }
 import ./main { play }
 
 test "a director names the daycare, and is offered their own time zone" with scenarios, test_tabs {
@@ -27,5 +29,25 @@ test "a time zone that doesn't exist is refused" with scenarios {
     change = Edit.of(Settings(Daycare {}), Settings { name: "Red Dust", zone: "Mars/Olympus" })
     expect signed_in("admin").send(Server.daycare.update(change)) fails e
       and e.message == "Choose a time zone from the list."
+  })
+}
+
+fn Cast.choose_zone(self, zone: Str) -> scenarios.Reply {
+  was = @director.send(Server.daycare.get())
+  @director.post_call(Server.daycare.update(Edit.of(was, Settings { ..was, zone })))
+}
+
+test "a new time zone doesn't send an entry to a child who has left, or keep one from leaving"
+    with scenarios, test_tabs {
+  play(() => {
+    cast = ordinary_day()
+    _ = cast.choose_zone("Europe/London")
+    rosa = cast.rosa.open_tab("/rooms/{cast.acorns}")
+    rosa.type("What happened", "Pears")
+    rosa.click("Add for the room")
+    expect not cast.ann.open_tab("/reports/{cast.mia}").is_visible("Pears")
+    expect cast.bo.open_tab("/reports/{cast.leo}").is_visible("Pears")
+    rosa.click("Sign out Leo")
+    expect rosa.texts(css(".headcount")) == ["0 here now"]
   })
 }
