@@ -2,6 +2,7 @@
 // access.stet, or a wrong key there would change the claims along with the code.
 import time { Date }
 import server/private_rows { Private }
+import ./clock { WallClock }
 import ./report { ChildDay, Report, tells_of, was_there_for }
 import ./state { State }
 
@@ -63,6 +64,23 @@ pub spec fn is_report_of(shown: Report, day: ChildDay, db: State, date: Date) ->
     and has_nothing_missing
     and has_no_repeats
     and is_in_order
+}
+
+// Rule 7: the clock has reached every time that's saved.
+pub spec fn are_all_past(db: State, now: WallClock) -> Bool {
+  are_entries_past = every key: (Date, Text) {
+    if db.entries.row(key) is some(entry) {
+      now.has_reached(key.0, entry.time)
+        and if entry.note.until is some(until) { now.has_reached(key.0, until) }
+    }
+  }
+
+  are_entries_past and every key: (Text, Date) {
+    day = saved_day(db, key.0, key.1)
+    now.has_reached_all(key.1, day.hours) and every _, note in day.exceptions {
+      if note.until is some(until) { now.has_reached(key.1, until) }
+    }
+  }
 }
 
 // ## What a change leaves alone

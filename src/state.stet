@@ -7,6 +7,7 @@ import server/saved_state
 import server/store
 import ../share/hours
 import ./clock { WallClock }
+import ./records
 import ./report { ChildDay, Entry, Report }
 import ./roles { Role }
 
@@ -189,6 +190,12 @@ pub State is saved_state.Stored {
       are_hours_past and are_entries_past and are_exceptions_past,
     )
     proved require kept_past
+
+    // Nor is the clock put back behind a record, or that part of the day would happen twice.
+    if not tx.skips_proof and daycare.zone != before.daycare.zone {
+      (was, now) = (before.clock_at(tx.now), after.clock_at(tx.now))
+      proved require now.has_reached(was.date, was.time) or records.are_all_past(after, now)
+    }
   }
 }
 
