@@ -28,7 +28,7 @@ Records:
 8. Changing one part of my child's day leaves the rest alone. An exception goes only when it's removed, or its entry is deleted.
 
 ## Other rules
-- Dates and times are the daycare's own, to the minute, and a day ends at its midnight. The clock is in UTC until a director chooses a time zone. Choosing another doesn't move the times that are recorded.
+- Dates and times are the daycare's own, to the minute, and a day ends at its midnight. The clock is in UTC until a director chooses a time zone. Choosing another doesn't move the times that are recorded, so it's refused while that would put the clock back behind any of them.
 - A child can have several visits in a day, to any rooms. Moving to a room signs them out of the last one.
 - A child can't be signed out in the minute that they arrived, since that's usually a double tap. A move in that minute replaces the visit.
 - Any caregiver can correct any day, however old. An entry or an exception is signed by whoever last changed it.

@@ -1,5 +1,5 @@
 import test_tabs { css, open_blank_tab }
-import server/scenarios
+import server/scenarios { wait }
 import ./account { sign_in_by_form, signed_in }
 import ./cast { Cast }
 import ./child_report { ordinary_day }
@@ -41,7 +41,7 @@ test "a new time zone doesn't send an entry to a child who has left, or keep one
     with scenarios, test_tabs {
   play(() => {
     cast = ordinary_day()
-    _ = cast.choose_zone("Europe/London")
+    expect cast.choose_zone("Europe/London").contains("haven't come yet in that zone")
     rosa = cast.rosa.open_tab("/rooms/{cast.acorns}")
     rosa.type("What happened", "Pears")
     rosa.click("Add for the room")
@@ -49,5 +49,17 @@ test "a new time zone doesn't send an entry to a child who has left, or keep one
     expect cast.bo.open_tab("/reports/{cast.leo}").is_visible("Pears")
     rosa.click("Sign out Leo")
     expect rosa.texts(css(".headcount")) == ["0 here now"]
+  })
+}
+
+test "the clock can be put forward at any time, and back as far as the latest record"
+    with scenarios {
+  play(() => {
+    cast = Cast()
+    cast.set_hours(cast.mia, "08:00", "09:01")
+    expect cast.choose_zone("Asia/Tokyo").status() == 200
+    expect cast.choose_zone("Europe/London").status() == 400
+    wait(1m)
+    expect cast.choose_zone("Europe/London").status() == 200
   })
 }

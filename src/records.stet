@@ -66,20 +66,25 @@ pub spec fn is_report_of(shown: Report, day: ChildDay, db: State, date: Date) ->
     and is_in_order
 }
 
-// Rule 7: the clock has reached every time that's saved.
-pub spec fn are_all_past(db: State, now: WallClock) -> Bool {
-  are_entries_past = every key: (Date, Text) {
+// Rule 7: between them, this and the next say that the clock has reached every time that's saved.
+pub spec fn are_entries_past(db: State, now: WallClock) -> Bool {
+  every key: (Date, Text) {
     if db.entries.row(key) is some(entry) {
       now.has_reached(key.0, entry.time)
         and if entry.note.until is some(until) { now.has_reached(key.0, until) }
     }
   }
+}
 
-  are_entries_past and every key: (Text, Date) {
-    day = saved_day(db, key.0, key.1)
-    now.has_reached_all(key.1, day.hours) and every _, note in day.exceptions {
-      if note.until is some(until) { now.has_reached(key.1, until) }
-    }
+pub spec fn are_days_past(db: State, now: WallClock) -> Bool {
+  every key: (Text, Date) {
+    is_day_past(saved_day(db, key.0, key.1), key.1, now)
+  }
+}
+
+pub spec fn is_day_past(day: ChildDay, date: Date, now: WallClock) -> Bool {
+  now.has_reached_all(date, day.hours) and every _, note in day.exceptions {
+    if note.until is some(until) { now.has_reached(date, until) }
   }
 }
 

@@ -173,7 +173,7 @@ pub State is saved_state.Stored {
         and now.has_reached(key.0, entry.note.until else entry.time)
     })
 
-    // An end that's already saved isn't tested again, since another time zone may have been chosen.
+    // An end that's already saved isn't tested again, since the server's own clock can be set back.
     are_exceptions_past = child_days.all_changes(before.child_days, (key, old_day, new_day) => {
       reader = private_rows.read_as(key.0)
       day = new_day?.read(reader) else return true
@@ -194,7 +194,7 @@ pub State is saved_state.Stored {
     // Nor is the clock put back behind a record, or that part of the day would happen twice.
     if not tx.skips_proof and daycare.zone != before.daycare.zone {
       (was, now) = (before.clock_at(tx.now), after.clock_at(tx.now))
-      proved require now.has_reached(was.date, was.time) or records.are_all_past(after, now)
+      proved require now.has_reached(was.date, was.time) or (records.are_entries_past(after, now) and records.are_days_past(after, now))
     }
   }
 }

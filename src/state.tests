@@ -99,7 +99,7 @@ test "an exception doesn't end ahead of time" {
   expect not is_allowed(:caregiver, db => db.put_day("mia", today, day_waking_at("12:01")))
 }
 
-test "an exception that another time zone has put ahead of the clock doesn't block its day" {
+test "an exception that's already ahead of the clock doesn't block its day" {
   var before = sample_state()
   before.put_day("mia", today, day_waking_at("14:00"))
   with_message = ChildDay { ..day_waking_at("14:00"), message: "Bring socks" }
