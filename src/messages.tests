@@ -3,6 +3,7 @@ import server/scenarios
 import ./cast { today, yesterday }
 import ./child_report { ordinary_day }
 import ./main { play }
+import ./room_day { open_hours }
 import ./ticks { tick }
 
 with scenarios
@@ -32,5 +33,39 @@ test "a message is refused from a parent, or for a day that the child missed" {
       and e.kind is :forbidden
     expect cast.rosa.send(Server.messages.save(cast.mia, yesterday, change)) fails e
       and e.message == "Mia has no report for that day."
+  })
+}
+
+test "a message on a day that's taken back isn't sent, and staff can still see and remove it"
+    with test_tabs {
+  play(() => {
+    cast = ordinary_day()
+    mistake = Edit.of(Message(""), Message("Leo has a rash."))
+    _ = cast.rosa.send(Server.messages.save(cast.mia, today, mistake))
+    rosa = cast.rosa.open_tab("/rooms/{cast.acorns}")
+    open_hours(rosa, "Mia")
+    rosa.click("Remove visit")
+    rosa.click("Save hours")
+    ann = cast.ann.open_tab("/reports/{cast.mia}")
+    expect ann.is_visible("Mia hasn't been signed in yet.")
+    expect not ann.received_text().contains("Leo has a rash.")
+
+    rosa.visit("/reports/{cast.mia}")
+    expect rosa.texts(css(".message .written")) == ["Leo has a rash."]
+    rosa.click("Edit the message")
+    rosa.type("Message", "")
+    rosa.click("Save")
+    expect rosa.count(css(".message, dialog")) == 0 and not rosa.is_visible("Write a message home")
+    cast.set_hours(cast.mia, "15:00", "")
+    expect cast.ann.send(Server.child_report.get(cast.mia, today)).report.message == ""
+  })
+}
+
+test "a blank message doesn't ask a parent to read the report again" {
+  play(() => {
+    cast = ordinary_day()
+    tick(cast.ann, cast.mia)
+    _ = cast.rosa.send(Server.messages.save(cast.mia, today, Edit.of(Message(""), Message("\n"))))
+    expect cast.ann.send(Server.child_report.get(cast.mia, today)).status == :read
   })
 }
