@@ -59,7 +59,7 @@ pub spec fn is_report_of(shown: Report, day: ChildDay, db: State, date: Date) ->
     == db.entries.all().under(date).values().count(entry => was_there_for(day, entry))
 
   shown.hours == day.hours
-    and shown.message == day.message
+    and report.has_right_message(shown, day)
     and has_nothing_extra
     and has_nothing_missing
     and has_no_repeats
@@ -77,9 +77,7 @@ pub spec fn are_entries_past(db: State, now: WallClock) -> Bool {
 }
 
 pub spec fn are_days_past(db: State, now: WallClock) -> Bool {
-  every key: (Text, Date) {
-    is_day_past(saved_day(db, key.0, key.1), key.1, now)
-  }
+  every key: (Text, Date) { is_day_past(saved_day(db, key.0, key.1), key.1, now) }
 }
 
 pub spec fn is_day_past(day: ChildDay, date: Date, now: WallClock) -> Bool {

@@ -24,7 +24,10 @@ pub data Report { hours: Hours, lines: List<Line>, message: Message = "" }
 
 // `entries` are those of every room on that day.
 pub fn assemble(day: ChildDay, entries: [Entry]) -> Report {
-  claim result.hours == day.hours and result.message == day.message
+  claim result.hours == day.hours and has_right_message(result, day)
+
+  // Nothing at all goes home about a day that the child missed.
+  claim if day.hours.is_empty() { result == Report { hours: [], lines: [] } }
 
   // There's a line for each entry that the child was there for, and no other, in order of time.
   claim every line in result.lines {
@@ -118,6 +121,10 @@ pub spec fn was_in_room(visits: [Visit], room_id: Text, at: ClockTime) -> Bool {
       and visit.arrived <= at
       and not (visit.left is some(left) and left <= at)
   }
+}
+
+pub spec fn has_right_message(shown: Report, day: ChildDay) -> Bool {
+  shown.message == if day.hours.size > 0 and not day.message.is_blank() { day.message } else { "" }
 }
 
 // This settles every field of the line.

@@ -194,7 +194,8 @@ pub State is saved_state.Stored {
     // Nor is the clock put back behind a record, or that part of the day would happen twice.
     if not tx.skips_proof and daycare.zone != before.daycare.zone {
       (was, now) = (before.clock_at(tx.now), after.clock_at(tx.now))
-      proved require now.has_reached(was.date, was.time) or (records.are_entries_past(after, now) and records.are_days_past(after, now))
+      proved require now.has_reached(was.date, was.time)
+        or (records.are_entries_past(after, now) and records.are_days_past(after, now))
     }
   }
 }
