@@ -35,7 +35,7 @@ Records:
 - A nap is in a report if the child was there as it began. Its end is cut to the time that they left the room, unless they were back in it in the same minute. An exception has its own end, or none. A nap's length is worked out from those times, so it's an hour off if the clocks changed meanwhile.
 - An exception can only be added for a child who was there, and a child has at most one to an entry. Deleting an entry deletes its exceptions.
 - A caregiver can put one message for home on a child's report.
-- A day on which a child wasn't signed in has no report, so it can't be ticked or given a message.
+- A day on which a child wasn't signed in has no report, so it can't be ticked or given a message. If it had one before its hours were removed, only staff get that. They can change or remove it, and otherwise it goes home again if the child is signed in.
 - Parents can read and tick a report while the day is still going on. Any later change to it, even a sign-out, marks it as changed, and its new lines are pointed out.
 - Each parent has their own tick, and can take it back. Staff see everyone's, and parents see only their own.
 - A parent's first screen lists the last 14 days. Older reports are reached by date.

@@ -6,7 +6,7 @@ import time { Date }
 import server/backend { Staff, Tx, User }
 import server/private_rows { Reader }
 import ./records
-import ./report { ChildDay, Entry, Report }
+import ./report { ChildDay, Entry, Message, Report }
 import ./roles
 import ./state { Child, Room, State }
 
@@ -127,6 +127,11 @@ pub fn ChildFile.report(self, db: State, date: Date) -> Report {
   }
 
   report.assemble(day, entries)
+}
+
+// Only staff get the message as it's saved, which it may be on a day that has no report.
+pub fn ChildFile.message_to_edit(self, db: State, user: User, date: Date) -> Message? {
+  if roles.is_staff(user.role) { @day(db, date).message } else { none }
 }
 
 pub fn ChildFile.report_as_ticked(self, db: State, date: Date, parent_id: Str) -> Report? {

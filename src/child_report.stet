@@ -4,7 +4,7 @@ import server/backend { Now, User }
 import ./access
 import ./account
 import ./records
-import ./report { Line, Report }
+import ./report { Line, Message, Report }
 import ./roles
 import ./state { State }
 import ./ticks { ReadStatus }
@@ -15,8 +15,9 @@ pub data ReportPage {
   today: Date,
   report: Report,
   authors: List<Text>,
-  status: ReadStatus?,    // This is none for anyone but a parent of the child.
-  new_lines: List<Line>,  // These have come or changed since the user's tick.
+  status: ReadStatus?,        // This is none for anyone but a parent of the child.
+  new_lines: List<Line>,      // These have come or changed since the user's tick.
+  message_to_edit: Message?,  // This is none for anyone but staff.
 }
 
 // With no date, this gives the daycare's today.
@@ -46,6 +47,11 @@ export query get(user: User, db: State, now: Now, child_id: Text, date: Date?) -
     every line in result.new_lines { result.report.lines.has(line) }
   }
 
+  claim if succeeds {
+    saved = records.saved_day(db, child_id, result.date).message
+    result.message_to_edit == if roles.is_staff(user.role) { some(saved) } else { none }
+  }
+
   file = access.child_file(db, user, child_id)
   today = db.clock_at(now).date
   day = date else today
@@ -59,6 +65,7 @@ export query get(user: User, db: State, now: Now, child_id: Text, date: Date?) -
     authors: authors(db, current),
     status: if file.has_parent(user.id) { ticks.status(db, file, day, user.id) } else { none },
     new_lines: current.lines.filter(line => not ticked.lines.has(line)),
+    message_to_edit: file.message_to_edit(db, user, day),
   }
 }
 

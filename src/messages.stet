@@ -7,7 +7,8 @@ import ./records { saved_day }
 import ./report { Message }
 import ./state { State }
 
-// Saving a blank message removes it.
+// Saving a blank message removes it. One whose hours have been removed can still be changed, since
+// it would go home if the child were signed in again.
 export mutation save(
   staff: Staff,
   edit db: State,
@@ -22,7 +23,7 @@ export mutation save(
 
   file = access.staff_file(db, staff, child_id)
   var day = file.day(db, date)
-  if day.hours.is_empty() {
+  if day.hours.is_empty() and day.message.is_blank() {
     fail calls.invalid("{file.child.name} has no report for that day.")
   }
 

@@ -105,6 +105,7 @@ data Model {
 
 fn Model.report(self, child: Child, date: Date) -> ModelReport {
   visits: List<Visit> = @visits.get((child, date)) else []
+  if visits.is_empty() { return ModelReport { visits, lines: [], message: "" } }
   var lines = List<ModelLine>()
   for visit in visits {
     left = visit.left else hours.at("23:59")
@@ -178,8 +179,9 @@ fn Model.apply(edit self, cast: Cast, turn: Turn, new_id: Str) -> Bool {
         words,
       })
     }
-    :write_message | :tick if current.visits.is_empty() => return false
+    :write_message if current.visits.is_empty() and not @messages.has((child, date)) => return false
     :write_message => @messages[(child, date)] = turn.text
+    :tick if current.visits.is_empty() => return false
     :tick => @ticks[(child, date)] = current
     :untick => _ = @ticks.swap_remove((child, date))
     :restart => {}

@@ -49,7 +49,8 @@ pub fn assemble(day: ChildDay, entries: [Entry]) -> Report {
   }
 
   lines.sort_by(line => line.time)
-  Report { hours: day.hours, lines, message: day.message }
+  message: Message = if day.hours.is_empty() or day.message.is_blank() { "" } else { day.message }
+  Report { hours: day.hours, lines, message }
 }
 
 // What the child's parents read for this entry, or none if the child wasn't there.

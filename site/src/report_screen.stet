@@ -3,7 +3,6 @@ import icons { Icon }
 import locale
 import time { Date }
 import ../../share/hours { Visit }
-import ../../src/account
 import ../../src/child_report { ReportPage }
 import ../../src/rooms { Room }
 import ./day_picker { DayPicker }
@@ -15,7 +14,6 @@ import ./wording
 
 view ReportScreen(child_id: Text, edit date: Date? = none) at "/reports/{child_id}" in Shell {
   live page = await Server.child_report.get(child_id, @date)
-  live me = await Server.account.me()
   live all_rooms = await Server.rooms.list()
   live name = wording.first_name(@page.child_name)
 
@@ -36,11 +34,12 @@ view ReportScreen(child_id: Text, edit date: Date? = none) at "/reports/{child_i
           "{@name} wasn't here on this day."
         }
       </p>
+      <MessageHome child_id={child_id} page={@page}/>
     } else {
       if @page.status == :changed {
         <p class="alert warning">"This report has changed since you read it."</p>
       }
-      <MessageHome child_id={child_id} page={@page} may_write={@me.role is not :parent}/>
+      <MessageHome child_id={child_id} page={@page}/>
       <DayStory page={@page} all_rooms={@all_rooms}/>
       if @page.status is some(status) {
         <ReadTick
