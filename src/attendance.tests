@@ -86,6 +86,7 @@ test "impossible hours are refused, each with its reason" {
     Cast { rosa, mia, acorns, oaks, .. } = Cast()
     mistakes: List<(Date, List<Visit>, Text)> = [
       (today, [visit(acorns, "10:00", "09:00")], "can't leave before arriving"),
+      (today, [visit(acorns, "10:00", "10:00")], "in the minute that they arrived"),
       (today, [visit(acorns, "08:00", "10:00"), visit(oaks, "09:00", "")], "overlap"),
       (today, [visit(acorns, "08:00", ""), visit(acorns, "09:00", "")], "overlap"),
       (today, [visit(acorns, "16:05", "")], "hasn't come yet"),
