@@ -159,6 +159,17 @@ pub State is saved_state.Stored {
     kept_owners = tx.keeps_rule("a child's rows open only with that child's file", has_right_owner)
     proved require kept_owners
 
+    // Visits don't overlap, so this also limits how many a day can have.
+    all_take_time = child_days.all_changes(before.child_days, (key, old_day, new_day) => {
+      reader = private_rows.read_as(key.0)
+      visits = new_day?.read(reader)?.hours else return true
+      old_day?.read(reader)?.hours == visits
+        or visits.all(visit => visit.covers(visit.room_id, visit.arrived))
+    })
+
+    kept_visits = tx.keeps_rule("a visit lasts at least a minute", all_take_time)
+    proved require kept_visits
+
     are_hours_past = child_days.all_changes(before.child_days, (key, old_day, new_day) => {
       reader = private_rows.read_as(key.0)
       visits = new_day?.read(reader)?.hours else return true

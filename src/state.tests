@@ -77,6 +77,11 @@ test "a child's rows open only with that child's file" {
   )
 }
 
+test "a visit lasts at least a minute" {
+  expect is_allowed(:caregiver, db => db.put_day("mia", today, day_from("09:00", "09:01")))
+  expect not is_allowed(:caregiver, db => db.put_day("mia", today, day_from("09:00", "09:00")))
+}
+
 test "nothing is recorded ahead of time" {
   expect not is_allowed(:director, db => add_nap(edit db, "11:00", "12:01"))
   expect not is_allowed(:director, db => add_nap(edit db, "12:01", "12:00"))
