@@ -30,7 +30,7 @@ Records:
 ## Other rules
 - Dates and times are the daycare's own, to the minute, and a day ends at its midnight. The clock is in UTC until a director chooses a time zone. Choosing another doesn't move the times that are recorded, so it's refused while that would put the clock back behind any of them.
 - A child can have several visits in a day, to any rooms. Moving to a room signs them out of the last one.
-- A child can't be signed out in the minute that they arrived, since that's usually a double tap. A move in that minute replaces the visit.
+- A child can't be signed out in the minute that they arrived, since that's usually a double tap, and a correction can't say so either. A move in that minute replaces the visit.
 - Any caregiver can correct any day, however old. An entry or an exception is signed by whoever last changed it.
 - A nap is in a report if the child was there as it began. Its end is cut to the time that they left the room, unless they were back in it in the same minute. An exception has its own end, or none. A nap's length is worked out from those times, so it's an hour off if the clocks changed meanwhile.
 - An exception can only be added for a child who was there, and a child has at most one to an entry. Deleting an entry deletes its exceptions.

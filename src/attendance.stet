@@ -115,11 +115,18 @@ fn save_hours(
   claim if succeeds {
     identical(saved_day(db, file.id, date).hours, old visits)
       and now.has_reached_all(date, old visits)
+      and every visit in old visits { visit.covers(visit.room_id, visit.arrived) }
   }
 
   for visit in visits { _ = access.room(db, visit.room_id) }
   if visits.any(visit => visit.is_backwards()) {
     fail calls.invalid("{file.child.name} can't leave before arriving.")
+  }
+
+  if visits.any(visit => visit.left == visit.arrived) {
+    fail calls.invalid(
+      "{file.child.name} can't leave in the minute that they arrived. Correct that visit, or remove it."
+    )
   }
 
   if not now.has_reached_all(date, visits) { fail calls.invalid("That time hasn't come yet.") }

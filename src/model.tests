@@ -132,7 +132,7 @@ fn Model.report(self, child: Child, date: Date) -> ModelReport {
 
 // A sign-out doesn't end a nap if the child was back in the room in the same minute.
 fn cut_short(nap: ModelEntry, woke: ClockTime, visits: [Visit]) -> ClockTime {
-  here = visits.filter(visit => visit.room_id == nap.room_id and visit.left != visit.arrived)
+  here = visits.filter(visit => visit.room_id == nap.room_id)
   departures =
     here.filter_map(visit => visit.left).filter(at => not here.any(it => it.arrived == at))
   departures.first_where(at => nap.time < at and at < woke) else woke
@@ -207,7 +207,8 @@ fn Model.correct_hours(edit self, turn: Turn, typed: [Visit]) -> Bool {
   visits = typed.sorted_by(visit => visit.arrived)
   for i, visit in visits {
     last_seen = visit.left else visit.arrived
-    if last_seen < visit.arrived or not turn.has_come(last_seen) { return false }
+    if visit.left is some(left) and left <= visit.arrived { return false }
+    if not turn.has_come(last_seen) { return false }
     if visits.get(i + 1) is some(next) and (visit.left is none or next.arrived < last_seen) {
       return false
     }
