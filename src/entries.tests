@@ -2,6 +2,7 @@ import test_tabs { css }
 import server/scenarios { kill, start, wait }
 import ../share/hours { at }
 import ./cast { Cast, today, yesterday }
+import ./children
 import ./main { play }
 
 with scenarios
@@ -136,6 +137,22 @@ test "a caregiver is warned before naming a child to the whole room" with test_t
     tab = cast.rosa.open_tab("/rooms/{cast.acorns}")
     tab.type("What happened", "Pasta, but Leo wouldn't eat")
     expect tab.has_text(css(".alert"), "This names Leo, and other families will read it.")
+  })
+}
+
+test "the warning is for any enrolled child, and sees past a phone's punctuation" with test_tabs {
+  play(() => {
+    cast = Cast()
+    _ = cast.director.send(Server.children.enroll("D'Arcy Lee", cast.acorns))
+    _ = cast.director.send(Server.children.enroll("Sam", cast.oaks))
+    tab = cast.rosa.open_tab("/rooms/{cast.acorns}")
+    var missed = List<Text>()
+    for text in ["Pasta—Leo was sick", "Well done Mia🎉", "D’Arcy was sick", "Sam pushed in"] {
+      tab.type("What happened", text)
+      if tab.count(css(".alert")) == 0 { missed.push(text) }
+    }
+
+    expect missed == []
   })
 }
 
