@@ -1,4 +1,5 @@
 // Who will read a room's entry, and whom it talks about.
+import unicode
 import ../../share/hours { ClockTime }
 import ../../src/attendance { Attendance }
 import ../../src/room_day { RoomDay }
@@ -21,3 +22,11 @@ expect named_in("Leo’s tower fell, and Zoë (of course) laughed.", ["Leo Park"
   == ["Leo", "Zoë"]
 
 expect named_in("We will read about Leopards.", ["Leo", "Will"]).is_empty()
+
+test "a name is found between any two characters that aren't letters" (before: Char, after: Char) {
+  if unicode.is_word_char(before) or unicode.is_word_char(after) { return }
+  names: List<Text> = ["Leo", "Zoë", "D'Arcy", "Mary-Jane", "Юля"]
+  for name in names {
+    expect named_in("So{before}{name}{after}too", names) == [name]
+  }
+}
