@@ -9,19 +9,34 @@ pub fn present_at(day: RoomDay, at: ClockTime) -> List<Attendance> {
   day.roster.filter(child => child.hours.any(visit => visit.covers(day.room_id, at)))
 }
 
-const punctuation = ascii_set(" \t\r\n.,;:!?()\"'/")
-
 // Gives the first names that are words of `text`. Capitals count, so "will" doesn't name Will.
 pub fn named_in(text: Str, names: [Text]) -> List<Text> {
-  spaced = text.replace("’", " ").bytes.map(byte => if punctuation.has(byte) { ' ' } else { byte })
-  words = spaced.words().list()
-  names.map(name => wording.first_name(name)).filter(name => words.has(name.bytes))
+  words = spaced_words(text)
+  var found = List<Text>()
+  for name in names.map(it => wording.first_name(it)) {
+    wanted = spaced_words(name)
+    if not wanted.is_blank() and words.contains(wanted) and not found.has(name) { found.push(name) }
+  }
+
+  found
+}
+
+// Keeps just the words, with a space on each side, so "D’Arcy!" becomes " D Arcy ".
+fn spaced_words(text: Str) -> Text {
+  composed = unicode.nfc(text)
+  words = unicode.split_where(
+    composed,
+    c => not unicode.is_word_char(c) or unicode.is_default_ignorable(c),
+  )
+  " {words.filter(word => not word.is_empty()).join(" ")} "
 }
 
 expect named_in("Leo’s tower fell, and Zoë (of course) laughed.", ["Leo Park", "Mia", "Zoë"])
   == ["Leo", "Zoë"]
 
 expect named_in("We will read about Leopards.", ["Leo", "Will"]).is_empty()
+expect named_in("❤️Mia sang.", ["Mia Chen", "Mia Roth"]) == ["Mia"]
+expect named_in("", ["* Leo"]).is_empty()
 
 test "a name is found between any two characters that aren't letters" (before: Char, after: Char) {
   if unicode.is_word_char(before) or unicode.is_word_char(after) { return }

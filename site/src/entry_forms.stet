@@ -96,7 +96,7 @@ table example(kind: Kind) -> Str {
 }
 
 view NoteField(edit text: Draft<NoteText>, kind: Kind, day: RoomDay) {
-  live named = audience.named_in(@text.text(), day.roster.map(child => child.name))
+  live named = audience.named_in(@text.text(), (day.roster + day.others).map(child => child.name))
 
   <div>
     <textarea
