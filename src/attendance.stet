@@ -6,6 +6,7 @@ import ../share/hours { ClockTime, Hours, Visit }
 import ./access { ChildFile }
 import ./clock { WallClock }
 import ./records { saved_day }
+import ./report { was_in_room }
 import ./state { State }
 
 // A child's hours on one day, as a caregiver is shown them.
@@ -24,6 +25,9 @@ export mutation sign_in(
   room_id: Text,
 ) {
   claim records.only_hours_differ(old db, db, seen.value.child_id, seen.value.date)
+  claim if succeeds {
+    has_gone_to(room_id, old db, db, seen.value.child_id, db.clock_at(tx.now))
+  }
 
   now = db.clock_at(tx.now)
   file = access.staff_file(db, staff, seen.value.child_id)
@@ -43,6 +47,9 @@ export mutation sign_in(
 
 export mutation sign_out(staff: Staff, edit db: State, edit tx: Tx, seen: Seen<Attendance>) {
   claim records.only_hours_differ(old db, db, seen.value.child_id, seen.value.date)
+  claim if succeeds {
+    has_gone_to(none, old db, db, seen.value.child_id, db.clock_at(tx.now))
+  }
 
   now = db.clock_at(tx.now)
   file = access.staff_file(db, staff, seen.value.child_id)
@@ -98,6 +105,9 @@ fn current_visits(
 
 // A visit that began in this same minute was to the wrong room, so it's dropped.
 fn end_open_visit(edit visits: List<Visit>, now: ClockTime) {
+  claim every visit in visits { visit.left is not none }
+  claim agree_before(now, old visits, visits)
+
   visits.retain(visit => visit.left is not none or visit.arrived != now)
   for edit visit in visits {
     if visit.left is none { visit.left = now }
@@ -135,4 +145,31 @@ fn save_hours(
   day.hours = Hours.of(visits)
     else fail calls.invalid("Those times overlap. Each visit has to end before the next begins.")
   db.put_day(file.id, date, day)
+}
+
+// From this minute on, the child is in just that room, or in none. Where they were before it hasn't
+// changed.
+spec fn has_gone_to(
+  place: Text?,
+  before: State,
+  after: State,
+  child_id: Text,
+  now: WallClock,
+) -> Bool {
+  (was, day) = (saved_day(before, child_id, now.date), saved_day(after, child_id, now.date))
+  agree_before(now.time, was.hours, day.hours) and every room_id: Text {
+    every at: ClockTime {
+      if now.time <= at { was_in_room(day.hours, room_id, at) == (place == room_id) }
+    }
+  }
+}
+
+spec fn agree_before(now: ClockTime, one: [Visit], other: [Visit]) -> Bool {
+  every room_id: Text {
+    every at: ClockTime {
+      if at < now {
+        was_in_room(one, room_id, at) == was_in_room(other, room_id, at)
+      }
+    }
+  }
 }

@@ -39,6 +39,16 @@ export mutation add(
   entry: NewEntry,
 ) -> Text {
   claim if succeeds { records.only_entry_differs(old db, db, date, result) }
+  claim if succeeds {
+    until = if entry.kind is :nap { entry.until } else { none }
+    db.entries.row((date, result)) == Entry {
+      id: result,
+      room_id,
+      kind: entry.kind,
+      time: entry.time else db.clock_at(tx.now).time,
+      note: Note { text: entry.text, until, author_id: tx.user_id },
+    }
+  }
 
   _ = access.room(db, room_id)
   at = entry.time else db.clock_at(tx.now).time_on(date)
