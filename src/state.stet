@@ -99,7 +99,9 @@ pub State is saved_state.Stored {
     is_director = roles.is_director(tx.role)
 
     only_own_name = names.all_changes(before.names, (member_id, _, _) => member_id == tx.user_id)
-    tx.guard_rule("only a director can set someone else's name", is_director or only_own_name)
+    kept_names =
+      tx.keeps_rule("only a director can set someone else's name", is_director or only_own_name)
+    proved require kept_names
 
     is_setup_unchanged = daycare == before.daycare
       and rooms.all_changes(before.rooms, (_, _, _) => false)
