@@ -36,6 +36,9 @@ export query get(user: User, db: State, now: Now) -> Family {
     every day in child.days { is_true_summary(day, db, child.id, user.id) }
   }
 
+  claim succeeds
+    and every child in result.children { misses_no_day(child, db, recent_dates(result.today)) }
+
   // The proof in privacy.stet compares the screen a child at a time.
   spec files = access.own_files(db, user)
   claim succeeds and result.children.size == files.size and every i in 0..files.size {
@@ -56,6 +59,8 @@ pub fn own_child(db: State, file: ChildFile, dates: [Date], parent_id: Str) -> O
   claim result.id == file.id
     and every day in result.days { is_true_summary(day, db, file.id, parent_id) }
 
+  claim misses_no_day(result, db, dates)
+
   days = dates.map(date => summarize(db, file, date, parent_id))
   OwnChild {
     id: file.id,
@@ -67,6 +72,7 @@ pub fn own_child(db: State, file: ChildFile, dates: [Date], parent_id: Str) -> O
 
 pub fn summarize(db: State, file: ChildFile, date: Date, parent_id: Str) -> DaySummary {
   claim result.date == date and is_true_summary(result, db, file.id, parent_id)
+  claim result.hours == records.saved_day(db, file.id, date).hours
 
   current = file.report(db, date)
   DaySummary {
@@ -87,5 +93,14 @@ spec fn is_true_summary(summary: DaySummary, db: State, child_id: Text, parent_i
       and summary.line_count == whole.lines.size
       and summary.latest == whole.lines.last()
       and summary.status == ticks.status_of(whole, db, child_id, summary.date, parent_id)
+  }
+}
+
+// None of these dates is left out if the child came on it.
+spec fn misses_no_day(child: OwnChild, db: State, dates: [Date]) -> Bool {
+  every date in dates {
+    if records.saved_day(db, child.id, date).hours.size > 0 {
+      any day in child.days { day.date == date }
+    }
   }
 }

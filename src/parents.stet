@@ -55,6 +55,13 @@ data Invitation { child_id: Text, name: Name, email: Text }
 
 Invitation is backend.Change {
   fn save(self, staff: Staff, edit db: State, edit tx: Tx) {
+    claim if succeeds {
+      any id: Text {
+        records.is_parent(db, id, @child_id)
+          and records.agree_but_for_parent(old db, db, id, @child_id)
+      }
+    }
+
     if tx.members.by_name(@email) is some(existing) and not existing.invited {
       fail calls.invalid(
         "They already have an account, so choose them from the list.",

@@ -1,10 +1,12 @@
 import test_tabs { css }
-import server/scenarios { checkpoint }
-import ./account { mailed_code }
+import server/scenarios { anonymous, checkpoint }
+import ./account { mailed_code, signed_in }
 import ./cast { Cast }
+import ./child_report
 import ./children
 import ./main { play }
 import ./people
+import ./reset
 
 with scenarios
 
@@ -41,5 +43,16 @@ test "nobody is linked twice, or after their invitation is withdrawn" {
     expect director.send(Server.parents.link(mia, cy_id)) fails e
       and e.message.contains("no longer")
     expect director.send(Server.children.get(mia)).parents.map(parent => parent.name) == ["Ann"]
+  })
+}
+
+test "someone who is invited from a child's screen can read that child's reports, and no other's" {
+  play(() => {
+    (cast, since) = (Cast(), checkpoint())
+    cast.director.send(Server.parents.invite(cast.mia, "Cy", "cy@example.com"))
+    anonymous().send(Server.reset.set_password(mailed_code("cy", since), "a-password"))
+    cy = account.signed_in("cy")
+    expect cy.send(Server.child_report.get(cast.mia, none)).child_name == "Mia"
+    expect cy.send(Server.child_report.get(cast.leo, none)) fails e and e.kind is :not_found
   })
 }

@@ -10,6 +10,7 @@ import ./access
 import ./account
 import ./account_mail
 import ./parents
+import ./records
 import ./roles { Role }
 import ./state { database, Name, State }
 
@@ -70,10 +71,25 @@ Invitation is backend.Change {
 
 // Removes someone who hasn't accepted, which ends their link and frees their address.
 export mutation withdraw(staff: Staff, edit db: State, edit tx: Tx, id: Text) {
+  // They're no longer anyone's parent, and everyone else's children stay as they were.
+  claim if succeeds {
+    every pair: (Text, Text) {
+      records.is_parent(db, pair.0, pair.1)
+        == (pair.0 != id and records.is_parent(old db, pair.0, pair.1))
+    }
+  }
+
   access.check_director(tx.role)
   members.withdraw_invitation(edit tx, id, members.as_staff(staff), database)
   db.names.remove(id)
-  for child_id in db.children.all_with_key(it => it.parent, id).keys() {
+  child_ids = db.children.all_with_key(it => it.parent, id).keys()
+  for i, child_id in child_ids {
+    invariant every pair: (Text, Text) {
+      is_done = pair.0 == id and child_ids[..i].has(pair.1)
+      records.is_parent(db, pair.0, pair.1)
+        == (not is_done and records.is_parent(old db, pair.0, pair.1))
+    }
+
     parents.remove_parent(edit db, tx, child_id, id)
   }
 }
