@@ -129,7 +129,7 @@ pub fn ChildFile.report(self, db: State, date: Date) -> Report {
   report.assemble(day, entries)
 }
 
-// Only staff get the message as it's saved, which it may be on a day that has no report.
+// Staff get the saved message even if the day has no report. Parents get only the report's.
 pub fn ChildFile.message_to_edit(self, db: State, user: User, date: Date) -> Message? {
   if roles.is_staff(user.role) { @day(db, date).message } else { none }
 }

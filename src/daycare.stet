@@ -43,7 +43,7 @@ export mutation update(
   Settings(db.daycare)
 }
 
-const too_early_there = "Some recorded times haven't come yet in that zone. Correct them first, or change it before the next day begins."
+const too_early_there = "Some recorded times haven't come yet in that zone. Correct them first, or change it in the morning before anyone arrives."
 
 fn has_later_entry(db: State, now: WallClock) -> Bool {
   claim result == not records.are_entries_past(db, now)

@@ -51,7 +51,7 @@ test "someone who is invited from a child's screen can read that child's reports
     (cast, since) = (Cast(), checkpoint())
     cast.director.send(Server.parents.invite(cast.mia, "Cy", "cy@example.com"))
     anonymous().send(Server.reset.set_password(mailed_code("cy", since), "a-password"))
-    cy = account.signed_in("cy")
+    cy = signed_in("cy")
     expect cy.send(Server.child_report.get(cast.mia, none)).child_name == "Mia"
     expect cy.send(Server.child_report.get(cast.leo, none)) fails e and e.kind is :not_found
   })

@@ -23,11 +23,8 @@ pub fn named_in(text: Str, names: [Text]) -> List<Text> {
 
 // Keeps just the words, with a space on each side, so "D’Arcy!" becomes " D Arcy ".
 fn spaced_words(text: Str) -> Text {
-  composed = unicode.nfc(text)
-  words = unicode.split_where(
-    composed,
-    c => not unicode.is_word_char(c) or unicode.is_default_ignorable(c),
-  )
+  words =
+    unicode.split_where(text, c => not unicode.is_word_char(c) or unicode.is_default_ignorable(c))
   " {words.filter(word => not word.is_empty()).join(" ")} "
 }
 

@@ -29,14 +29,9 @@ pub view MessageHome(child_id: Str, page: ReportPage) {
         if @has_message { "Edit the message" } else { "Write a message home" }
       </button>
     </div>
-    if @is_writing {
-      <MessageDialog
-        child_id={child_id}
-        page={page}
-        saved={@message}
-        on.close={@is_writing = false}
-      />
-    }
+  }
+  if @is_writing {
+    <MessageDialog child_id={child_id} page={page} saved={@message} on.close={@is_writing = false}/>
   }
 }
 
