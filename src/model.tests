@@ -303,7 +303,7 @@ fn send(cast: Cast, turn: Turn, entry_id: Text) -> Text {
     :remove_exception =>
       staff.send(Server.exceptions.remove(Seen.of(shown_exception(cast, date, entry_id, id))))
     :write_message => {
-      change = Edit.of(page.report.message, Message(turn.text))
+      change = Edit.of(page.message_to_edit else panic("staff get the message"), Message(turn.text))
       _ = staff.send(Server.messages.save(id, date, change))
     }
     :tick => tick(parent, id, date)
@@ -400,6 +400,7 @@ test "each kind of change leaves the rest of a full day alone" {
     Step { action: :sign_in(:oaks) },
     Step { action: :sign_out },
     Step { action: :correct_hours([]) },
+    Step { action: :write_message },
     Step { action: :correct_hours([Stay { room: :oaks, from: 14 }, Stay { from: 12, to: 14 }]) },
     Step { action: :add_entry(:acorns, :activity, 12, none) },
     Step { action: :add_exception(none), entry: 3 },
