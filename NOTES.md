@@ -1,11 +1,13 @@
 # Notes
 
 ## Open questions
-- **Is the daycare ever open in the night that the clocks go back?** Saved times can't tell the two 01:30s apart. Here the daycare's clock waits at 01:59 through the repeated hour, so that nothing is recorded out of order. All of that hour then counts as one minute: a child who arrives during it gets all of its entries, and one who leaves during it gets none. Overnight care would need times that are saved with their offset.
+- **Is the daycare ever open in the night that the clocks go back?** Saved times can't tell the two 01:30s apart. Here the daycare's clock waits at 01:59 through the repeated hour, so that nothing is recorded out of order. All of that hour then counts as one minute: a child who arrives during it gets all of its entries and can't be signed out until it's over, and one who leaves during it gets none. A nap across either of the year's changes is shown an hour too long or too short. Overnight care would need times that are saved with their offset.
 - **Does an exception show if the child wasn't there?** The spec says that it always replaces its entry. Here it only ever stands in its entry's place. If corrected hours take the entry out of a report, the exception goes too, and it comes back if they're corrected again.
-- **Is a child there in the minute that they leave?** Here the minute of arrival counts and the minute of leaving doesn't, so a child who changes rooms at 10:00 is in just one of them.
-- **What if nobody signs a child out?** Here they count as signed in until the end of that day, and never on the next. The report says so, and caregivers are reminded until one of them corrects it.
+- **Is a child there in the minute that they leave?** Here the minute of arrival counts and the minute of leaving doesn't, so a child who changes rooms at 10:00 is in just one of them. But an entry that's written seconds before a sign-out then drops out of that child's report, with its exception, until someone corrects a time. The alternative is to save seconds.
+- **What if nobody signs a child out?** Here they count as signed in until the end of that day, and never on the next. The report says so, and caregivers are reminded until one of them corrects it. Meanwhile the parents can read entries from after pickup. The alternative is to hold that report back once the day is over.
 - **Does a caregiver belong to one room?** Here every caregiver can work in every room, since they cover for each other.
+- **May a parent who is also staff see other children's exceptions and hours?** The spec says that parents never do. Here they see all that other staff see. The alternative is to require a separate account for each role.
+- **Should a new time zone move the day's times?** Here they stay, and a zone that would put the clock behind any of them is refused. So a daycare in America that starts work while still in UTC has to correct those times first, or wait for the morning. The alternatives are to convert them, or to record nothing until a zone is chosen.
 
 ## Rules that always hold
 Who may do what:
@@ -32,7 +34,7 @@ Records:
 - A child can have several visits in a day, to any rooms. Moving to a room signs them out of the last one.
 - A child can't be signed out in the minute that they arrived, since that's usually a double tap, and a correction can't say so either. A move in that minute replaces the visit.
 - Any caregiver can correct any day, however old. An entry or an exception is signed by whoever last changed it.
-- A nap is in a report if the child was there as it began. Its end is cut to the time that they left the room, unless they were back in it in the same minute. An exception has its own end, or none. A nap's length is worked out from those times, so it's an hour off if the clocks changed meanwhile.
+- A nap is in a report if the child was there as it began. Its end is cut to the time that they left the room, unless they were back in it in the same minute. An exception has its own end, or none.
 - An exception can only be added for a child who was there, and a child has at most one to an entry. Deleting an entry deletes its exceptions.
 - A caregiver can put one message for home on a child's report.
 - A day on which a child wasn't signed in has no report, so it can't be ticked or given a message. If it had one before its hours were removed, only staff get that. They can change or remove it, and otherwise it goes home again if the child is signed in.
@@ -41,5 +43,5 @@ Records:
 - A parent's first screen lists the last 14 days. Older reports are reached by date.
 - Staff are reminded of the ten latest missed sign-outs at a time.
 - A parent who is added to a child can read all of that child's reports, and one who is removed can read none. Staff can be parents too.
-- A child who has left can't be signed in, but their days can still be corrected and read. Children are never deleted.
+- A child who has left can't be signed in, but their days can still be corrected and read. A room lists them only on days that they came, so to add a forgotten day, a director has to enroll them again. Children are never deleted.
 - Everyone who is signed in can see the names of the daycare and its rooms. Two rooms can't share a name, and a room can only be removed if it has no children, visits or entries.

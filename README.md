@@ -18,17 +18,20 @@ To read the code, start with src/report.stet, which assembles a report. src/stat
 
 The numbers are those of the rules in NOTES.md. src/records.stet and the end of src/report.stet define the words that the claims use.
 
-- **A report has a line for each entry that the child was signed in for, and no other,** in order of time (1). If the child has an exception, the line has its words, author and end, and nothing of the room's note (2). A nap ends when the caregiver said, or when the child left if that's sooner. This is proved of what `child_report.get` sends, from the saved rows of that child and date.
-- **Staff and a child's own parents get that report, and nobody else does.** A parent's first screen lists just their own children, and each day on it agrees with that day's report. Which days it lists is only tested.
-- **Another child's hours, exceptions and message make no difference to any query that a parent may call,** or to the answer when they tick or untick (3). Nor do anyone else's ticks, even for the same child. This leaves out a parent who is also staff. See src/privacy.stet. That the routes for accounts give nothing away is only tested, as is refusing a parent the staff's queries. Nothing checks how long a reply takes.
-- **A correction to hours, an entry or an exception saves what was typed, and the next report follows it** (4). See src/corrections.stet. What a new entry holds, and the hours that signing in and out save, are only tested.
+- **A report has a line for each entry that the child was signed in for, and no other,** in order of time (1). If the child has an exception, the line has its words, author and end, and nothing of the room's note (2). A nap ends when the caregiver said, or at the first minute that the child wasn't in the room if that's sooner. A day without hours sends a parent no lines and no message. This is proved of what `child_report.get` sends, from the saved rows of that child and date.
+- **Staff and a child's own parents get that report, and nobody else does.** A parent's first screen lists just their own children, and each day on it agrees with that day's report. It leaves out no recent day on which the child came. That those are the last 14 days, latest first, is only tested.
+- **Another child's hours, exceptions and message make no difference to any query that a parent may call,** or to the answer when they tick or untick (3). Nor do anyone else's ticks, even for the same child. This leaves out a parent who is also staff. See src/privacy.stet. That a parent isn't sent another child's name, or a room's entry beside the report, is only tested. That the routes for accounts give nothing away is only tested, as is refusing a parent the staff's queries. Nothing checks how long a reply takes.
+- **A correction to hours, an entry or an exception saves what was typed, and the next report follows it** (4). See src/corrections.stet.
+- **Signing in or out puts a child in that room, or in none, from this minute on,** and doesn't change where they were before it. A new entry holds what was typed, with the daycare's time if none was.
 - **A change leaves the rest of the day alone** (8). Each mutation of hours, an entry, an exception, a message or a tick changes that one thing, and no other record. Deleting an entry also deletes its exceptions, and no others.
 - **A tick saves exactly the report that the parent's page sent back.** A parent sees a report as read only while it's the same as the one in their own tick (5).
 - **A child is never in two places at once, and never leaves before arriving** (6).
-- **Editing a child doesn't change their parents,** and linking or unlinking a parent changes just that pair. Inviting one and withdrawing an invitation are only tested.
+- **Editing a child doesn't change their parents,** and linking or unlinking a parent changes just that pair. Withdrawing an invitation unlinks that person, and nobody else. Inviting a parent links one account to that child, and changes no other link. That it's the invited account is only tested.
+- **No change of time zone puts the clock back behind a saved time** (7).
 - **No mutation breaks these rules,** which are also checked at each write:
   - Only a director changes the daycare, its rooms, its children or their parents, and such a change touches no hours, entries, exceptions or messages.
-  - Only staff write those records.
+  - Only staff write those records, and only a director sets someone else's name.
+  - Whenever a day's hours change, each of its visits lasts at least a minute.
   - A parent ticks only for themselves and their own child (5).
   - No hours, entry or exception's end is saved for a time that the daycare's clock hasn't reached (7).
   - An exception is removed only with its entry, or by a change that leaves the entries and the rest of that child's day alone (8).
@@ -37,7 +40,7 @@ The proofs take Stet's store and sign-in on trust. They start from the daycare's
 
 ## What's checked at run time
 
-Each write is checked for the rule that only a director sets someone else's name. That isn't proved. A request panics if it finds a child's day under another child's id, or is to change an entry that's under another's. It's proved that no mutation saves one there.
+A request panics if it finds a child's day under another child's id, or is to change an entry that's under another's. It's proved that no mutation saves one there.
 
 ## What's only tested
 
@@ -46,7 +49,7 @@ Everything else, including all of the page, the staff's lists and the managing o
 - src/clock.tests has the days on which the clocks go forward and back. NOTES.md says how exact a report is in the repeated hour.
 - Scenes open the real page for several people, and read back its lists, counts and bars. They also try screens that are out of date, two caregivers acting at once, lost replies, crashes, midnight, and strangers who call the server directly.
 
-Nothing can stop a caregiver from writing about one child in a room's entry. The form warns them if it has a child's first name.
+Nothing can stop a caregiver from writing about one child in a room's entry. The form warns them if an enrolled child's first name is one of its words, with the same capitals. That misses a nickname, or a language that's written without spaces.
 
 ## Stet's parts
 
