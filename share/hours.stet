@@ -39,6 +39,41 @@ pub fn are_in_order(visits: [Visit]) -> Bool {
 // The visit that the child hasn't been signed out of.
 pub fn open_visit(visits: [Visit]) -> Visit? { visits.last_where(visit => visit.left is none) }
 
+// When a nap is shown to end. With no `room_id`, it goes on through a move to another room.
+pub fn cut_short(visits: Hours, room_id: Text?, start: ClockTime, until: ClockTime) -> ClockTime {
+  if end_of_stay(visits, room_id, start) is some(left) and left < until { left } else { until }
+}
+
+// The first minute from `start` on that the child wasn't there, or none if they never left. A
+// sign-out that's taken back at once leaves two visits that touch, and they count as one stay.
+fn end_of_stay(visits: Hours, room_id: Text?, start: ClockTime) -> ClockTime? {
+  claim if result is some(end) { start <= end and not was_in(visits, room_id, end) }
+  claim every at: ClockTime {
+    if start <= at and not (result is some(end) and end <= at) { was_in(visits, room_id, at) }
+  }
+
+  var end = start
+  for i, visit in visits {
+    invariant start <= end and not was_in(visits[..i], room_id, end)
+    invariant every at: ClockTime {
+      if start <= at and at < end { was_in(visits, room_id, at) }
+    }
+
+    if visit.covers(room_id else visit.room_id, end) { end = try visit.left }
+  }
+
+  end
+}
+
+// With no `room_id`, any room will do.
+pub spec fn was_in(visits: [Visit], room_id: Text?, at: ClockTime) -> Bool {
+  any visit in visits {
+    (room_id is none or room_id == visit.room_id)
+      and visit.arrived <= at
+      and not (visit.left is some(left) and left <= at)
+  }
+}
+
 // A child is never in two places at once.
 pub proof fn never_in_two_places(hours: Hours, earlier: Int, later: Int, at: ClockTime) {
   require 0 <= earlier < later < hours.size

@@ -81,32 +81,7 @@ pub fn line_for(day: ChildDay, entry: Entry) -> Line? {
 fn end_of_nap(entry: Entry, written: ClockTime?, visits: Hours) -> ClockTime? {
   until = try written
   if entry.kind is not :nap or until <= entry.time { return none }
-  if end_of_stay(visits, entry.room_id, entry.time) is some(left) and left < until {
-    left
-  } else {
-    until
-  }
-}
-
-// The first minute from `start` on that the child wasn't in the room, or none if they never left. A
-// sign-out that's taken back at once leaves two visits that touch, and they count as one stay.
-fn end_of_stay(visits: Hours, room_id: Text, start: ClockTime) -> ClockTime? {
-  claim if result is some(end) { start <= end and not was_in_room(visits, room_id, end) }
-  claim every at: ClockTime {
-    if start <= at and not (result is some(end) and end <= at) { was_in_room(visits, room_id, at) }
-  }
-
-  var end = start
-  for i, visit in visits {
-    invariant start <= end and not was_in_room(visits[..i], room_id, end)
-    invariant every at: ClockTime {
-      if start <= at and at < end { was_in_room(visits, room_id, at) }
-    }
-
-    if visit.covers(room_id, end) { end = try visit.left }
-  }
-
-  end
+  hours.cut_short(visits, entry.room_id, entry.time, until)
 }
 
 // ## What the claims mean
