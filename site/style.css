@@ -23,10 +23,14 @@ main > section { border-top: 1px solid var(--border) }
 .sign-in-again > .row { order: -1 }
 .sign-in-again::backdrop { background: var(--background) }
 
-/* Each kind of entry has the same colors wherever it's shown. */
+/* Each kind of entry or care has the same colors wherever it's shown. */
 .kind-meal { --kind-tint: light-dark(#fdecd2, #4a3312); --kind-ink: light-dark(#8f4d00, #f6c177) }
 .kind-nap { --kind-tint: light-dark(#e7e5fb, #322e5c); --kind-ink: light-dark(#4c43a8, #bdb6f7) }
 .kind-activity { --kind-tint: light-dark(#fce3e6, #52262e); --kind-ink: light-dark(#a52f4a, #f7a8b8) }
+.kind-diaper { --kind-tint: light-dark(#d8f1ec, #17403a); --kind-ink: light-dark(#12665a, #8fdccf) }
+.kind-bottle { --kind-tint: light-dark(#dcecfb, #1c3854); --kind-ink: light-dark(#1a5a96, #9cc8f2) }
+.kind-medicine { --kind-tint: light-dark(#f5e1f7, #48264d); --kind-ink: light-dark(#852f91, #e5adec) }
+.kind-injury { --kind-tint: light-dark(#fde1d9, #57251a); --kind-ink: light-dark(#a72e12, #f9ab97) }
 
 .timeline { margin: 0; padding: 0; list-style: none }
 .timeline.latest { padding: 0.75rem; border-radius: var(--radius); background: var(--muted) }

@@ -16,7 +16,7 @@ pub data ReportPage {
   report: Report,
   authors: List<Text>,
   status: ReadStatus?,        // This is none for anyone but a parent of the child.
-  new_lines: List<Line>,      // These have come or changed since the user's tick.
+  new_lines: List<Int>,       // The positions of the lines that the user's tick didn't have.
   message_to_edit: Message?,  // This is none for anyone but staff.
 }
 
@@ -44,7 +44,7 @@ export query get(user: User, db: State, now: Now, child_id: Text, date: Date?) -
 
   // The copy that a tick keeps may have lines that have since been corrected away. None is sent.
   claim if succeeds {
-    every line in result.new_lines { result.report.lines.has(line) }
+    every position in result.new_lines { 0 <= position < result.report.lines.size }
   }
 
   claim if succeeds {
@@ -64,15 +64,31 @@ export query get(user: User, db: State, now: Now, child_id: Text, date: Date?) -
     report: current,
     authors: authors(db, current),
     status: if file.has_parent(user.id) { ticks.status(db, file, day, user.id) } else { none },
-    new_lines: current.lines.filter(line => not ticked.lines.has(line)),
+    new_lines: new_positions(current.lines, ticked.lines),
     message_to_edit: file.message_to_edit(db, user, day),
   }
+}
+
+// A ticked line accounts for just one like it, so a second dose that matches the first is still
+// new.
+fn new_positions(lines: [Line], ticked: [Line]) -> List<Int> {
+  claim every position in result { 0 <= position < lines.size }
+
+  var positions = List<Int>(), unmatched = ticked.reversed()
+  for i, line in lines {
+    match unmatched.find_last_where(it => it == line) {
+      some(found) => _ = unmatched.remove(found)
+      none => positions.push(i)
+    }
+  }
+
+  positions
 }
 
 fn authors(db: State, current: Report) -> List<Text> {
   var ids = List<Text>()
   for line in current.lines {
-    if not ids.has(line.note.author_id) { ids.push(line.note.author_id) }
+    if not ids.has(line.author_id()) { ids.push(line.author_id()) }
   }
 
   ids.map(id => account.name_of(db, id))

@@ -6,6 +6,7 @@ import ./attendance
 import ./cast { today }
 import ./child_report { ordinary_day }
 import ./main { play }
+import ./report { texts_of }
 import ./rooms
 
 with scenarios
@@ -49,6 +50,6 @@ test "the days of a child who has left can still be corrected, and read at home"
     correction = Edit.of(hours, [visit(cast.acorns, "09:00", "12:15")])
     _ = cast.rosa.send(Server.attendance.correct(cast.mia, today, correction))
     lines = cast.ann.send(Server.child_report.get(cast.mia, today)).report.lines
-    expect lines.map(line => Text(line.note.text)) == ["Painting", "Skipped lunch"]
+    expect texts_of(lines) == ["Painting", "Skipped lunch"]
   })
 }

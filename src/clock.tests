@@ -7,6 +7,7 @@ import ./child_report
 import ./entries { NewEntry }
 import ./family
 import ./main { play }
+import ./report { texts_of }
 import ./report { NoteText, Report }
 
 test "an evening in Los Angeles is still that day, though it's the next in UTC" {
@@ -92,7 +93,7 @@ test "a visit spans the clocks going forward, and that day ends after 23 hours" 
     cast = Cast(new_york)
     shown = cast.visit_across("2027-03-14T07:00:00Z")
     expect shown.hours == [visit(cast.acorns, "01:30", "03:10")]
-    expect shown.lines.map(line => Text(line.note.text)) == ["While she was here"]
+    expect texts_of(shown.lines) == ["While she was here"]
 
     wait_until("2027-03-15T03:59:00Z")
     cast.rosa.send(Server.attendance.sign_in(cast.mia_now(), cast.acorns))
@@ -110,7 +111,7 @@ test "a visit spans the clocks going back, and that day ends after 25 hours" wit
     cast = Cast(new_york)
     shown = cast.visit_across("2027-11-07T06:00:00Z")
     expect shown.hours == [visit(cast.acorns, "01:30", "01:59")]
-    expect shown.lines.map(line => Text(line.note.text)) == ["While she was here"]
+    expect texts_of(shown.lines) == ["While she was here"]
 
     wait_until("2027-11-08T04:59:00Z")
     expect cast.ann.send(Server.child_report.get(cast.mia, none)).report == shown

@@ -9,7 +9,7 @@ import ./child_report
 import ./entries { Details }
 import ./exceptions { Exception, Wording }
 import ./records { saved_day }
-import ./report { ChildDay, Entry, Report, tells_of, was_there_for }
+import ./report { ChildDay, Entry, Note, Report, is_reported, was_there_for }
 import ./state { State }
 
 pub fn report_after_correcting_hours(
@@ -45,14 +45,19 @@ pub fn report_after_correcting_entry(
   id: Text,
   change: Edit<Details>,
 ) -> Report {
-  // A child who was there at the new time gets the new words, unless they had an exception.
+  // A child who was there at the new time gets the new words, unless they had an exception or an
+  // own nap displaces it.
   spec day = saved_day(old db, child_id, date)
   claim if succeeds and (old db).entries.row((date, id)) is some(was) {
     typed = change.over(Details(was))
     words = day.exceptions.get(id)?.text else typed.text
-    if was_there_for(day, Entry { ..was, time: typed.time }) {
-      any line in result.lines {
-        line.time == typed.time and line.kind == typed.kind and line.note.text == words
+    note = Note { ..was.note, until: typed.until }
+    if is_reported(day, Entry { ..was, kind: typed.kind, time: typed.time, note }) {
+      any shown in result.lines {
+        shown is :entry(line)
+          and line.time == typed.time
+          and line.kind == typed.kind
+          and line.note.text == words
       }
     }
   }
@@ -79,8 +84,9 @@ pub fn report_after_correcting_exception(
   claim if succeeds
       and db.entries.row((date, entry_id)) is some(entry)
       and was_there_for(day, entry) {
-    day.exceptions.get(entry_id) is some(was) and any line in result.lines {
-      line.is_exception
+    day.exceptions.get(entry_id) is some(was) and any shown in result.lines {
+      shown is :entry(line)
+        and line.is_exception
         and line.time == entry.time
         and line.note.text == change.over(Wording { text: was.text, until: was.until }).text
     }
@@ -103,8 +109,11 @@ pub fn report_after_removing_exception(
       and db.entries.row((gone.date, gone.entry_id)) is some(entry)
       and entry.id == gone.entry_id
       and was_there_for(saved_day(old db, gone.child_id, gone.date), entry) {
-    any line in result.lines {
-      not line.is_exception and line.time == entry.time and line.note.text == entry.note.text
+    any shown in result.lines {
+      shown is :entry(line)
+        and not line.is_exception
+        and line.time == entry.time
+        and line.note.text == entry.note.text
     }
   }
 

@@ -13,7 +13,7 @@ pub data ReportSummary {
   child_id: Text,
   child_name: Text,
   hours: Hours,
-  line_count: Int,
+  entry_count: Int,
   exception_count: Int,
   parents: List<ParentStatus>,
 }
@@ -33,8 +33,8 @@ fn summarize(db: State, file: ChildFile, date: Date) -> ReportSummary {
     child_id: file.id,
     child_name: file.child.name,
     hours: current.hours,
-    line_count: current.lines.size,
-    exception_count: current.lines.count(line => line.is_exception),
+    entry_count: current.lines.count(line => line is :entry(_)),
+    exception_count: current.lines.count(line => line is :entry(shown) and shown.is_exception),
     parents: file.child.parent_ids.map(id => ParentStatus {
       id,
       name: account.name_of(db, id),

@@ -334,7 +334,8 @@ fn shown_exception(cast: Cast, date: Date, entry_id: Str, id: Str) -> Exception 
 fn expect_same_report(cast: Cast, model: Model, child: Child, date: Date) {
   parent = if child is :mia { cast.ann } else { cast.bo }
   page = parent.send(Server.child_report.get(child_id(cast, child), date))
-  lines = page.report.lines.map(line => {
+  lines = page.report.lines.map(shown => {
+    :entry(line) = shown else panic("no step adds care")
     writer: Writer = if line.note.author_id == cast.rosa_id { :rosa } else { :director }
     words = Words { text: line.note.text, until: line.note.until, writer }
     ModelLine { kind: line.kind, time: line.time, words, is_exception: line.is_exception }

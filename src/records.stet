@@ -3,7 +3,7 @@
 import time { Date }
 import server/private_rows { Private }
 import ./clock { WallClock }
-import ./report { ChildDay, Report, tells_of, was_there_for }
+import ./report { ChildDay, Report, is_reported, tells_of }
 import ./state { State }
 
 pub spec fn is_parent(db: State, user_id: Text, child_id: Text) -> Bool {
@@ -32,7 +32,8 @@ pub spec fn saved_tick(db: State, child_id: Text, date: Date, parent_id: Text) -
 }
 
 // Rules 1 and 2: `shown` has one line for each of that date's entries that this child was there
-// for, with any exception in its place, and no other line.
+// for, with any exception in its place, unless an own nap displaces it. It has one for each piece
+// of their care that's within their hours, and no other line.
 pub spec fn is_true_report(shown: Report, db: State, child_id: Text, date: Date) -> Bool {
   is_report_of(shown, saved_day(db, child_id, date), db, date)
 }
@@ -40,30 +41,32 @@ pub spec fn is_true_report(shown: Report, db: State, child_id: Text, date: Date)
 // This takes only the entries from `db`.
 pub spec fn is_report_of(shown: Report, day: ChildDay, db: State, date: Date) -> Bool {
   has_nothing_extra = every line in shown.lines {
-    any key: (Date, Text) {
-      key.0 == date
-        and db.entries.row(key) is some(entry)
-        and was_there_for(day, entry)
-        and tells_of(line, day, entry)
+    if line is :entry(told) {
+      any key: (Date, Text) {
+        key.0 == date
+          and db.entries.row(key) is some(entry)
+          and is_reported(day, entry)
+          and tells_of(told, day, entry)
+      }
     }
   }
 
   has_nothing_missing = every id: Text {
-    if db.entries.row((date, id)) is some(entry) and was_there_for(day, entry) {
-      any line in shown.lines { tells_of(line, day, entry) }
+    if db.entries.row((date, id)) is some(entry) and is_reported(day, entry) {
+      any line in shown.lines { line is :entry(told) and tells_of(told, day, entry) }
     }
   }
 
-  is_in_order = every i in 1..shown.lines.size { shown.lines[i - 1].time <= shown.lines[i].time }
-  has_no_repeats = shown.lines.size
-    == db.entries.all().under(date).values().count(entry => was_there_for(day, entry))
+  has_no_repeats = shown.lines.count(line => line is :entry(_))
+    == db.entries.all().under(date).values().count(entry => is_reported(day, entry))
 
   shown.hours == day.hours
     and report.has_right_message(shown, day)
     and has_nothing_extra
     and has_nothing_missing
     and has_no_repeats
-    and is_in_order
+    and report.has_right_care(shown.lines, day)
+    and report.is_in_order(shown.lines)
 }
 
 // Rule 7: between them, this and the next say that the clock has reached every time that's saved.

@@ -1,5 +1,7 @@
-// How a child's report is assembled from what was written for the rooms. Reports are worked out
-// each time that they're read, so a correction needs no further step to reach them.
+// How a child's report is assembled from their own care and what was written for the rooms. Reports
+// are worked out each time that they're read, so a correction needs no further step to reach them.
+import server/store
+import ../share/care { Care, Nap, share_a_minute, tells_of_care, was_there_for_care }
 import ../share/hours { ClockTime, Hours, Visit }
 
 pub type Kind = meal | nap | activity
@@ -15,12 +17,51 @@ pub data Note { text: NoteText, until: ClockTime? = none, author_id: Text }
 
 pub data Entry { id: Text, room_id: Text, kind: Kind, time: ClockTime, note: Note }
 
-// All that's recorded about one child on one day. Each exception is under its entry's id.
-pub data ChildDay { hours: Hours = [], exceptions: Map<Text, Note> = Map(), message: Message = "" }
+// All that's recorded about one child on one day. Each exception is under its entry's id. Care is
+// under ids of its own, in the order that it was added.
+pub data ChildDay {
+  hours: Hours = [],
+  exceptions: Map<Text, Note> = Map(),
+  message: Message = "",
+  care: Map<Text, Care> = Map(),
+}
 
-pub data Line { kind: Kind, time: ClockTime, note: Note, is_exception: Bool }
+pub data EntryLine { kind: Kind, time: ClockTime, note: Note, is_exception: Bool }
+
+pub type Line = entry(EntryLine) | care(Care)
+
+pub fn Line.time(self) -> ClockTime {
+  match self {
+    :entry(line) => line.time
+    :care(given) => given.time
+  }
+}
+
+pub fn Line.author_id(self) -> Text {
+  match self {
+    :entry(line) => line.note.author_id
+    :care(given) => given.author_id
+  }
+}
 
 pub data Report { hours: Hours, lines: List<Line>, message: Message = "" }
+
+pub Report is store.Row {
+  version = 2
+
+  fn upgrade(take old: ReportV1) -> Report {
+    Report {
+      hours: old.hours,
+      lines: old.lines.map(line => Line.entry(line)),
+      message: old.message,
+    }
+  }
+}
+
+// A report as a tick kept it before there was any care.
+data ReportV1 { hours: Hours, lines: List<EntryLine>, message: Message = "" }
+
+pub ReportV1 is store.Row
 
 // `entries` are those of every room on that day.
 pub fn assemble(day: ChildDay, entries: [Entry]) -> Report {
@@ -29,32 +70,45 @@ pub fn assemble(day: ChildDay, entries: [Entry]) -> Report {
   // Nothing at all goes home about a day that the child missed.
   claim if day.hours.is_empty() { result == Report { hours: [], lines: [] } }
 
-  // There's a line for each entry that the child was there for, and no other, in order of time.
-  claim every line in result.lines {
-    any entry in entries { was_there_for(day, entry) and tells_of(line, day, entry) }
-  }
+  // There's a line for each entry and each piece of care that belongs, and no other, in order.
+  claim has_right_entries(result.lines, day, entries)
+  claim has_right_care(result.lines, day)
+  claim is_in_order(result.lines)
 
-  claim every entry in entries {
-    if was_there_for(day, entry) {
-      any line in result.lines { tells_of(line, day, entry) }
-    }
-  }
-
-  claim result.lines.size == entries.count(entry => was_there_for(day, entry))
-  claim every i in 1..result.lines.size { result.lines[i - 1].time <= result.lines[i].time }
-
-  var lines = List<Line>()
-  for entry in entries {
-    if line_for(day, entry) is some(line) { lines.push(line) }
-  }
-
-  lines.sort_by(line => line.time)
+  var lines = entry_lines(day, entries) + shown_care(day).map(given => Line.care(given))
+  lines.sort_by(line => (line.time(), line is :care(_)))
   message: Message = if day.hours.is_empty() or day.message.is_blank() { "" } else { day.message }
   Report { hours: day.hours, lines, message }
 }
 
-// What the child's parents read for this entry, or none if the child wasn't there.
-pub fn line_for(day: ChildDay, entry: Entry) -> Line? {
+// The care that's in the day's report, in the order that it was added.
+pub fn shown_care(day: ChildDay) -> List<Care> {
+  day.care.values().filter_map(typed => typed.as_shown(day.hours))
+}
+
+pub fn own_naps(day: ChildDay) -> List<Nap> { shown_care(day).filter_map(given => given.nap()) }
+
+fn entry_lines(day: ChildDay, entries: [Entry]) -> List<Line> {
+  naps = own_naps(day)
+  var lines = List<Line>()
+  for entry in entries {
+    if line_for(day, entry) is some(line) and not line.gives_way_to(naps) {
+      lines.push(:entry(line))
+    }
+  }
+
+  lines
+}
+
+fn EntryLine.gives_way_to(self, naps: [Nap]) -> Bool {
+  @kind is :nap
+    and not @is_exception
+    and naps.any(own => own.overlaps(Nap { start: @time, until: @note.until }))
+}
+
+// What the child's parents read for this entry, unless an own nap takes its place. It's none if the
+// child wasn't there.
+pub fn line_for(day: ChildDay, entry: Entry) -> EntryLine? {
   claim (result is not none) == was_there_for(day, entry)
   claim if result is some(line) { tells_of(line, day, entry) }
 
@@ -74,7 +128,7 @@ pub fn line_for(day: ChildDay, entry: Entry) -> Line? {
   exception = day.exceptions.get(entry.id)
   var note = exception else entry.note
   note.until = end_of_nap(entry, note.until, day.hours)
-  Line { kind: entry.kind, time: entry.time, note, is_exception: exception is not none }
+  EntryLine { kind: entry.kind, time: entry.time, note, is_exception: exception is not none }
 }
 
 // An exception can outlast an edit to its entry's kind or time, so its end may no longer fit.
@@ -85,7 +139,76 @@ fn end_of_nap(entry: Entry, written: ClockTime?, visits: Hours) -> ClockTime? {
 }
 
 // ## What the claims mean
-// These are written from the spec, and on purpose share no code with the functions above.
+// These are written from the spec, and on purpose share no code with the functions above, apart
+// from `line_for` and `Care.as_shown`, whose own claims settle what they return.
+
+spec fn has_right_entries(lines: [Line], day: ChildDay, entries: [Entry]) -> Bool {
+  has_nothing_extra = every line in lines {
+    if line is :entry(shown) {
+      any entry in entries { is_reported(day, entry) and tells_of(shown, day, entry) }
+    }
+  }
+
+  has_nothing_missing = every entry in entries {
+    if is_reported(day, entry) {
+      any line in lines { line is :entry(shown) and tells_of(shown, day, entry) }
+    }
+  }
+
+  has_no_repeats =
+    lines.count(line => line is :entry(_)) == entries.count(entry => is_reported(day, entry))
+  has_nothing_extra and has_nothing_missing and has_no_repeats
+}
+
+pub spec fn has_right_care(lines: [Line], day: ChildDay) -> Bool {
+  has_nothing_extra = every line in lines {
+    if line is :care(shown) {
+      any typed in day.care.values() {
+        was_there_for_care(day.hours, typed) and tells_of_care(shown, day.hours, typed)
+      }
+    }
+  }
+
+  has_nothing_missing = every typed in day.care.values() {
+    if was_there_for_care(day.hours, typed) {
+      any line in lines {
+        line is :care(shown) and tells_of_care(shown, day.hours, typed)
+      }
+    }
+  }
+
+  has_no_repeats = lines.count(line => line is :care(_))
+    == day.care.values().count(typed => was_there_for_care(day.hours, typed))
+  has_nothing_extra and has_nothing_missing and has_no_repeats
+}
+
+// Within a minute, care follows the room's lines.
+pub spec fn is_in_order(lines: [Line]) -> Bool {
+  every i in 1..lines.size {
+    (earlier, later) = (lines[i - 1], lines[i])
+    earlier.time() <= later.time()
+      and if earlier is :care(given) and later is :entry(line) { given.time < line.time }
+  }
+}
+
+pub spec fn is_reported(day: ChildDay, entry: Entry) -> Bool {
+  was_there_for(day, entry) and not is_displaced(day, entry)
+}
+
+// Both naps are compared as the report would show them.
+spec fn is_displaced(day: ChildDay, entry: Entry) -> Bool {
+  entry.kind is :nap
+    and not day.exceptions.has(entry.id)
+    and line_for(day, entry) is some(line)
+    and any typed in day.care.values() {
+      typed.as_shown(day.hours) is some(own)
+        and own.detail is :nap(until)
+        and share_a_minute(
+          Nap { start: own.time, until },
+          Nap { start: line.time, until: line.note.until },
+        )
+    }
+}
 
 pub spec fn was_there_for(day: ChildDay, entry: Entry) -> Bool {
   was_in_room(day.hours, entry.room_id, entry.time)
@@ -104,7 +227,7 @@ pub spec fn has_right_message(shown: Report, day: ChildDay) -> Bool {
 }
 
 // This settles every field of the line.
-pub spec fn tells_of(line: Line, day: ChildDay, entry: Entry) -> Bool {
+pub spec fn tells_of(line: EntryLine, day: ChildDay, entry: Entry) -> Bool {
   source = day.exceptions.get(entry.id) else entry.note
   line.kind == entry.kind
     and line.time == entry.time
@@ -116,7 +239,7 @@ pub spec fn tells_of(line: Line, day: ChildDay, entry: Entry) -> Bool {
 
 // A nap ends when the caregiver said, or at the first minute that the child wasn't in the room if
 // that's sooner. Nothing else has an end.
-spec fn has_right_end(line: Line, day: ChildDay, entry: Entry, source: Note) -> Bool {
+spec fn has_right_end(line: EntryLine, day: ChildDay, entry: Entry, source: Note) -> Bool {
   if entry.kind is :nap and source.until is some(woke) and entry.time < woke {
     line.note.until is some(end)
       and entry.time < end

@@ -28,7 +28,7 @@ fn report_row(report: ReportSummary, is_today: Bool, all_rooms: [Room]) -> Repor
     name: report.child_name,
     room: wording.room_name(all_rooms, room_id),
     hours: wording.hours_text(report.hours, is_today, room_id, all_rooms),
-    entries: report.line_count,
+    entries: report.entry_count,
     exceptions: report.exception_count,
     at_home: if report.parents.any(parent => parent.status is :read) { "Read" } else { "Waiting" },
   }

@@ -80,10 +80,11 @@ pub view EntryDialog(entry: RoomEntry, day: RoomDay, on.close) {
 view KindChoice(edit kind: Draft<Kind>) {
   <div class="kinds" role="radiogroup" aria-label="Kind of entry">
     for choice in Kind.all {
-      <label class="kind-{choice.name}">
+      look = timeline.entry_look(choice)
+      <label class="kind-{look.name}">
         <input class="sr-only" type="radio" value={choice} checked={edit @kind}/>
-        <KindIcon kind={choice}/>
-        {timeline.kind_label(choice)}
+        <KindIcon look={look}/>
+        {look.label}
       </label>
     }
   </div>

@@ -6,7 +6,7 @@ import ../../src/family { DaySummary, Family, OwnChild }
 import ../../src/rooms { Room }
 import ./layout { Shell }
 import ./read_tick { ReadBadge }
-import ./timeline { TimelineItem }
+import ./timeline { LineItem }
 import ./wording
 
 // A parent gets this at "/". This address is for staff who are parents too.
@@ -62,10 +62,9 @@ view ChildCard(child: OwnChild, today: Date, all_rooms: [Room]) {
 view TodaySoFar(child: OwnChild, day: DaySummary) {
   if day.latest is some(line) {
     <ol class="timeline latest">
-      <TimelineItem kind={line.kind} start={line.time} until={line.note.until}>
+      <LineItem line={line}>
         view corner() { <small class="muted">"Latest of {day.line_count}"</small> }
-        <p class="written">{line.note.text}</p>
-      </TimelineItem>
+      </LineItem>
     </ol>
   }
   <a class="button" class.primary={day.status is not :read} href="/reports/{child.id}">

@@ -2,14 +2,15 @@
 import icons { Icon }
 import locale
 import time { Date }
-import ../../share/hours { Visit }
+import ../../share/hours { ClockTime, Visit }
 import ../../src/child_report { ReportPage }
+import ../../src/report { Line }
 import ../../src/rooms { Room }
 import ./day_picker { DayPicker }
 import ./layout { Shell }
 import ./message_home { MessageHome }
 import ./read_tick { ReadTick }
-import ./timeline { Milestone, TimelineItem }
+import ./timeline { LineItem, Milestone }
 import ./wording
 
 view ReportScreen(child_id: Text, edit date: Date? = none) at "/reports/{child_id}" in Shell {
@@ -61,6 +62,7 @@ view DayStory(page: ReportPage, all_rooms: [Room]) {
         <VisitStory
           page={page}
           visit={visit}
+          next_arrival={page.report.hours.get(i + 1)?.arrived}
           room_name={wording.room_name(all_rooms, visit.room_id)}
         />
       }
@@ -71,19 +73,30 @@ view DayStory(page: ReportPage, all_rooms: [Room]) {
   </article>
 }
 
-// Visits never overlap, so each of the report's lines is drawn under just one of them.
-view VisitStory(page: ReportPage, visit: Visit, room_name: Str) {
+// A line goes under the last visit that had begun by its time. So each is drawn just once, even if
+// it's care in the minute of leaving or of a move.
+fn is_under(line: Line, visit: Visit, next_arrival: ClockTime?) -> Bool {
+  at = match line {
+    :entry(entry) => entry.time
+    :care(given) => given.time
+  }
+
+  visit.arrived <= at and not (next_arrival is some(next) and next <= at)
+}
+
+view VisitStory(page: ReportPage, visit: Visit, next_arrival: ClockTime?, room_name: Str) {
   live name = wording.first_name(page.child_name)
 
   <Milestone icon={icons.sun}>"Came to {room_name} at {locale.time(visit.arrived)}"</Milestone>
-  for i, line in page.report.lines if visit.covers(visit.room_id, line.time) key i {
-    <TimelineItem kind={line.kind} start={line.time} until={line.note.until}>
+  for i, line in page.report.lines if is_under(line, visit, next_arrival) key i {
+    <LineItem line={line}>
       view corner() {
-        if page.new_lines.has(line) { <span class="badge warning">"New"</span> }
-        if line.is_exception { <span class="badge personal">"About {@name}"</span> }
+        if page.new_lines.has(i) { <span class="badge warning">"New"</span> }
+        if line is :entry(entry) and entry.is_exception {
+          <span class="badge personal">"About {@name}"</span>
+        }
       }
-      <p class="written">{line.note.text}</p>
-    </TimelineItem>
+    </LineItem>
   }
   match visit.left {
     some(left) => <Milestone icon={icons.door_open}>

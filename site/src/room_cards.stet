@@ -61,7 +61,7 @@ view RoomCard(room: RoomSummary) {
     }
     if room.latest is some(entry) {
       <ol class="timeline latest">
-        <TimelineItem kind={entry.kind} start={entry.time} until={entry.until}>
+        <TimelineItem look={timeline.entry_look(entry.kind)} start={entry.time} until={entry.until}>
           view corner() { <small class="muted">"Latest of {room.entry_count}"</small> }
           <p class="written">{entry.text}</p>
         </TimelineItem>

@@ -39,7 +39,11 @@ view LogItem(logged: LoggedEntry, day: RoomDay) {
     }
   }
 
-  <TimelineItem kind={@details.kind} start={@details.time} until={@details.until}>
+  <TimelineItem
+    look={timeline.entry_look(@details.kind)}
+    start={@details.time}
+    until={@details.until}
+  >
     view corner() {
       if @details.kind is :nap and @details.until is none and day.date == day.now.date {
         <button class="small" on.click={await Server.entries.end_nap(day.date, @entry.id)}>

@@ -1,36 +1,97 @@
-// How an entry looks, both in a room's log and in a child's report.
+// How entries and care look, both to staff and in a child's report.
 import icons { Icon }
 import locale
+import ../../share/care { Care, CareKind, Diaper }
 import ../../share/hours { ClockTime }
-import ../../src/report { Kind }
+import ../../src/report { Kind, Line }
 
-pub table kind_label(kind: Kind) -> Str {
-  :meal     => "Meal"
-  :nap      => "Nap"
-  :activity => "Activity"
+// A child's own nap looks the same as a room's.
+pub table Look | label: Str {
+  meal         | "Meal"
+  nap          | "Nap"
+  activity     | "Activity"
+  diaper       | "Diaper"
+  bottle       | "Bottle"
+  medicine     | "Medicine"
+  injury       | "Injury"
 }
 
-pub view KindIcon(kind: Kind) {
-  match kind {
+pub table entry_look(kind: Kind) -> Look {
+  :meal     => :meal
+  :nap      => :nap
+  :activity => :activity
+}
+
+pub table care_look(kind: CareKind) -> Look {
+  :diaper   => :diaper
+  :bottle   => :bottle
+  :nap      => :nap
+  :medicine => :medicine
+  :injury   => :injury
+}
+
+pub table diaper_label(diaper: Diaper) -> Str {
+  :wet    => "Wet"
+  :soiled => "Soiled"
+  :dry    => "Dry"
+}
+
+pub view KindIcon(look: Look) {
+  match look {
     :meal => <Icon name={icons.utensils}/>
     :nap => <Icon name={icons.moon}/>
     :activity => <Icon name={icons.palette}/>
+    :diaper => <Icon name={icons.baby}/>
+    :bottle => <Icon name={icons.milk}/>
+    :medicine => <Icon name={icons.pill}/>
+    :injury => <Icon name={icons.bandage}/>
   }
+}
+
+pub view LineItem(line: Line, corner: view()) {
+  match line {
+    :entry(entry) => <TimelineItem
+      look={entry_look(entry.kind)}
+      start={entry.time}
+      until={entry.note.until}
+      corner={corner}
+    >
+      <p class="written">{entry.note.text}</p>
+    </TimelineItem>
+    :care(given) => <CareItem given={given} corner={corner}/>
+  }
+}
+
+pub view CareItem(given: Care, corner: view(), children: view() = view() {}) {
+  <TimelineItem
+    look={care_look(given.detail.kind())}
+    start={given.time}
+    until={given.nap()?.until}
+    corner={corner}
+  >
+    match given.detail {
+      :diaper(diaper) => <p class="written">{diaper_label(diaper)}</p>
+      :bottle(ml) => <p class="written">"{ml} ml"</p>
+      else => {}
+    }
+    if not given.words.is_blank() { <p class="written">{given.words}</p> }
+    children()
+  </TimelineItem>
 }
 
 // This goes in an <ol class="timeline">.
 pub view TimelineItem(
-  kind: Kind,
+  look: Look,
   start: ClockTime,
   until: ClockTime?,
   corner: view(),
   children: view(),
 ) {
-  <li class="kind-{kind.name}" tabindex="-1">
-    <span class="mark"><KindIcon kind={kind}/></span>
+  <li class="kind-{look.name}" tabindex="-1">
+    <span class="mark"><KindIcon look={look}/></span>
     <div class="body">
       <div class="row">
-        <p class="when"><strong>{kind_label(kind)}</strong> " {span_text(start, until)}"</p>
+        <p class="when"><strong>{look.label}</strong> " {span_text(start, until)}"</p>
         corner()
       </div>
       children()
