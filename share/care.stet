@@ -23,6 +23,10 @@ pub fn CareDetail.kind(self) -> CareKind {
   }
 }
 
+pub fn CareDetail.until(self) -> ClockTime? {
+  if self is :nap(until) { until } else { none }
+}
+
 pub data Care { detail: CareDetail, time: ClockTime, words: CareWords, author_id: Text }
 
 pub fn Care.nap(self) -> Nap? {

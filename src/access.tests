@@ -6,6 +6,7 @@ import ../share/hours { at, visit, Visit }
 import ./account { signed_in }
 import ./attendance
 import ./cast { Cast, today }
+import ./child_care { NewCare, adding, care_log, give }
 import ./child_report { ordinary_day }
 import ./children
 import ./daycare
@@ -41,8 +42,8 @@ const only_for_directors = """
   """
 
 const only_for_staff = """
-  /_calls/attendance/* /_calls/daily_reports/* /_calls/entries/* /_calls/exceptions/*
-  /_calls/messages/* /_calls/overview/* /_calls/room_day/*
+  /_calls/attendance/* /_calls/child_care/* /_calls/daily_reports/* /_calls/entries/*
+  /_calls/exceptions/* /_calls/messages/* /_calls/overview/* /_calls/room_day/*
   """
 
 // This is called for each of two families, on one server.
@@ -77,6 +78,7 @@ fn child_with_a_report(director: TestClient, name: Str) -> Text {
     until: at("08:15"),
   }))
 
+  _ = director.send(adding(child_id, "08:30", :medicine, "{name}'s drops"))
   child_id
 }
 
@@ -119,6 +121,21 @@ fn finish_leos_day(cast: Cast, lunch: Str, left: Str, text: Str) -> scenarios.Re
   cast.rosa.post_call(Server.exceptions.add(today, lunch, cast.leo, Wording { text, until: none }))
 }
 
+test "a parent can't tell anything of another child's care" {
+  set_time_limit(10m)
+  two_worlds.run(play, worlds => {
+    cast = ordinary_day()
+    cast.set_hours(cast.mia, "08:00", "15:00")
+    _ = worlds.secretly(owner: cast.rosa, outsiders: [cast.ann, anonymous()], () => {
+      give(cast, cast.leo, "12:30", :nap(at("13:00")))
+      cast.rosa.post_call(adding(cast.leo, "10:00", :medicine, "Ear drops"))
+    })
+
+    give(cast, cast.mia, "10:00", :diaper(:wet))
+    pry(cast)
+  })
+}
+
 test "a parent can't tell whether anyone else has ticked a report, even their own child's" {
   set_time_limit(10m)
   two_worlds.run(play, worlds => {
@@ -144,6 +161,8 @@ fn pry(cast: Cast) {
   tower = painting.exceptions[0]
   visits: List<Visit> = leo.hours
   settings = cast.rosa.send(Server.daycare.get())
+  give(cast, cast.leo, "09:45", :bottle(90))
+  bottle = copy care_log(cast, cast.leo)[0].record
   for (outsider, refusal) in [(copy cast.ann, 403), (anonymous(), 401)] {
     replies = [
       outsider.post_call(Server.attendance.sign_in(Seen.of(leo), cast.oaks)),
@@ -168,6 +187,12 @@ fn pry(cast: Cast) {
         )
       ),
       outsider.post_call(Server.exceptions.remove(Seen.of(tower))),
+      outsider.post_call(Server.child_care.list(cast.leo, today)),
+      outsider.post_call(adding(cast.leo, "10:00", :diaper(:dry))),
+      outsider.post_call(
+        Server.child_care.update(cast.leo, today, bottle.id, Edit.of(bottle.typed, bottle.typed))
+      ),
+      outsider.post_call(Server.child_care.delete(Seen.of(bottle))),
     ]
 
     expect replies.all(reply => reply.status() == refusal)

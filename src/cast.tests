@@ -1,7 +1,7 @@
 // The small daycare that most scenes start from.
 import calls { Edit }
 import time
-import server/scenarios { TestClient }
+import server/scenarios { TestClient, wait }
 import ../share/hours { at, visit, Visit }
 import ./account { signed_in }
 import ./attendance
@@ -63,13 +63,26 @@ pub fn Cast.log(self) -> List<LoggedEntry> { @rosa.send(Server.room_day.get(@aco
 
 // Has Rosa replace a child's hours with one visit to Acorns. `left` is "" if they're still there.
 pub fn Cast.set_hours(self, child_id: Str, arrived: Str, left: Str, date: time.Date = today) {
+  @set_visits(child_id, [visit(@acorns, arrived, left)], date)
+}
+
+pub fn Cast.set_visits(self, child_id: Str, visits: List<Visit>, date: time.Date = today) {
   roster = @rosa.send(Server.room_day.get(@acorns, date)).roster
   was: List<Visit> = roster.first_where(child => child.child_id == child_id)?.hours else []
-  _ = @rosa.send(Server.attendance.correct(child_id, date, Edit.of(was, [
-    visit(@acorns, arrived, left),
-  ])))
+  _ = @rosa.send(Server.attendance.correct(child_id, date, Edit.of(was, visits)))
 }
 
 pub fn Cast.add_exception(self, entry_id: Str, child_id: Str, text: NoteText) {
   @rosa.send(Server.exceptions.add(today, entry_id, child_id, Wording { text, until: none }))
+}
+
+// It's 18:00. Both children came from 8:00 to 17:00, and Acorns had lunch and a two-hour nap.
+pub fn evening() -> Cast {
+  cast = Cast()
+  wait(2h)
+  for child_id in [copy cast.mia, copy cast.leo] { cast.set_hours(child_id, "08:00", "17:00") }
+  _ = cast.record(:meal, "11:30", "Lunch")
+  nap = NewEntry { kind: :nap, time: at("12:30"), until: at("14:30"), text: "Slept" }
+  _ = cast.rosa.send(Server.entries.add(cast.acorns, today, nap))
+  cast
 }

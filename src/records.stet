@@ -116,6 +116,19 @@ pub spec fn only_exception_differs(
   only_day_differs(before, after, child_id, date) and agree_but_for_exception(was, day, entry_id)
 }
 
+pub spec fn only_care_differs(
+  before: State,
+  after: State,
+  child_id: Text,
+  date: Date,
+  id: Text,
+) -> Bool {
+  (was, day) = (saved_day(before, child_id, date), saved_day(after, child_id, date))
+  only_day_differs(before, after, child_id, date)
+    and identical(day, ChildDay { ..was, care: day.care })
+    and every other: Text { other == id or day.care.get(other) == was.care.get(other) }
+}
+
 pub spec fn only_entry_differs(before: State, after: State, date: Date, id: Text) -> Bool {
   identical(after, State { ..before, entries: after.entries })
     and after.entries.differs_only_at(before.entries, (date, id))

@@ -4,6 +4,7 @@ import server/http
 import ./account
 import ./account_mail
 import ./attendance
+import ./child_care
 import ./child_report
 import ./children
 import ./daily_reports
@@ -32,6 +33,7 @@ pub fn config() -> http.Config {
 pub fn add(edit router: backend.Router) {
   account.add_routes(edit router)
   attendance.add_routes(edit router)
+  child_care.add_routes(edit router)
   child_report.add_routes(edit router)
   children.add_routes(edit router)
   daily_reports.add_routes(edit router)

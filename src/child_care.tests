@@ -1,0 +1,263 @@
+import tasks
+import test_tabs { css }
+import server/scenarios { TestClient, wait }
+import ../share/hours { at, visit }
+import ./cast { Cast, evening, today, yesterday }
+import ./child_report
+import ./exceptions { Wording }
+import ./main { play }
+import ./report { texts_of }
+import ./ticks { tick }
+
+with scenarios
+
+// This comes from a screen that shows no doses.
+pub fn adding(
+  child_id: Str,
+  time: Str,
+  detail: CareDetail,
+  words: CareWords = "",
+) -> calls.ExportCall<Text> {
+  Server.child_care.add(child_id, today, Seen.of(List<CareRecord>()), NewCare {
+    detail,
+    time: at(time),
+    words,
+  })
+}
+
+pub fn give(cast: Cast, child_id: Str, time: Str, detail: CareDetail, words: CareWords = "") {
+  _ = cast.rosa.send(adding(child_id, time, detail, words))
+}
+
+pub fn care_log(cast: Cast, child_id: Str) -> List<LoggedCare> {
+  cast.rosa.send(Server.child_care.list(child_id, today))
+}
+
+pub fn correct(staff: TestClient, record: CareRecord, retype: fn(edit TypedCare)) {
+  var typed = record.typed
+  retype(edit typed)
+  _ = staff.send(
+    Server.child_care.update(record.child_id, today, record.id, Edit.of(record.typed, typed))
+  )
+}
+
+fn headings(parent: TestClient, child_id: Str) -> List<Text> {
+  parent.open_tab("/reports/{child_id}").texts(css(".when"))
+}
+
+test "a parent reads their child's care among the room's lines, and other reports stay read"
+    with test_tabs {
+  play(() => {
+    cast = evening()
+    tick(cast.bo, cast.leo)
+    give(cast, cast.mia, "17:00", :diaper(:soiled), "On the way out")
+    give(cast, cast.mia, "09:10", :diaper(:wet))
+    give(cast, cast.mia, "10:00", :bottle(120))
+    give(cast, cast.mia, "11:30", :bottle(90))
+    tab = cast.ann.open_tab("/reports/{cast.mia}")
+    expect tab.texts(css(".timeline p")) == [
+      "Came to Acorns at 8:00 AM", "Diaper 9:10 AM", "Wet", "Bottle 10:00 AM", "120 ml",
+      "Meal 11:30 AM", "Lunch", "Bottle 11:30 AM", "90 ml", "Nap 12:30 PM – 2:30 PM (2h)", "Slept",
+      "Diaper 5:00 PM", "Soiled", "On the way out", "Left Acorns at 5:00 PM",
+    ]
+    expect cast.bo.send(Server.child_report.get(cast.leo, today)).status == :read
+  })
+}
+
+test "care that doesn't fit is refused, each with its reason" {
+  play(() => {
+    cast = evening()
+    mistakes: List<(Text, CareDetail, CareWords, Text)> = [
+      ("07:59", :diaper(:wet), "", "Mia wasn't signed in at that time."),
+      ("17:01", :diaper(:wet), "", "Mia wasn't signed in at that time."),
+      ("17:00", :nap(none), "", "Mia wasn't signed in at that time."),
+      ("16:00", :nap(at("16:00")), "", "A nap has to end after it begins."),
+      ("16:00", :nap(at("18:01")), "", "That time hasn't come yet."),
+      ("10:00", :medicine, "   ", "Give the medicine's name and dose."),
+      ("10:00", :injury, "\u{a0}\u{3000}", "Say what the injury was."),
+    ]
+
+    for (time, detail, words, reason) in mistakes {
+      expect give(cast, cast.mia, time, detail, words) fails e and e.message == reason
+    }
+
+    expect cast.ann.post_call(adding(cast.mia, "10:00", :diaper(:wet))).status() == 403
+    expect care_log(cast, cast.mia).is_empty()
+  })
+}
+
+test "a bottle is 1 to 500 whole ml, with up to 1,000 characters of words" {
+  play(() => {
+    cast = evening()
+    cases: List<(Text, Int, Int)> = [
+      ("0", 0, 400), ("1", 0, 200), ("1.5", 0, 400), ("500", 1_000, 200), ("501", 0, 400),
+      ("90", 1_001, 400),
+    ]
+    for (ml, length, status) in cases {
+      new = `{"time":"10:00","detail":{"bottle":` + ml + `},"words":"` + "é".repeat(length) + `"}`
+      body = `{"child_id":"` + cast.mia + `","date":"2027-03-01","doses":[],"new":` + new + "}"
+      expect cast.rosa.post("/_calls/child_care/add", body).status() == status
+    }
+  })
+}
+
+test "care with no time is for now, but only from today's screen" {
+  play(() => {
+    cast = Cast()
+    for date in [yesterday, today] { cast.set_hours(cast.mia, "08:00", "", date) }
+    (doses, new) = (Seen.of(List<CareRecord>()), NewCare { detail: :diaper(:dry), time: none })
+    _ = cast.rosa.send(Server.child_care.add(cast.mia, today, doses, new))
+    expect care_log(cast, cast.mia)[0].record.typed.time == at("16:00")
+    expect cast.rosa.send(Server.child_care.add(cast.mia, yesterday, doses, new)) fails e
+      and e.message.contains("isn't today's")
+    expect give(cast, cast.mia, "16:01", :diaper(:dry)) fails e
+      and e.message.contains("hasn't come yet")
+  })
+}
+
+test "an own nap is cut at pickup, and goes on if corrected hours cover it" with test_tabs {
+  play(() => {
+    cast = evening()
+    cast.set_hours(cast.leo, "12:35", "14:00")
+    give(cast, cast.leo, "12:50", :nap(at("14:20")))
+    expect headings(cast.bo, cast.leo) == ["Nap 12:50 PM – 2:00 PM (1h 10m)"]
+    cast.set_visits(cast.leo, [
+      visit(cast.acorns, "12:35", "14:00"),
+      visit(cast.oaks, "14:00", "17:00"),
+    ])
+    expect headings(cast.bo, cast.leo) == ["Nap 12:50 PM – 2:20 PM (1h 30m)"]
+  })
+}
+
+test "an own nap displaces the room's for just that child, and can't overlap another"
+    with test_tabs {
+  play(() => {
+    cast = evening()
+    give(cast, cast.mia, "13:45", :nap(at("14:40")))
+    expect headings(cast.ann, cast.mia) == ["Meal 11:30 AM", "Nap 1:45 PM – 2:40 PM (55m)"]
+    expect headings(cast.bo, cast.leo) == ["Meal 11:30 AM", "Nap 12:30 PM – 2:30 PM (2h)"]
+    expect give(cast, cast.mia, "14:39", :nap(none)) fails e
+      and e.message == "That overlaps another of Mia's own naps."
+    correct(cast.rosa, care_log(cast, cast.mia)[0].record, typed => { typed.time = at("14:30") })
+    expect headings(cast.ann, cast.mia)
+      == ["Meal 11:30 AM", "Nap 12:30 PM – 2:30 PM (2h)", "Nap 2:30 PM – 2:40 PM (10m)"]
+  })
+}
+
+test "own naps are compared as they were typed, even where one is cut or left out" {
+  play(() => {
+    cast = evening()
+    give(cast, cast.mia, "09:00", :nap(at("11:00")))
+    cast.set_visits(cast.mia, [
+      visit(cast.acorns, each("08:00", "09:01"), "09:30"),
+      visit(cast.acorns, "10:00", "17:00"),
+    ])
+    expect give(cast, cast.mia, "10:59", :nap(none)) fails e and e.message.contains("overlaps")
+    give(cast, cast.mia, "11:00", :nap(none))
+    first = copy care_log(cast, cast.mia)[0].record
+    expect correct(cast.rosa, first, typed => { typed.detail = :nap(at("11:01")) }) fails e
+      and e.message.contains("overlaps")
+  })
+}
+
+test "an own nap doesn't displace an exception" with test_tabs {
+  play(() => {
+    cast = evening()
+    woke = Wording { text: "Woke early", until: at("13:15") }
+    cast.rosa.send(Server.exceptions.add(today, cast.log()[1].entry.id, cast.mia, woke))
+    give(cast, cast.mia, "13:00", :nap(at("14:00")))
+    expect headings(cast.ann, cast.mia)
+      == ["Meal 11:30 AM", "Nap 12:30 PM – 1:15 PM (45m)", "Nap 1:00 PM – 2:00 PM (1h)"]
+  })
+}
+
+test "care in the minute of a move or of leaving is drawn just once" with test_tabs {
+  play(() => {
+    cast = evening()
+    cast.set_visits(cast.mia, [
+      visit(cast.oaks, "08:00", "11:30"),
+      visit(cast.acorns, "11:30", "12:00"),
+      visit(cast.oaks, "15:00", "16:00"),
+    ])
+    give(cast, cast.mia, "11:30", :injury, "Bumped her head")
+    give(cast, cast.mia, "12:00", :medicine, "Ibuprofen, 5 ml")
+    expect cast.ann.open_tab("/reports/{cast.mia}").texts(css(".milestone, .when")) == [
+      "Came to Oaks at 8:00 AM", "Left Oaks at 11:30 AM", "Came to Acorns at 11:30 AM",
+      "Meal 11:30 AM", "Injury 11:30 AM", "Medicine 12:00 PM", "Left Acorns at 12:00 PM",
+      "Came to Oaks at 3:00 PM", "Left Oaks at 4:00 PM",
+    ]
+  })
+}
+
+test "care that's just like a line that was read is still pointed out as new" {
+  play(() => {
+    cast = evening()
+    give(cast, cast.mia, "09:00", :bottle(60))
+    tick(cast.ann, cast.mia)
+    give(cast, cast.mia, "09:00", :bottle(60))
+    page = cast.ann.send(Server.child_report.get(cast.mia, today))
+    expect page.status == :changed and page.new_lines == [1]
+  })
+}
+
+test "a correction signs care, but keeps its kind and its place, as deleting other care does" {
+  play(() => {
+    cast = evening()
+    for words in ["A", "B", "C", "D"] { give(cast, cast.mia, "09:00", :injury, words) }
+    log = care_log(cast, cast.mia).map(logged => logged.record)
+    expect correct(cast.rosa, log[0], typed => { typed.detail = :medicine }) fails e
+      and e.message.contains("can't be changed")
+    correct(cast.director, log[1], typed => { typed.words = "Bee" })
+    correct(cast.director, log[2], _ => {})
+    cast.rosa.send(Server.child_care.delete(Seen.of(log[0])))
+    expect care_log(cast, cast.mia).map(logged => logged.author) == ["Director", "Rosa", "Rosa"]
+    page = cast.ann.send(Server.child_report.get(cast.mia, today))
+    expect texts_of(page.report.lines) == ["Bee", "C", "D", "Lunch", "Slept"]
+    expect page.authors == ["Director", "Rosa"]
+
+    // These come from a screen that's out of date.
+    expect cast.rosa.send(Server.child_care.delete(Seen.of(log[1]))) fails e
+      and e.code == "changed_elsewhere"
+    expect correct(cast.rosa, log[1], typed => { typed.words = "Be" }) fails e
+      and e.code == "changed_elsewhere"
+    expect correct(cast.rosa, log[0], typed => { typed.words = "Ay" }) fails e
+      and e.kind is :not_found
+  })
+}
+
+test "of two caregivers who add the same dose at once, one is refused" {
+  play(() => {
+    cast = evening()
+    writers = [copy cast.rosa, copy cast.director]
+    simulate(only: [], () => {
+      replies =
+        tasks.map_index(2, i => writers[i].post_call(adding(cast.mia, "15:00", :medicine, "Drops")))
+      expect replies.count(reply => reply.status() == 200) == 1
+      expect replies.count(reply => reply.contains("that your screen didn't show")) == 1
+      expect care_log(cast, cast.mia).size == 1
+    })
+  })
+}
+
+test "medicine is refused until each dose has been shown as it now stands, and other care isn't" {
+  play(() => {
+    cast = evening()
+    give(cast, cast.mia, "15:00", :medicine, "Drops")
+    give(cast, cast.mia, "15:00", :injury, "Scratch")
+    give(cast, cast.leo, "15:00", :medicine, "Drops")
+    first = copy care_log(cast, cast.mia)[0].record
+    expect add_dose(cast, [first]) == 200
+    expect add_dose(cast, [first, first]) == 400
+
+    second = copy care_log(cast, cast.mia)[2].record
+    correct(cast.rosa, second, typed => { typed.words = "Ten drops" })
+    expect add_dose(cast, [first, second]) == 400
+    cast.rosa.send(Server.child_care.delete(Seen.of(care_log(cast, cast.mia)[2].record)))
+    expect add_dose(cast, [first, second]) == 200
+  })
+}
+
+fn add_dose(cast: Cast, shown: List<CareRecord>) -> Int {
+  dose = NewCare { detail: :medicine, time: at("15:00"), words: "Drops" }
+  cast.rosa.post_call(Server.child_care.add(cast.mia, today, Seen.of(shown), dose)).status()
+}
