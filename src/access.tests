@@ -2,6 +2,7 @@ import calls { Edit, Seen }
 import server/access_test { Customer }
 import server/scenarios { TestClient, anonymous }
 import server/two_worlds
+import ../share/care { CareDetail }
 import ../share/hours { at, visit, Visit }
 import ./account { signed_in }
 import ./attendance
@@ -78,7 +79,9 @@ fn child_with_a_report(director: TestClient, name: Str) -> Text {
     until: at("08:15"),
   }))
 
-  _ = director.send(adding(child_id, "08:30", :medicine, "{name}'s drops"))
+  details: List<CareDetail> =
+    [:diaper(:wet), :diaper(:soiled), :diaper(:dry), :bottle(90), :nap(none), :medicine, :injury]
+  for detail in details { _ = director.send(adding(child_id, "08:30", detail, "{name}'s care")) }
   child_id
 }
 

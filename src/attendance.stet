@@ -6,7 +6,7 @@ import ../share/hours { ClockTime, Hours, Visit }
 import ./access { ChildFile }
 import ./clock { WallClock }
 import ./records { saved_day }
-import ./report { was_in_room }
+import ./report { ChildDay, was_in_room }
 import ./state { State }
 
 // A child's hours on one day, as a caregiver is shown them.
@@ -144,7 +144,19 @@ fn save_hours(
   var day = file.day(db, date)
   day.hours = Hours.of(visits)
     else fail calls.invalid("Those times overlap. Each visit has to end before the next begins.")
+  check_serious_care(day, file.child.name)
   db.put_day(file.id, date, day)
+}
+
+fn check_serious_care(day: ChildDay, name: Str) {
+  claim succeeds == day.covers_serious_care()
+
+  lost = day.care.values()
+    .filter(given => given.detail.kind().is_serious() and not given.is_within(day.hours))
+  if lost.is_empty() { return }
+  which =
+    lost.map(given => "{given.detail.name} at {given.time.hour}:{given.time.minute.zero_pad(2)}")
+  fail calls.invalid("Those hours would leave out {name}'s {which.join(" and ")}.")
 }
 
 // From this minute on, the child is in just that room, or in none. Where they were before it hasn't

@@ -261,3 +261,43 @@ fn add_dose(cast: Cast, shown: List<CareRecord>) -> Int {
   dose = NewCare { detail: :medicine, time: at("15:00"), words: "Drops" }
   cast.rosa.post_call(Server.child_care.add(cast.mia, today, Seen.of(shown), dose)).status()
 }
+
+test "corrected hours can leave out a diaper, but not medicine" with test_tabs {
+  play(() => {
+    cast = evening()
+    give(cast, cast.mia, "09:10", :diaper(:wet))
+    give(cast, cast.mia, "10:30", :medicine, "Drops")
+    cast.set_hours(cast.mia, "10:30", "17:00")
+    expect headings(cast.ann, cast.mia)
+      == ["Medicine 10:30 AM", "Meal 11:30 AM", "Nap 12:30 PM – 2:30 PM (2h)"]
+    expect care_log(cast, cast.mia).map(logged => logged.is_left_out) == [true, false]
+
+    refusal = "Those hours would leave out Mia's medicine at 10:30."
+    expect cast.set_hours(cast.mia, "10:31", "17:00") fails e and e.message == refusal
+    expect cast.set_visits(cast.mia, []) fails e and e.message == refusal
+    cast.set_hours(cast.mia, "08:00", "10:30")
+    expect headings(cast.ann, cast.mia) == ["Diaper 9:10 AM", "Medicine 10:30 AM"]
+
+    give(cast, cast.mia, "09:05", :injury, "Scratch")
+    expect cast.set_hours(cast.mia, "08:00", "09:00") fails e
+      and e.message == "Those hours would leave out Mia's medicine at 10:30 and injury at 9:05."
+  })
+}
+
+test "care that's left out can be corrected where it is, but only moved to within the hours" {
+  play(() => {
+    cast = evening()
+    give(cast, cast.mia, "09:10", :diaper(:wet))
+    cast.set_hours(cast.mia, "10:30", "17:00")
+    correct(cast.rosa, care_log(cast, cast.mia)[0].record, typed => {
+      typed.detail = :diaper(:dry)
+    })
+
+    diaper = copy care_log(cast, cast.mia)[0]
+    expect diaper.is_left_out and diaper.record.typed.detail == :diaper(:dry)
+    expect correct(cast.rosa, diaper.record, typed => { typed.time = at("10:29") }) fails e
+      and e.message == "Mia wasn't signed in at that time."
+    correct(cast.rosa, diaper.record, typed => { typed.time = at("10:30") })
+    expect not care_log(cast, cast.mia)[0].is_left_out
+  })
+}

@@ -2,6 +2,7 @@
 import calls
 import time
 import tzdata
+import ../share/care { Care }
 import ../share/hours { ClockTime, Visit }
 
 pub data WallClock { date: time.Date, time: ClockTime }
@@ -48,7 +49,13 @@ pub fn WallClock.has_reached_all(self, date: time.Date, visits: [Visit]) -> Bool
   )
 }
 
-// Refuses the times of an entry or an exception, unless they're past and in order.
+pub fn WallClock.has_reached_care(self, date: time.Date, given: Care) -> Bool {
+  claim result == (@has_reached(date, given.time) and if given.detail is :nap(some(until)) { @has_reached(date, until) })
+
+  @has_reached(date, given.time) and @has_reached(date, given.detail.until() else given.time)
+}
+
+// Refuses the times of an entry, an exception or care, unless they're past and in order.
 pub fn WallClock.check_times(self, date: time.Date, start: ClockTime, until: ClockTime?) {
   if not @has_reached(date, start) or not @has_reached(date, until else start) {
     fail calls.invalid("That time hasn't come yet.")

@@ -71,6 +71,7 @@ fn has_later_day(db: State, staff: Staff, now: WallClock) -> Bool {
     day = access.staff_file(db, staff, child_id).day(db, date)
     if not now.has_reached_all(date, day.hours) { return true }
     if day.exceptions.any((_, note) => ends_later(note, date, now)) { return true }
+    if day.care.any((_, given) => not now.has_reached_care(date, given)) { return true }
   }
 
   false

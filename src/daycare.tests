@@ -1,7 +1,9 @@
 import test_tabs { css, open_blank_tab }
 import server/scenarios { wait }
+import ../share/hours { at }
 import ./account { sign_in_by_form, signed_in }
 import ./cast { Cast }
+import ./child_care { give }
 import ./child_report { ordinary_day }
 import ./main { play }
 
@@ -58,6 +60,22 @@ test "the clock can be put forward at any time, and back as far as the latest re
     cast = Cast()
     cast.set_hours(cast.mia, "08:00", "09:01")
     expect cast.choose_zone("Asia/Tokyo").status() == 200
+    expect cast.choose_zone("Europe/London").status() == 400
+    wait(1m)
+    expect cast.choose_zone("Europe/London").status() == 200
+  })
+}
+
+test "the clock isn't put back behind care, or the end of an own nap" with scenarios {
+  play(() => {
+    cast = Cast()
+    cast.set_hours(cast.mia, "08:00", "")
+    if each(true, false) {
+      give(cast, cast.mia, "09:01", :diaper(:wet))
+    } else {
+      give(cast, cast.mia, "08:30", :nap(at("09:01")))
+    }
+
     expect cast.choose_zone("Europe/London").status() == 400
     wait(1m)
     expect cast.choose_zone("Europe/London").status() == 200

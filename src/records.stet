@@ -84,7 +84,8 @@ pub spec fn are_days_past(db: State, now: WallClock) -> Bool {
 }
 
 pub spec fn is_day_past(day: ChildDay, date: Date, now: WallClock) -> Bool {
-  now.has_reached_all(date, day.hours) and every _, note in day.exceptions {
+  is_care_past = every _, given in day.care { now.has_reached_care(date, given) }
+  is_care_past and now.has_reached_all(date, day.hours) and every _, note in day.exceptions {
     if note.until is some(until) { now.has_reached(date, until) }
   }
 }

@@ -26,6 +26,14 @@ pub data ChildDay {
   care: Map<Text, Care> = Map(),
 }
 
+pub fn ChildDay.covers_serious_care(self) -> Bool {
+  claim result == every _, given in @care {
+    if given.detail is :medicine | :injury { was_there_for_care(@hours, given) }
+  }
+
+  @care.all((_, given) => not given.detail.kind().is_serious() or given.is_within(@hours))
+}
+
 pub data EntryLine { kind: Kind, time: ClockTime, note: Note, is_exception: Bool }
 
 pub type Line = entry(EntryLine) | care(Care)

@@ -141,6 +141,30 @@ pub State is saved_state.Stored {
       tx.keeps_rule("an exception is removed only by itself or with its entry", none_is_lost)
     proved require kept_exceptions
 
+    no_care_is_lost = child_days.all_changes(before.child_days, (key, old_day, new_day) => {
+      reader = private_rows.read_as(key.0)
+      was = old_day?.read(reader) else return true
+      day = new_day?.read(reader) else ChildDay {}
+      was.care.all((id, given) => match day.care.get(id) {
+        some(kept) => kept.detail.kind() == given.detail.kind()
+        none => are_entries_unchanged and only_removes_care(id, was, day)
+      })
+    })
+
+    kept_care = tx.keeps_rule("care keeps its kind, and is removed only by itself", no_care_is_lost)
+    proved require kept_care
+
+    // Every day begins with no care, so this keeps it true of them all.
+    stays_covered = child_days.all_changes(before.child_days, (key, old_day, new_day) => {
+      reader = private_rows.read_as(key.0)
+      day = new_day?.read(reader) else return true
+      day.covers_serious_care() or old_day?.read(reader)?.covers_serious_care() == false
+    })
+
+    kept_covered =
+      tx.keeps_rule("medicine and injuries stay within the child's hours", stays_covered)
+    proved require kept_covered
+
     // Exceptions are found by that id, so an entry that was given another would lose them too.
     has_own_id =
       entries.all_changes(before.entries, (key, _, entry) => entry is none or entry?.id == key.1)
@@ -198,9 +222,18 @@ pub State is saved_state.Stored {
       })
     })
 
+    is_care_past = child_days.all_changes(before.child_days, (key, old_day, new_day) => {
+      reader = private_rows.read_as(key.0)
+      day = new_day?.read(reader) else return true
+      was = old_day?.read(reader) else ChildDay {}
+      day.care.all((id, given) => {
+        was.care.get(id) == given or before.clock_at(tx.now).has_reached_care(key.1, given)
+      })
+    })
+
     kept_past = tx.keeps_rule(
       "nothing is recorded ahead of time",
-      are_hours_past and are_entries_past and are_exceptions_past,
+      are_hours_past and are_entries_past and are_exceptions_past and is_care_past,
     )
     proved require kept_past
 
@@ -216,6 +249,15 @@ pub State is saved_state.Stored {
 fn only_removes(entry_id: Str, was: ChildDay, day: ChildDay) -> Bool {
   day.hours == was.hours
     and day.message == was.message
+    and day.care == was.care
     and was.exceptions.all((id, _) => id == entry_id or day.exceptions.has(id))
     and day.exceptions.all((id, note) => was.exceptions.get(id) == note)
+}
+
+fn only_removes_care(id: Str, was: ChildDay, day: ChildDay) -> Bool {
+  day.hours == was.hours
+    and day.message == was.message
+    and day.exceptions == was.exceptions
+    and was.care.all((other, _) => other == id or day.care.has(other))
+    and day.care.all((other, given) => was.care.get(other) == given)
 }

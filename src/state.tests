@@ -1,5 +1,6 @@
 // These tests break each rule in `State.rules` on purpose. The mutations never do, so nothing else
 // would notice if a rule were weakened or removed.
+import ../share/care { Care, CareDetail, care_at }
 import ../share/hours { at, visit }
 import ./cast { today }
 import ./report { Note }
@@ -157,6 +158,7 @@ test "an exception is removed only by itself or with its entry" {
     ChildDay { ..was, exceptions: Map() },
     ChildDay { ..removed, message: "Bring socks" },
     ChildDay { ..removed, hours: [] },
+    ChildDay { ..removed, care: day_with([care_at("10:00", :bottle(90))]).care },
     swapped,
   ]
 
@@ -177,4 +179,57 @@ test "setting up leaves the day's records alone" {
     db.daycare.zone = "Asia/Tokyo"
     db.put_day("mia", today, day_from("09:00", ""))
   })
+}
+
+// The child has been there since 9:00, and each id is a position in `given`.
+fn day_with(given: [Care]) -> ChildDay {
+  var day = day_from("09:00", "")
+  for i, one in given { day.care["{i}"] = one }
+  day
+}
+
+test "care keeps its kind, and is removed only by itself" {
+  (bottle, dose) = (care_at("10:00", :bottle(90)), care_at("10:30", :medicine, "Drops"))
+  var before = sample_state()
+  before.put_day("mia", today, day_with([bottle, dose]))
+  removed = day_with([bottle])
+  for day in [copy removed, day_with([care_at("11:00", :bottle(60)), dose])] {
+    expect is_allowed_in(before, :caregiver, db => db.put_day("mia", today, day))
+  }
+
+  mistakes = [
+    day_with([]),
+    day_with([bottle, Care { ..dose, detail: :injury }]),
+    day_with([care_at("11:00", :bottle(60))]),
+    ChildDay { ..removed, message: "Bring socks" },
+    ChildDay { ..removed, hours: [] },
+    ChildDay { ..removed, exceptions: day_waking_at("11:00").exceptions },
+  ]
+
+  for day in mistakes {
+    expect not is_allowed_in(before, :caregiver, db => db.put_day("mia", today, day))
+  }
+}
+
+test "medicine and injuries stay within the child's hours" {
+  details: List<CareDetail> = [:diaper(:wet), :bottle(90), :nap(none), :medicine, :injury]
+  for detail in details {
+    was = day_with([care_at("10:30", detail, "Words")])
+    var before = sample_state()
+    before.put_day("mia", today, was)
+    later = ChildDay { ..was, hours: [visit("acorns", "10:31", "")] }
+    expect is_allowed_in(before, :caregiver, db => db.put_day("mia", today, later))
+      == (detail is :diaper(_) | :bottle(_) | :nap(_))
+  }
+
+  too_early = day_with([care_at("08:59", :medicine, "Drops")])
+  expect not is_allowed(:caregiver, db => db.put_day("mia", today, too_early))
+}
+
+test "care isn't recorded ahead of time" {
+  for (time, is_past) in [("12:00", true), ("12:01", false)] {
+    for given in [care_at(time, :diaper(:wet)), care_at("11:00", :nap(at(time)))] {
+      expect is_allowed(:caregiver, db => db.put_day("mia", today, day_with([given]))) == is_past
+    }
+  }
 }

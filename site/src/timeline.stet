@@ -66,7 +66,7 @@ pub view CareItem(given: Care, corner: view(), children: view() = view() {}) {
   <TimelineItem
     look={care_look(given.detail.kind())}
     start={given.time}
-    until={given.nap()?.until}
+    until={given.detail.until()}
     corner={corner}
   >
     match given.detail {
