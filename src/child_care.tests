@@ -45,6 +45,10 @@ fn headings(parent: TestClient, child_id: Str) -> List<Text> {
   parent.open_tab("/reports/{child_id}").texts(css(".when"))
 }
 
+fn totals_for(parent: TestClient, child_id: Str) -> List<Text> {
+  parent.open_tab("/reports/{child_id}").texts(css(".totals li"))
+}
+
 test "a parent reads their child's care among the room's lines, and other reports stay read"
     with test_tabs {
   play(() => {
@@ -60,6 +64,8 @@ test "a parent reads their child's care among the room's lines, and other report
       "Meal 11:30 AM", "Lunch", "Bottle 11:30 AM", "90 ml", "Nap 12:30 PM – 2:30 PM (2h)", "Slept",
       "Diaper 5:00 PM", "Soiled", "On the way out", "Left Acorns at 5:00 PM",
     ]
+    expect tab.texts(css(".totals li")) == ["2 diapers", "2 bottles, 210 ml", "2h of sleep"]
+    expect totals_for(cast.bo, cast.leo) == ["2h of sleep"]
     expect cast.bo.send(Server.child_report.get(cast.leo, today)).status == :read
   })
 }
@@ -121,11 +127,13 @@ test "an own nap is cut at pickup, and goes on if corrected hours cover it" with
     cast.set_hours(cast.leo, "12:35", "14:00")
     give(cast, cast.leo, "12:50", :nap(at("14:20")))
     expect headings(cast.bo, cast.leo) == ["Nap 12:50 PM – 2:00 PM (1h 10m)"]
+    expect totals_for(cast.bo, cast.leo) == ["1h 10m of sleep"]
     cast.set_visits(cast.leo, [
       visit(cast.acorns, "12:35", "14:00"),
       visit(cast.oaks, "14:00", "17:00"),
     ])
     expect headings(cast.bo, cast.leo) == ["Nap 12:50 PM – 2:20 PM (1h 30m)"]
+    expect totals_for(cast.bo, cast.leo) == ["1h 30m of sleep"]
   })
 }
 
@@ -135,12 +143,14 @@ test "an own nap displaces the room's for just that child, and can't overlap ano
     cast = evening()
     give(cast, cast.mia, "13:45", :nap(at("14:40")))
     expect headings(cast.ann, cast.mia) == ["Meal 11:30 AM", "Nap 1:45 PM – 2:40 PM (55m)"]
+    expect totals_for(cast.ann, cast.mia) == ["55m of sleep"]
     expect headings(cast.bo, cast.leo) == ["Meal 11:30 AM", "Nap 12:30 PM – 2:30 PM (2h)"]
     expect give(cast, cast.mia, "14:39", :nap(none)) fails e
       and e.message == "That overlaps another of Mia's own naps."
     correct(cast.rosa, care_log(cast, cast.mia)[0].record, typed => { typed.time = at("14:30") })
     expect headings(cast.ann, cast.mia)
       == ["Meal 11:30 AM", "Nap 12:30 PM – 2:30 PM (2h)", "Nap 2:30 PM – 2:40 PM (10m)"]
+    expect totals_for(cast.ann, cast.mia) == ["2h 10m of sleep"]
   })
 }
 
@@ -168,6 +178,7 @@ test "an own nap doesn't displace an exception" with test_tabs {
     give(cast, cast.mia, "13:00", :nap(at("14:00")))
     expect headings(cast.ann, cast.mia)
       == ["Meal 11:30 AM", "Nap 12:30 PM – 1:15 PM (45m)", "Nap 1:00 PM – 2:00 PM (1h)"]
+    expect totals_for(cast.ann, cast.mia) == ["1h 30m of sleep"]
   })
 }
 
@@ -271,12 +282,14 @@ test "corrected hours can leave out a diaper, but not medicine" with test_tabs {
     expect headings(cast.ann, cast.mia)
       == ["Medicine 10:30 AM", "Meal 11:30 AM", "Nap 12:30 PM – 2:30 PM (2h)"]
     expect care_log(cast, cast.mia).map(logged => logged.is_left_out) == [true, false]
+    expect totals_for(cast.ann, cast.mia) == ["2h of sleep"]
 
     refusal = "Those hours would leave out Mia's medicine at 10:30."
     expect cast.set_hours(cast.mia, "10:31", "17:00") fails e and e.message == refusal
     expect cast.set_visits(cast.mia, []) fails e and e.message == refusal
     cast.set_hours(cast.mia, "08:00", "10:30")
     expect headings(cast.ann, cast.mia) == ["Diaper 9:10 AM", "Medicine 10:30 AM"]
+    expect totals_for(cast.ann, cast.mia) == ["1 diaper"]
 
     give(cast, cast.mia, "09:05", :injury, "Scratch")
     expect cast.set_hours(cast.mia, "08:00", "09:00") fails e

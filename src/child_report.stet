@@ -8,12 +8,14 @@ import ./report { Line, Message, Report }
 import ./roles
 import ./state { State }
 import ./ticks { ReadStatus }
+import ./totals { Totals }
 
 pub data ReportPage {
   child_name: Text,
   date: Date,
   today: Date,
   report: Report,
+  totals: Totals,
   authors: List<Text>,
   status: ReadStatus?,        // This is none for anyone but a parent of the child.
   new_lines: List<Int>,       // The positions of the lines that the user's tick didn't have.
@@ -32,6 +34,8 @@ export query get(user: User, db: State, now: Now, child_id: Text, date: Date?) -
   claim if succeeds {
     records.is_true_report(result.report, db, child_id, result.date)
   }
+
+  claim if succeeds { totals.agree(result.totals, result.report.lines) }
 
   claim if succeeds {
     result.status
@@ -62,6 +66,7 @@ export query get(user: User, db: State, now: Now, child_id: Text, date: Date?) -
     date: day,
     today,
     report: current,
+    totals: Totals(current.lines),
     authors: authors(db, current),
     status: if file.has_parent(user.id) { ticks.status(db, file, day, user.id) } else { none },
     new_lines: new_positions(current.lines, ticked.lines),

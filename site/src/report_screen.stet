@@ -6,11 +6,12 @@ import ../../share/hours { ClockTime, Visit }
 import ../../src/child_report { ReportPage }
 import ../../src/report { Line }
 import ../../src/rooms { Room }
+import ../../src/totals { Totals }
 import ./day_picker { DayPicker }
 import ./layout { Shell }
 import ./message_home { MessageHome }
 import ./read_tick { ReadTick }
-import ./timeline { LineItem, Milestone }
+import ./timeline { KindIcon, LineItem, Look, Milestone }
 import ./wording
 
 view ReportScreen(child_id: Text, edit date: Date? = none) at "/reports/{child_id}" in Shell {
@@ -40,6 +41,7 @@ view ReportScreen(child_id: Text, edit date: Date? = none) at "/reports/{child_i
       if @page.status == :changed {
         <p class="alert warning">"This report has changed since you read it."</p>
       }
+      <DayTotals totals={@page.totals}/>
       <MessageHome child_id={child_id} page={@page}/>
       <DayStory page={@page} all_rooms={@all_rooms}/>
       if @page.status is some(status) {
@@ -53,6 +55,26 @@ view ReportScreen(child_id: Text, edit date: Date? = none) at "/reports/{child_i
       }
     }
   </main>
+}
+
+view DayTotals(totals: Totals) {
+  if totals.diapers > 0 or totals.bottles > 0 or totals.minutes_slept > 0 {
+    <ul class="row totals" aria-label="Totals">
+      if totals.diapers > 0 {
+        <Total look={:diaper}>{totals.diapers.with_noun("diaper", "diapers")}</Total>
+      }
+      if totals.bottles > 0 {
+        <Total look={:bottle}>"{totals.bottles.with_noun("bottle", "bottles")}, {totals.ml.with_commas()} ml"</Total>
+      }
+      if totals.minutes_slept > 0 {
+        <Total look={:nap}>"{locale.duration(1m * totals.minutes_slept)} of sleep"</Total>
+      }
+    </ul>
+  }
+}
+
+view Total(look: Look, children: view()) {
+  <li class="row kind-{look.name}"><KindIcon look={look}/>children()</li>
 }
 
 view DayStory(page: ReportPage, all_rooms: [Room]) {
