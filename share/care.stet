@@ -10,8 +10,11 @@ pub type Diaper = wet | soiled | dry
 pub type Milliliters = Int where 1 <= it <= 500, "Enter 1 to 500 ml."
 pub type CareWords = Text where it.char_count() <= 1_000, "Keep it to 1,000 characters."
 
-// A kind of care, with what only that kind has. For a nap, that's its end.
-pub type CareDetail = diaper(Diaper) | bottle(Milliliters) | nap(ClockTime?) | medicine | injury
+// This is a record because a form can't edit a case that holds a bare optional.
+pub data NapEnd { until: ClockTime? = none }
+
+// A kind of care, with what only that kind has.
+pub type CareDetail = diaper(Diaper) | bottle(Milliliters) | nap(NapEnd) | medicine | injury
 
 pub fn CareDetail.kind(self) -> CareKind {
   match self {
@@ -24,14 +27,14 @@ pub fn CareDetail.kind(self) -> CareKind {
 }
 
 pub fn CareDetail.until(self) -> ClockTime? {
-  if self is :nap(until) { until } else { none }
+  if self is :nap(end) { end.until } else { none }
 }
 
 pub data Care { detail: CareDetail, time: ClockTime, words: CareWords, author_id: Text }
 
 pub fn Care.nap(self) -> Nap? {
-  :nap(until) = @detail else return none
-  Nap { start: @time, until }
+  :nap(end) = @detail else return none
+  Nap { start: @time, until: end.until }
 }
 
 // A diaper can be changed on the way out, but a nap can't begin then.
@@ -49,8 +52,8 @@ pub fn Care.as_shown(self, visits: Hours) -> Care? {
   claim if result is some(shown) { tells_of_care(shown, visits, self) }
 
   if not @is_within(visits) { return none }
-  :nap(some(until)) = @detail else return self
-  Care { ..self, detail: :nap(hours.cut_short(visits, none, @time, until)) }
+  until = @detail.until() else return self
+  Care { ..self, detail: :nap(NapEnd { until: hours.cut_short(visits, none, @time, until) }) }
 }
 
 // The times of any nap, whether it's a room's or a child's own.
@@ -77,9 +80,9 @@ pub spec fn was_there_for_care(visits: [Visit], given: Care) -> Bool {
 // Care is shown as it was typed, except that a nap ends at the first minute that the child was in
 // no room, if that's sooner.
 pub spec fn tells_of_care(shown: Care, visits: [Visit], typed: Care) -> Bool {
-  if typed.detail is :nap(some(woke)) and typed.time < woke {
+  if typed.detail is :nap(NapEnd { until: some(woke) }) and typed.time < woke {
     shown == Care { ..typed, detail: shown.detail }
-      and shown.detail is :nap(some(end))
+      and shown.detail is :nap(NapEnd { until: some(end) })
       and typed.time < end
       and (end == woke or (end < woke and not was_in(visits, none, end)))
       and every at: ClockTime {

@@ -32,6 +32,26 @@ main > section { border-top: 1px solid var(--border) }
 .kind-medicine { --kind-tint: light-dark(#f5e1f7, #48264d); --kind-ink: light-dark(#852f91, #e5adec) }
 .kind-injury { --kind-tint: light-dark(#fde1d9, #57251a); --kind-ink: light-dark(#a72e12, #f9ab97) }
 
+/* Radio buttons that are drawn as tiles. */
+.kinds { display: flex; gap: 0.5rem }
+
+.kinds label {
+  position: relative;
+  display: flex;
+  flex: 1;
+  align-items: center;
+  justify-content: center;
+  gap: 0.375rem;
+  padding: 0.625rem 0.25rem;
+  border: 1px solid var(--border);
+  border-radius: var(--radius);
+  font-weight: 600;
+  cursor: pointer;
+}
+
+.kinds label:has(:checked) { border-color: var(--kind-ink); background: var(--kind-tint); color: var(--kind-ink) }
+.kinds label:has(:focus-visible) { outline: 2px solid var(--ring); outline-offset: 2px }
+
 .timeline { margin: 0; padding: 0; list-style: none }
 .timeline.latest { padding: 0.75rem; border-radius: var(--radius); background: var(--muted) }
 .written { margin: 0; white-space: pre-line; overflow-wrap: anywhere }

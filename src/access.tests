@@ -2,7 +2,7 @@ import calls { Edit, Seen }
 import server/access_test { Customer }
 import server/scenarios { TestClient, anonymous }
 import server/two_worlds
-import ../share/care { CareDetail }
+import ../share/care { CareDetail, nap_until }
 import ../share/hours { at, visit, Visit }
 import ./account { signed_in }
 import ./attendance
@@ -79,9 +79,14 @@ fn child_with_a_report(director: TestClient, name: Str) -> Text {
     until: at("08:15"),
   }))
 
-  details: List<CareDetail> =
-    [:diaper(:wet), :diaper(:soiled), :diaper(:dry), :bottle(90), :nap(none), :medicine, :injury]
-  for detail in details { _ = director.send(adding(child_id, "08:30", detail, "{name}'s care")) }
+  details: List<CareDetail> = [
+    :diaper(:wet), :diaper(:soiled), :diaper(:dry), :bottle(90), nap_until(none), :medicine,
+    :injury,
+  ]
+  for detail in details {
+    _ = director.send(adding(child_id, "08:30", detail, "{name}'s care"))
+  }
+
   child_id
 }
 
@@ -130,7 +135,7 @@ test "a parent can't tell anything of another child's care" {
     cast = ordinary_day()
     cast.set_hours(cast.mia, "08:00", "15:00")
     _ = worlds.secretly(owner: cast.rosa, outsiders: [cast.ann, anonymous()], () => {
-      give(cast, cast.leo, "12:30", :nap(at("13:00")))
+      give(cast, cast.leo, "12:30", nap_until(at("13:00")))
       cast.rosa.post_call(adding(cast.leo, "10:00", :medicine, "Ear drops"))
     })
 

@@ -72,12 +72,7 @@ export mutation add(
 
   file = access.staff_file(db, staff, child_id)
   day = file.day(db, date)
-  if new.detail is :medicine and has_unseen_dose(day, doses.value) {
-    fail calls.invalid(
-      "{file.child.name} has had medicine that your screen didn't show. Check the doses before you add another."
-    )
-  }
-
+  if new.detail is :medicine { check_doses_were_shown(file, date, day, doses) }
   at = new.time else db.clock_at(tx.now).time_on(date)
   id = tx.new_id()
   if day.care.has(id) { panic("a new id hasn't been used") }
@@ -85,11 +80,25 @@ export mutation add(
   id
 }
 
-fn has_unseen_dose(day: ChildDay, seen: [CareRecord]) -> Bool {
-  day.care.any((id, saved) => {
-    saved.detail is :medicine
-      and not seen.any(shown => shown.id == id and shown.typed == TypedCare(saved))
-  })
+// A screen that still showed a deleted dose has missed nothing.
+fn check_doses_were_shown(
+  file: ChildFile,
+  date: Date,
+  day: ChildDay,
+  seen: Seen<List<CareRecord>>,
+) {
+  var doses = List<CareRecord>()
+  for id, saved in day.care {
+    if saved.detail is :medicine {
+      doses.push(CareRecord { id, child_id: file.id, date, typed: TypedCare(saved) })
+    }
+  }
+
+  if doses.all(dose => seen.value.has(dose)) { return }
+  seen.check_unchanged(
+    doses,
+    "{file.child.name} has had medicine that your screen didn't show. Check the doses before you add another.",
+  )
 }
 
 export mutation update(

@@ -1,6 +1,7 @@
 import tasks
-import test_tabs { css }
+import test_tabs { BrowserTab, css }
 import server/scenarios { TestClient, wait }
+import ../share/care { nap_until }
 import ../share/hours { at, visit }
 import ./cast { Cast, evening, today, yesterday }
 import ./child_report
@@ -76,9 +77,9 @@ test "care that doesn't fit is refused, each with its reason" {
     mistakes: List<(Text, CareDetail, CareWords, Text)> = [
       ("07:59", :diaper(:wet), "", "Mia wasn't signed in at that time."),
       ("17:01", :diaper(:wet), "", "Mia wasn't signed in at that time."),
-      ("17:00", :nap(none), "", "Mia wasn't signed in at that time."),
-      ("16:00", :nap(at("16:00")), "", "A nap has to end after it begins."),
-      ("16:00", :nap(at("18:01")), "", "That time hasn't come yet."),
+      ("17:00", nap_until(none), "", "Mia wasn't signed in at that time."),
+      ("16:00", nap_until(at("16:00")), "", "A nap has to end after it begins."),
+      ("16:00", nap_until(at("18:01")), "", "That time hasn't come yet."),
       ("10:00", :medicine, "   ", "Give the medicine's name and dose."),
       ("10:00", :injury, "\u{a0}\u{3000}", "Say what the injury was."),
     ]
@@ -125,7 +126,7 @@ test "an own nap is cut at pickup, and goes on if corrected hours cover it" with
   play(() => {
     cast = evening()
     cast.set_hours(cast.leo, "12:35", "14:00")
-    give(cast, cast.leo, "12:50", :nap(at("14:20")))
+    give(cast, cast.leo, "12:50", nap_until(at("14:20")))
     expect headings(cast.bo, cast.leo) == ["Nap 12:50 PM – 2:00 PM (1h 10m)"]
     expect totals_for(cast.bo, cast.leo) == ["1h 10m of sleep"]
     cast.set_visits(cast.leo, [
@@ -141,11 +142,11 @@ test "an own nap displaces the room's for just that child, and can't overlap ano
     with test_tabs {
   play(() => {
     cast = evening()
-    give(cast, cast.mia, "13:45", :nap(at("14:40")))
+    give(cast, cast.mia, "13:45", nap_until(at("14:40")))
     expect headings(cast.ann, cast.mia) == ["Meal 11:30 AM", "Nap 1:45 PM – 2:40 PM (55m)"]
     expect totals_for(cast.ann, cast.mia) == ["55m of sleep"]
     expect headings(cast.bo, cast.leo) == ["Meal 11:30 AM", "Nap 12:30 PM – 2:30 PM (2h)"]
-    expect give(cast, cast.mia, "14:39", :nap(none)) fails e
+    expect give(cast, cast.mia, "14:39", nap_until(none)) fails e
       and e.message == "That overlaps another of Mia's own naps."
     correct(cast.rosa, care_log(cast, cast.mia)[0].record, typed => { typed.time = at("14:30") })
     expect headings(cast.ann, cast.mia)
@@ -157,15 +158,15 @@ test "an own nap displaces the room's for just that child, and can't overlap ano
 test "own naps are compared as they were typed, even where one is cut or left out" {
   play(() => {
     cast = evening()
-    give(cast, cast.mia, "09:00", :nap(at("11:00")))
+    give(cast, cast.mia, "09:00", nap_until(at("11:00")))
     cast.set_visits(cast.mia, [
       visit(cast.acorns, each("08:00", "09:01"), "09:30"),
       visit(cast.acorns, "10:00", "17:00"),
     ])
-    expect give(cast, cast.mia, "10:59", :nap(none)) fails e and e.message.contains("overlaps")
-    give(cast, cast.mia, "11:00", :nap(none))
+    expect give(cast, cast.mia, "10:59", nap_until(none)) fails e and e.message.contains("overlaps")
+    give(cast, cast.mia, "11:00", nap_until(none))
     first = copy care_log(cast, cast.mia)[0].record
-    expect correct(cast.rosa, first, typed => { typed.detail = :nap(at("11:01")) }) fails e
+    expect correct(cast.rosa, first, typed => { typed.detail = nap_until(at("11:01")) }) fails e
       and e.message.contains("overlaps")
   })
 }
@@ -175,7 +176,7 @@ test "an own nap doesn't displace an exception" with test_tabs {
     cast = evening()
     woke = Wording { text: "Woke early", until: at("13:15") }
     cast.rosa.send(Server.exceptions.add(today, cast.log()[1].entry.id, cast.mia, woke))
-    give(cast, cast.mia, "13:00", :nap(at("14:00")))
+    give(cast, cast.mia, "13:00", nap_until(at("14:00")))
     expect headings(cast.ann, cast.mia)
       == ["Meal 11:30 AM", "Nap 12:30 PM – 1:15 PM (45m)", "Nap 1:00 PM – 2:00 PM (1h)"]
     expect totals_for(cast.ann, cast.mia) == ["1h 30m of sleep"]
@@ -312,5 +313,119 @@ test "care that's left out can be corrected where it is, but only moved to withi
       and e.message == "Mia wasn't signed in at that time."
     correct(cast.rosa, diaper.record, typed => { typed.time = at("10:30") })
     expect not care_log(cast, cast.mia)[0].is_left_out
+  })
+}
+
+// ## The forms
+
+fn choose(tab: BrowserTab, label: Str) { tab.click(css("dialog label", text: label)) }
+
+test "a diaper takes three taps from the room's list" with test_tabs {
+  play(() => {
+    cast = Cast()
+    cast.set_hours(cast.mia, "08:00", "")
+    tab = cast.rosa.open_tab("/rooms/{cast.acorns}")
+    tab.resize(360, 740)
+    tab.click("Care for Mia")
+    expect not tab.overflows_horizontally(css("dialog[open]"))
+    choose(tab, "Soiled")
+    tab.click("Add diaper")
+    expect not tab.is_visible("Add diaper")
+    expect cast.ann.open_tab("/reports/{cast.mia}").texts(css(".when, .written"))
+      == ["Diaper 4:00 PM", "Soiled"]
+  })
+}
+
+test "from the room's list, a nap is begun, given its end and deleted" with test_tabs {
+  play(() => {
+    cast = Cast()
+    cast.set_hours(cast.mia, "08:00", "")
+    tab = cast.rosa.open_tab("/rooms/{cast.acorns}")
+    tab.click("Care for Mia")
+    choose(tab, "Nap")
+    tab.click("Add nap")
+    wait(50m)
+    tab.click("Care for Mia")
+    tab.click("More for the nap at 4:00 PM")
+    tab.click("Add its end, or correct it")
+    tab.type("Until, if it's over", "16:45")
+    tab.click("Save")
+    expect tab.texts(css(".care-log .when")) == ["Nap 4:00 PM – 4:45 PM (45m)"]
+
+    tab.click("More for the nap at 4:00 PM")
+    for _ in 0..2 { tab.click("Delete") }
+    expect care_log(cast, cast.mia).is_empty()
+  })
+}
+
+test "on a report, staff add and correct care and see what's left out, and a parent can't"
+    with test_tabs {
+  play(() => {
+    cast = evening()
+    tab = cast.rosa.open_tab("/reports/{cast.mia}")
+    tab.click("Add care")
+    tab.type("Time, if not now", "10:00")
+    tab.click("Add diaper")
+    expect tab.count(css(".field-error")) == 1 and care_log(cast, cast.mia).is_empty()
+    choose(tab, "Bottle")
+    for ml in ["0", "501"] {
+      tab.type("Amount in ml", ml)
+      tab.click("Add bottle")
+      expect tab.is_visible("Enter 1 to 500 ml.")
+    }
+
+    tab.type("Amount in ml", "120")
+    tab.click("Add bottle")
+    expect tab.texts(css(".care-log p, .care-log small")) == ["Bottle 10:00 AM", "120 ml", "Rosa"]
+    ann = cast.ann.open_tab("/reports/{cast.mia}")
+    expect ann.is_visible("1 bottle, 120 ml") and not ann.is_visible("Add care")
+
+    cast.set_visits(cast.mia, [])
+    wait(5s)
+    tab.click("More for the bottle at 10:00 AM")
+    tab.click("Correct")
+    tab.type("Amount in ml", "130")
+    tab.click("Save")
+    expect tab.texts(css(".care-log .written, .care-log .warning"))
+      == ["130 ml", "Left out of the report, since they weren't signed in then."]
+    expect ann.count(css(".when, .totals")) == 0
+  })
+}
+
+fn begin_dose(staff: TestClient, child_id: Str, words: Str) -> BrowserTab {
+  tab = staff.open_tab("/reports/{child_id}")
+  tab.click("Add care")
+  choose(tab, "Medicine")
+  tab.type("Time, if not now", "15:00")
+  tab.type("Name and dose", words)
+  tab
+}
+
+test "the second of two caregivers to add a dose sees the first, keeps their words, and can save again"
+    with test_tabs {
+  play(() => {
+    cast = evening()
+    first = begin_dose(cast.rosa, cast.mia, "Ibuprofen, 5 ml")
+    second = begin_dose(cast.director, cast.mia, "5 ml of ibuprofen")
+    expect second.is_visible("No doses on this day yet")
+
+    // The first dose reaches the second screen either after its press, or just before.
+    if each(true, false) {
+      second.set_network(:late_request(2s))
+      second.click("Add medicine")
+      first.click("Add medicine")
+      second.set_network(:ok)
+    } else {
+      first.click("Add medicine")
+      wait(2s)
+      second.click("Add medicine")
+    }
+
+    wait(10s)
+    expect care_log(cast, cast.mia).size == 1 and second.count(css(".form-error")) == 1
+    expect second.texts(css(".doses p")) == ["3:00 PM · Ibuprofen, 5 ml · Rosa"]
+    expect second.value("Name and dose") == "5 ml of ibuprofen"
+    second.click("Add medicine")
+    expect care_log(cast, cast.mia).map(logged => logged.author) == ["Rosa", "Director"]
   })
 }

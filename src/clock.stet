@@ -2,7 +2,7 @@
 import calls
 import time
 import tzdata
-import ../share/care { Care }
+import ../share/care { Care, NapEnd }
 import ../share/hours { ClockTime, Visit }
 
 pub data WallClock { date: time.Date, time: ClockTime }
@@ -50,7 +50,9 @@ pub fn WallClock.has_reached_all(self, date: time.Date, visits: [Visit]) -> Bool
 }
 
 pub fn WallClock.has_reached_care(self, date: time.Date, given: Care) -> Bool {
-  claim result == (@has_reached(date, given.time) and if given.detail is :nap(some(until)) { @has_reached(date, until) })
+  claim result
+    == (@has_reached(date, given.time)
+      and if given.detail is :nap(NapEnd { until: some(until) }) { @has_reached(date, until) })
 
   @has_reached(date, given.time) and @has_reached(date, given.detail.until() else given.time)
 }

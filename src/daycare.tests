@@ -1,5 +1,6 @@
 import test_tabs { css, open_blank_tab }
 import server/scenarios { wait }
+import ../share/care { nap_until }
 import ../share/hours { at }
 import ./account { sign_in_by_form, signed_in }
 import ./cast { Cast }
@@ -73,7 +74,7 @@ test "the clock isn't put back behind care, or the end of an own nap" with scena
     if each(true, false) {
       give(cast, cast.mia, "09:01", :diaper(:wet))
     } else {
-      give(cast, cast.mia, "08:30", :nap(at("09:01")))
+      give(cast, cast.mia, "08:30", nap_until(at("09:01")))
     }
 
     expect cast.choose_zone("Europe/London").status() == 400

@@ -19,7 +19,8 @@ import ./privacy  // so that its claims are proved
 import ./routes
 import ./state { database }
 
-// A child's hours, exceptions and care can only be read with their file, or by the store's own rules.
+// A child's hours, exceptions and care can only be read with their file, or by the store's own
+// rules.
 claim never uses private_rows.read_as except [access.child_file, state.State.rules]
 
 fn main() {

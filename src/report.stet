@@ -1,7 +1,7 @@
 // How a child's report is assembled from their own care and what was written for the rooms. Reports
 // are worked out each time that they're read, so a correction needs no further step to reach them.
 import server/store
-import ../share/care { Care, Nap, share_a_minute, tells_of_care, was_there_for_care }
+import ../share/care { Care, Nap, NapEnd, share_a_minute, tells_of_care, was_there_for_care }
 import ../share/hours { ClockTime, Hours, Visit }
 
 pub type Kind = meal | nap | activity
@@ -210,7 +210,7 @@ spec fn is_displaced(day: ChildDay, entry: Entry) -> Bool {
     and line_for(day, entry) is some(line)
     and any typed in day.care.values() {
       typed.as_shown(day.hours) is some(own)
-        and own.detail is :nap(until)
+        and own.detail is :nap(NapEnd { until })
         and share_a_minute(
           Nap { start: own.time, until },
           Nap { start: line.time, until: line.note.until },

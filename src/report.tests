@@ -1,4 +1,4 @@
-import ../share/care { care_at }
+import ../share/care { care_at, nap_until }
 import ../share/hours { at, visit }
 
 fn note(text: NoteText, until: ClockTime? = none) -> Note {
@@ -102,7 +102,7 @@ test "within a minute, care follows the room's lines in the order that it was ad
 
 fn day_with_own_nap(visits: Hours, start: Str, until: ClockTime?) -> ChildDay {
   var day = ChildDay { hours: visits }
-  day.care["own"] = care_at(start, :nap(until), "Own")
+  day.care["own"] = care_at(start, nap_until(until), "Own")
   day
 }
 

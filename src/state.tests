@@ -1,6 +1,6 @@
 // These tests break each rule in `State.rules` on purpose. The mutations never do, so nothing else
 // would notice if a rule were weakened or removed.
-import ../share/care { Care, CareDetail, care_at }
+import ../share/care { Care, CareDetail, care_at, nap_until }
 import ../share/hours { at, visit }
 import ./cast { today }
 import ./report { Note }
@@ -212,7 +212,7 @@ test "care keeps its kind, and is removed only by itself" {
 }
 
 test "medicine and injuries stay within the child's hours" {
-  details: List<CareDetail> = [:diaper(:wet), :bottle(90), :nap(none), :medicine, :injury]
+  details: List<CareDetail> = [:diaper(:wet), :bottle(90), nap_until(none), :medicine, :injury]
   for detail in details {
     was = day_with([care_at("10:30", detail, "Words")])
     var before = sample_state()
@@ -228,7 +228,7 @@ test "medicine and injuries stay within the child's hours" {
 
 test "care isn't recorded ahead of time" {
   for (time, is_past) in [("12:00", true), ("12:01", false)] {
-    for given in [care_at(time, :diaper(:wet)), care_at("11:00", :nap(at(time)))] {
+    for given in [care_at(time, :diaper(:wet)), care_at("11:00", nap_until(at(time)))] {
       expect is_allowed(:caregiver, db => db.put_day("mia", today, day_with([given]))) == is_past
     }
   }

@@ -1,6 +1,7 @@
 // The figures that a report opens with. They're worked out from its lines, and a tick doesn't keep
 // them.
 import time { TimeOfDay }
+import ../share/care { NapEnd }
 import ../share/hours { ClockTime }
 import ./report { Line }
 
@@ -65,7 +66,8 @@ spec fn is_asleep(lines: [Line], minute: Int) -> Bool {
     match line {
       :entry(shown) =>
         shown.kind is :nap and shown.note.until is some(end) and is_between(minute, shown.time, end)
-      :care(given) => given.detail is :nap(some(end)) and is_between(minute, given.time, end)
+      :care(given) =>
+        given.detail is :nap(NapEnd { until: some(end) }) and is_between(minute, given.time, end)
     }
   }
 }

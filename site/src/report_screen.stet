@@ -3,10 +3,13 @@ import icons { Icon }
 import locale
 import time { Date }
 import ../../share/hours { ClockTime, Visit }
+import ../../src/account
 import ../../src/child_report { ReportPage }
 import ../../src/report { Line }
 import ../../src/rooms { Room }
 import ../../src/totals { Totals }
+import ./care_forms { CareDay }
+import ./care_log { CareSection }
 import ./day_picker { DayPicker }
 import ./layout { Shell }
 import ./message_home { MessageHome }
@@ -17,6 +20,7 @@ import ./wording
 view ReportScreen(child_id: Text, edit date: Date? = none) at "/reports/{child_id}" in Shell {
   live page = await Server.child_report.get(child_id, @date)
   live all_rooms = await Server.rooms.list()
+  live me = await Server.account.me()
   live name = wording.first_name(@page.child_name)
 
   <title>"{@name}'s day"</title>
@@ -54,6 +58,18 @@ view ReportScreen(child_id: Text, edit date: Date? = none) at "/reports/{child_i
         />
       }
     }
+    if @me.role is not :parent {
+      <CareSection
+        key={"{@page.date}"}
+        day={CareDay {
+          child_id,
+          name: @page.child_name,
+          date: @page.date,
+          is_today: @page.date == @page.today,
+        }}
+        has_hours={not @page.report.hours.is_empty()}
+      />
+    }
   </main>
 }
 
@@ -64,7 +80,9 @@ view DayTotals(totals: Totals) {
         <Total look={:diaper}>{totals.diapers.with_noun("diaper", "diapers")}</Total>
       }
       if totals.bottles > 0 {
-        <Total look={:bottle}>"{totals.bottles.with_noun("bottle", "bottles")}, {totals.ml.with_commas()} ml"</Total>
+        <Total look={:bottle}>
+          "{totals.bottles.with_noun("bottle", "bottles")}, {totals.ml.with_commas()} ml"
+        </Total>
       }
       if totals.minutes_slept > 0 {
         <Total look={:nap}>"{locale.duration(1m * totals.minutes_slept)} of sleep"</Total>

@@ -17,3 +17,6 @@ li > button { min-height: 2.5rem }
   border-radius: 50%;
   background: var(--success-mark);
 }
+
+.care { flex-basis: 100%; flex-wrap: nowrap }
+.care button { flex: none; min-height: 2.5rem; margin-inline-start: auto }

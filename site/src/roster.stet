@@ -1,4 +1,4 @@
-// A room's children, with a button to sign each one in or out.
+// A room's children, with buttons to sign each one in or out, and to record their care.
 import avatar { Avatar }
 import calls
 import icons { Icon }
@@ -7,6 +7,8 @@ import ../../share/hours
 import ../../src/attendance { Attendance }
 import ../../src/room_day { RoomDay }
 import ../../src/rooms { Room }
+import ./care_forms { CareDay }
+import ./care_log { CareDialog }
 import ./day_bar { DayBar, HourLabels }
 import ./hours_dialog { HoursDialog }
 import ./wording
@@ -52,6 +54,7 @@ pub view Roster(day: RoomDay, all_rooms: [Room]) {
 view ChildRow(child: Attendance, day: RoomDay, all_rooms: [Room]) {
   live is_today = day.date == day.now.date
   var is_correcting = false
+  var is_caring = false
 
   <li
     tabindex="-1"
@@ -71,6 +74,28 @@ view ChildRow(child: Attendance, day: RoomDay, all_rooms: [Room]) {
     if @is_today { <DoorButton child={child} room_id={day.room_id}/> }
     <ChildMenu child={child} day={day} on.correct={@is_correcting = true}/>
     if child.hours.any(visit => visit.room_id == day.room_id) { <DayBar child={child} day={day}/> }
+    if not child.hours.is_empty() {
+      <div class="row care">
+        <button
+          aria-label="Care for {child.name}"
+          aria-haspopup="dialog"
+          on.click={@is_caring = true}
+        >
+          <Icon name={icons.plus}/>"Care"
+        </button>
+      </div>
+    }
+    if @is_caring {
+      <CareDialog
+        day={CareDay {
+          child_id: child.child_id,
+          name: child.name,
+          date: day.date,
+          is_today: @is_today,
+        }}
+        on.close={@is_caring = false}
+      />
+    }
     if @is_correcting {
       <HoursDialog
         child={child}

@@ -1,7 +1,7 @@
 // How entries and care look, both to staff and in a child's report.
 import icons { Icon }
 import locale
-import ../../share/care { Care, CareKind, Diaper }
+import ../../share/care { CareDetail, CareKind, Diaper }
 import ../../share/hours { ClockTime }
 import ../../src/report { Kind, Line }
 
@@ -58,23 +58,34 @@ pub view LineItem(line: Line, corner: view()) {
     >
       <p class="written">{entry.note.text}</p>
     </TimelineItem>
-    :care(given) => <CareItem given={given} corner={corner}/>
+    :care(given) => <CareItem
+      detail={given.detail}
+      start={given.time}
+      words={given.words}
+      corner={corner}
+    />
   }
 }
 
-pub view CareItem(given: Care, corner: view(), children: view() = view() {}) {
+pub view CareItem(
+  detail: CareDetail,
+  start: ClockTime,
+  words: Str,
+  corner: view(),
+  children: view() = view() {},
+) {
   <TimelineItem
-    look={care_look(given.detail.kind())}
-    start={given.time}
-    until={given.detail.until()}
+    look={care_look(detail.kind())}
+    start={start}
+    until={detail.until()}
     corner={corner}
   >
-    match given.detail {
+    match detail {
       :diaper(diaper) => <p class="written">{diaper_label(diaper)}</p>
       :bottle(ml) => <p class="written">"{ml} ml"</p>
       else => {}
     }
-    if not given.words.is_blank() { <p class="written">{given.words}</p> }
+    if not words.is_blank() { <p class="written">{words}</p> }
     children()
   </TimelineItem>
 }
