@@ -31,6 +31,7 @@ main > section { border-top: 1px solid var(--border) }
 .kind-bottle { --kind-tint: light-dark(#dcecfb, #1c3854); --kind-ink: light-dark(#1a5a96, #9cc8f2) }
 .kind-medicine { --kind-tint: light-dark(#f5e1f7, #48264d); --kind-ink: light-dark(#852f91, #e5adec) }
 .kind-injury { --kind-tint: light-dark(#fde1d9, #57251a); --kind-ink: light-dark(#a72e12, #f9ab97) }
+.tinted { background: var(--kind-tint); color: var(--kind-ink) }
 
 /* Radio buttons that are drawn as tiles. */
 .kinds { display: flex; gap: 0.5rem }

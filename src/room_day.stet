@@ -1,14 +1,31 @@
 // One room on one day, as its caregivers see it.
 import time { Date }
 import server/backend { Now, Staff }
+import ../share/care { Care, CareKind, Nap }
+import ../share/hours { ClockTime }
 import ./access
 import ./account
 import ./attendance { Attendance }
 import ./clock { WallClock }
 import ./entries { RoomEntry }
+import ./report
 import ./state { State }
 
 pub data LoggedEntry { entry: RoomEntry, author: Text }
+
+pub data LatestCare { kind: CareKind, time: ClockTime }
+
+// This has only the care that's in a child's report, as it's shown there.
+pub data CareSummary { latest: List<LatestCare>, naps: List<Nap> }
+
+fn CareSummary.new(shown: [Care]) -> CareSummary {
+  latest = [CareKind.diaper, :bottle, :medicine].filter_map(kind => {
+    times = shown.filter(given => given.detail.kind() == kind).map(given => given.time)
+    times.max().map(at => LatestCare { kind, time: at })
+  })
+
+  CareSummary { latest, naps: shown.filter_map(given => given.nap()) }
+}
 
 // `roster` has the room's own children and any who visited it that day. `others` has the rest of
 // those who are enrolled.
@@ -20,6 +37,7 @@ pub data RoomDay {
   roster: List<Attendance> = [],
   others: List<Attendance> = [],
   log: List<LoggedEntry> = [],
+  care: Map<Text, CareSummary> = Map(),  // by child, for those who have any
 }
 
 // With no date, this gives the daycare's today.
@@ -34,6 +52,9 @@ export query get(staff: Staff, db: State, now: Now, room_id: Text, date: Date?) 
 
   files = access.all_files(db, staff)
   for file in files {
+    shown = report.shown_care(file.day(db, day.date))
+    if not shown.is_empty() { day.care[file.id] = CareSummary(shown) }
+
     child = Attendance(db, file, day.date)
     belongs_here = file.child.is_enrolled and file.child.room_id == room_id
     if belongs_here or child.hours.any(visit => visit.room_id == room_id) {

@@ -1,6 +1,9 @@
 import test_tabs { BrowserTab, css }
 import server/scenarios { wait }
-import ./cast { Cast }
+import ../share/care { nap_until }
+import ../share/hours { at, visit }
+import ./cast { Cast, evening }
+import ./child_care { give }
 import ./child_report { ordinary_day }
 import ./main { play }
 
@@ -104,4 +107,50 @@ test "each child's bar shows their hours, and the entries in their report" {
 
 fn style_of(tab: BrowserTab, row: Int, part: Str) -> Text {
   (tab.attribute(css(".roster li:nth-child({row}) {part}"), "style") else "").replace(" ", "")
+}
+
+test "the list has each child's latest diaper, bottle and medicine, of those in their report" {
+  play(() => {
+    cast = evening()
+    for time in ["14:00", "09:10", "16:30"] { give(cast, cast.mia, time, :diaper(:wet)) }
+    give(cast, cast.mia, "10:30", :medicine, "Drops")
+    give(cast, cast.mia, "15:00", :injury, "Scratch")
+    give(cast, cast.leo, "10:00", :bottle(120))
+    cast.set_hours(cast.mia, "08:00", "16:00")
+    tab = cast.rosa.open_tab("/rooms/{cast.acorns}")
+    expect tab.texts(css(".roster li:nth-child(1) .badge")) == ["Bottle 10:00 AM"]
+    expect tab.texts(css(".roster li:nth-child(2) .badge"))
+      == ["Diaper 2:00 PM", "Medicine 10:30 AM"]
+    tab.click("Previous day")
+    expect tab.count(css(".roster .badge")) == 0
+  })
+}
+
+test "a room's nap isn't said to reach a child whose own nap takes its place" {
+  play(() => {
+    cast = evening()
+    give(cast, cast.mia, "13:45", nap_until(at("14:40")))
+
+    // Leo's share of the room's nap ends at his move, so he has both.
+    cast.set_visits(cast.leo, [
+      visit(cast.acorns, "08:00", "13:00"),
+      visit(cast.oaks, "13:00", "17:00"),
+    ])
+    give(cast, cast.leo, "13:45", nap_until(at("14:40")))
+    tab = cast.rosa.open_tab("/rooms/{cast.acorns}")
+    expect tab.texts(css(".reach")) == ["In 1 report · Rosa", "In 2 reports · Rosa"]
+    expect [1, 2].map(row => tab.count(css(".roster li:nth-child({row}) .dot.kind-nap"))) == [1, 0]
+
+    tab.click(css(".kinds label", text: "Nap"))
+    tab.type("Time, if not now", "12:00")
+    expect tab.texts(css(".recipients")) == ["Goes to the reports of Leo and Mia."]
+    tab.type("Until, if it's over", "14:00")
+    expect tab.texts(css(".recipients")) == ["Goes to the reports of Leo."]
+    tab.type("Time, if not now", "13:30")
+    expect tab.has_text(css(".recipients"), "Each child has their own nap then")
+
+    cast.add_exception(cast.log()[1].entry.id, cast.mia, "Stayed awake at first")
+    wait(5s)
+    expect tab.texts(css(".reach"))[0] == "In 2 reports · Rosa" and tab.count(css(".ring")) == 1
+  })
 }

@@ -1,12 +1,47 @@
 // Who will read a room's entry, and whom it talks about.
 import unicode
+import ../../share/care { Nap }
 import ../../share/hours { ClockTime }
 import ../../src/attendance { Attendance }
+import ../../src/entries { RoomEntry }
+import ../../src/exceptions { Exception }
+import ../../src/report { Kind }
 import ../../src/room_day { RoomDay }
 import ./wording
 
 pub fn present_at(day: RoomDay, at: ClockTime) -> List<Attendance> {
   day.roster.filter(child => child.hours.any(visit => visit.covers(day.room_id, at)))
+}
+
+// What decides whose reports have an entry, whether it's saved or is still being typed.
+pub data Occasion {
+  kind: Kind,
+  time: ClockTime,
+  until: ClockTime?,
+  exceptions: List<Exception> = [],
+}
+
+pub fn Occasion.new(entry: RoomEntry) -> Occasion {
+  details = entry.details
+  Occasion {
+    kind: details.kind,
+    time: details.time,
+    until: details.until,
+    exceptions: entry.exceptions,
+  }
+}
+
+// Whether the child's report has the entry, or an exception to it.
+pub fn Occasion.reaches(self, child: Attendance, day: RoomDay) -> Bool {
+  if not child.hours.any(visit => visit.covers(day.room_id, @time)) { return false }
+  if @kind is not :nap or @exceptions.any(it => it.child_id == child.child_id) { return true }
+  summary = day.care.get(child.child_id) else return true
+  until = @until.map(end => hours.cut_short(child.hours, day.room_id, @time, end))
+  not summary.naps.any(own => own.overlaps(Nap { start: @time, until }))
+}
+
+pub fn Occasion.readers(self, day: RoomDay) -> List<Attendance> {
+  day.roster.filter(child => @reaches(child, day))
 }
 
 // Gives the first names that are words of `text`. Capitals count, so "will" doesn't name Will.

@@ -1,10 +1,11 @@
-// A picture of one child's day in a room: a bar for each visit, and a dot for each entry that it
-// caught. A ring marks an exception.
+// A picture of one child's day in a room: a bar for each visit, and a dot for each entry in
+// their report. A ring marks an exception.
 import locale
 import time
 import ../../share/hours { ClockTime }
 import ../../src/attendance { Attendance }
 import ../../src/room_day { RoomDay }
+import ./audience { Occasion }
 
 // The whole hours that the bars run between.
 data Scale { first_hour: Int, last_hour: Int }
@@ -46,8 +47,7 @@ pub view DayBar(child: Attendance, day: RoomDay) {
         style.width="{(to - from).round_to(1)}%"
       ></span>
     }
-    for entry in day.log.map(logged => logged.entry)
-        if child.hours.any(it => it.covers(day.room_id, entry.details.time)) {
+    for entry in day.log.map(logged => logged.entry) if Occasion(entry).reaches(child, day) {
       <span
         class="dot kind-{entry.details.kind.name}"
         class.ring={entry.exceptions.any(it => it.child_id == child.child_id)}

@@ -2,11 +2,10 @@
 import editing { Draft }
 import locale
 import widgets/dialog
-import ../../share/hours { ClockTime }
 import ../../src/entries { NewEntry, RoomEntry }
 import ../../src/report { Kind, NoteText }
 import ../../src/room_day { RoomDay }
-import ./audience
+import ./audience { Occasion }
 import ./form_parts { Field }
 import ./timeline { KindIcon }
 import ./wording
@@ -41,7 +40,14 @@ pub view NewEntryForm(day: RoomDay) {
       <button class="primary end">"Add for the room"</button>
     </div>
     if @is_today or @draft.time.value() is not none {
-      <Recipients day={day} at={@draft.time.value() else day.now.time}/>
+      <Recipients
+        day={day}
+        occasion={Occasion {
+          kind: @kind,
+          time: @draft.time.value() else day.now.time,
+          until: @draft.until.value(),
+        }}
+      />
     }
   </form>
 }
@@ -68,7 +74,17 @@ pub view EntryDialog(entry: RoomEntry, day: RoomDay, on.close) {
           <Field label="Until" type="time" value={edit @draft.until}/>
         }
       </div>
-      if @draft.time.value() is some(at) { <Recipients day={day} at={at}/> }
+      if @draft.time.value() is some(at) {
+        <Recipients
+          day={day}
+          occasion={Occasion {
+            kind: @kind,
+            time: at,
+            until: @draft.until.value(),
+            exceptions: copy entry.exceptions,
+          }}
+        />
+      }
       <footer>
         <button class="primary">"Save"</button>
         <button type="button" on.click={on.close()}>"Cancel"</button>
@@ -115,12 +131,14 @@ view NoteField(edit text: Draft<NoteText>, kind: Kind, day: RoomDay) {
   }
 }
 
-view Recipients(day: RoomDay, at: ClockTime) {
-  live names = audience.present_at(day, at).map(child => wording.first_name(child.name))
+view Recipients(day: RoomDay, occasion: Occasion) {
+  live names = occasion.readers(day).map(child => wording.first_name(child.name))
 
   <small class="recipients" class.muted={not @names.is_empty()} class.warning={@names.is_empty()}>
-    if @names.is_empty() {
-      "Nobody is signed in at {locale.time(at)}, so no report will have this yet."
+    if audience.present_at(day, occasion.time).is_empty() {
+      "Nobody is signed in at {locale.time(occasion.time)}, so no report will have this yet."
+    } else if @names.is_empty() {
+      "Each child has their own nap then, so no report will have this."
     } else {
       "Goes to the reports of {locale.list(@names)}."
     }

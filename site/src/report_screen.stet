@@ -92,7 +92,7 @@ view DayTotals(totals: Totals) {
 }
 
 view Total(look: Look, children: view()) {
-  <li class="row kind-{look.name}"><KindIcon look={look}/>children()</li>
+  <li class="row tinted kind-{look.name}"><KindIcon look={look}/>children()</li>
 }
 
 view DayStory(page: ReportPage, all_rooms: [Room]) {

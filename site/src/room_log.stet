@@ -7,7 +7,7 @@ import widgets/menus
 import ../../src/entries { RoomEntry }
 import ../../src/exceptions { Exception }
 import ../../src/room_day { LoggedEntry, RoomDay }
-import ./audience
+import ./audience { Occasion }
 import ./entry_forms { EntryDialog, NewEntryForm }
 import ./exception_dialogs { ExceptionDialog, NewExceptionDialog }
 import ./timeline { TimelineItem }
@@ -81,7 +81,7 @@ view Readers(logged: LoggedEntry, day: RoomDay, title: Str) {
   }
   <div class="row">
     <small class="muted reach">
-      "In {@present.size.with_noun("report", "reports")} · {logged.author}"
+      "In {Occasion(@entry).readers(day).size.with_noun("report", "reports")} · {logged.author}"
     </small>
     if not @candidates.is_empty() {
       <button

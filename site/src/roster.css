@@ -20,3 +20,4 @@ li > button { min-height: 2.5rem }
 
 .care { flex-basis: 100%; flex-wrap: nowrap }
 .care button { flex: none; min-height: 2.5rem; margin-inline-start: auto }
+.latest-care { --gap: 0.25rem }

@@ -2,15 +2,17 @@
 import avatar { Avatar }
 import calls
 import icons { Icon }
+import locale
 import widgets/menus
 import ../../share/hours
 import ../../src/attendance { Attendance }
-import ../../src/room_day { RoomDay }
+import ../../src/room_day { LatestCare, RoomDay }
 import ../../src/rooms { Room }
 import ./care_forms { CareDay }
 import ./care_log { CareDialog }
 import ./day_bar { DayBar, HourLabels }
 import ./hours_dialog { HoursDialog }
+import ./timeline
 import ./wording
 
 pub view Roster(day: RoomDay, all_rooms: [Room]) {
@@ -76,6 +78,7 @@ view ChildRow(child: Attendance, day: RoomDay, all_rooms: [Room]) {
     if child.hours.any(visit => visit.room_id == day.room_id) { <DayBar child={child} day={day}/> }
     if not child.hours.is_empty() {
       <div class="row care">
+        <LatestTimes latest={day.care.get(child.child_id)?.latest else []}/>
         <button
           aria-label="Care for {child.name}"
           aria-haspopup="dialog"
@@ -105,6 +108,15 @@ view ChildRow(child: Attendance, day: RoomDay, all_rooms: [Room]) {
       />
     }
   </li>
+}
+
+view LatestTimes(latest: [LatestCare]) {
+  <div class="row latest-care">
+    for last in latest key last.kind.name {
+      look = timeline.care_look(last.kind)
+      <span class="badge tinted kind-{look.name}">"{look.label} {locale.time(last.time)}"</span>
+    }
+  </div>
 }
 
 // A child who has gone home has no button here, so that a double tap can't sign them back in.
