@@ -1,7 +1,11 @@
 import test_tabs { css }
 import server/scenarios { wait }
+import ./cast { evening }
+import ./child_care { care_log, correct, give }
 import ./child_report { ordinary_day }
 import ./main { play }
+import ./parents
+import ./people { invited }
 import ./ticks { tick }
 
 test "staff see what's in each of the day's reports, and who has read it"
@@ -33,5 +37,42 @@ test "staff see what's in each of the day's reports, and who has read it"
     tab.back()
     tab.click("Previous day")
     expect tab.is_visible("Nobody was signed in on this day.")
+  })
+}
+
+test "a report with an injury is first and marked, until a parent has ticked it as it now stands"
+    with scenarios, test_tabs {
+  play(() => {
+    (cast, (cy, cy_id)) = (evening(), invited("Cy"))
+    cast.director.send(Server.parents.link(cast.mia, cy_id))
+    tick(cast.ann, cast.mia)
+    give(cast, cast.mia, "16:00", :injury, "Grazed her knee. Washed it.")
+    give(cast, cast.leo, "16:00", :bottle(90))
+    (rosa, rows) = (cast.rosa.open_tab("/reports"), css(".row-link, .serious"))
+    expect rosa.texts(rows) == ["Mia", "Injury", "Leo"]
+
+    ann = cast.ann.open_tab("/")
+    expect ann.texts(css(".serious")) == ["Injury"]
+    ann.click("Read Mia's day")
+    expect ann.is_visible("This report has changed since you read it.")
+    expect ann.texts(css("li:has(.badge.warning) .written")) == ["Grazed her knee. Washed it."]
+    ann.click("Tick as read")
+    wait(5s)
+    expect rosa.texts(rows) == ["Leo", "Mia"]
+
+    correct(cast.rosa, care_log(cast, cast.mia)[0].record, typed => {
+      typed.words = "Grazed her elbow."
+    })
+
+    wait(5s)
+    expect rosa.texts(rows) == ["Mia", "Injury", "Leo"]
+
+    // A tick counts only while it's a parent's.
+    tick(cy, cast.mia)
+    wait(5s)
+    expect rosa.texts(rows) == ["Leo", "Mia"]
+    cast.director.send(Server.parents.unlink(cast.mia, cy_id))
+    wait(5s)
+    expect rosa.texts(rows) == ["Mia", "Injury", "Leo"]
   })
 }

@@ -1,6 +1,7 @@
 // A parent's own children, and which of their reports are waiting to be read.
 import time { Date }
 import server/backend { Now, User }
+import ../share/care { CareKind }
 import ../share/hours { Hours }
 import ./access { ChildFile }
 import ./records
@@ -13,6 +14,7 @@ pub data DaySummary {
   hours: Hours,
   line_count: Int,
   latest: Line?,
+  serious_kinds: List<CareKind>,
   status: ReadStatus,
 }
 
@@ -80,6 +82,7 @@ pub fn summarize(db: State, file: ChildFile, date: Date, parent_id: Str) -> DayS
     hours: current.hours,
     line_count: current.lines.size,
     latest: current.lines.last(),
+    serious_kinds: current.serious_kinds(),
     status: ticks.status(db, file, date, parent_id),
   }
 }
@@ -92,6 +95,7 @@ spec fn is_true_summary(summary: DaySummary, db: State, child_id: Text, parent_i
       and summary.hours == whole.hours
       and summary.line_count == whole.lines.size
       and summary.latest == whole.lines.last()
+      and report.are_serious_kinds(summary.serious_kinds, whole.lines)
       and summary.status == ticks.status_of(whole, db, child_id, summary.date, parent_id)
   }
 }

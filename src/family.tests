@@ -1,6 +1,7 @@
 import test_tabs { css }
-import server/scenarios
-import ./cast { Cast, yesterday }
+import server/scenarios { wait }
+import ./cast { Cast, evening, yesterday }
+import ./child_care { give }
 import ./child_report { ordinary_day }
 import ./main { play }
 import ./parents
@@ -50,5 +51,26 @@ test "a caregiver who is a parent finds just their own child under My family" {
     tab = cy.open_tab("/")
     tab.click("My family")
     expect tab.texts(css("article h2")) == ["Leo"] and tab.is_visible("Not signed in today")
+  })
+}
+
+test "a first screen marks the days with medicine or an injury, even once they're read" {
+  play(() => {
+    cast = evening()
+    cast.set_hours(cast.mia, "08:00", "17:00", date: yesterday)
+    give(cast, cast.mia, "16:00", :injury, "Scratch")
+    give(cast, cast.mia, "16:05", :medicine, "Drops")
+    give(cast, cast.leo, "16:00", :bottle(90))
+    tick(cast.ann, cast.mia)
+    ann = cast.ann.open_tab("/")
+    expect ann.texts(css(".badge")) == ["Read", "Medicine", "Injury", "Unread"]
+    expect ann.texts(css(".written")) == ["Drops"] and ann.is_visible("Latest of 4")
+    ann.close()
+
+    wait(12h)
+    expect cast.ann.open_tab("/").texts(css(".earlier a, .serious"))
+      == ["Monday, Mar 1", "Medicine", "Injury", "Sunday, Feb 28"]
+    bo = cast.bo.open_tab("/")
+    expect bo.count(css(".serious")) == 0 and not bo.received_text().contains("Drops")
   })
 }

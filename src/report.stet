@@ -1,7 +1,9 @@
 // How a child's report is assembled from their own care and what was written for the rooms. Reports
 // are worked out each time that they're read, so a correction needs no further step to reach them.
 import server/store
-import ../share/care { Care, Nap, NapEnd, share_a_minute, tells_of_care, was_there_for_care }
+import ../share/care {
+  Care, CareKind, Nap, NapEnd, share_a_minute, tells_of_care, was_there_for_care,
+}
 import ../share/hours { ClockTime, Hours, Visit }
 
 pub type Kind = meal | nap | activity
@@ -53,6 +55,15 @@ pub fn Line.author_id(self) -> Text {
 }
 
 pub data Report { hours: Hours, lines: List<Line>, message: Message = "" }
+
+// Which of medicine and injuries the report tells of.
+pub fn Report.serious_kinds(self) -> List<CareKind> {
+  claim are_serious_kinds(result, @lines)
+
+  [CareKind.medicine, :injury].filter(
+    kind => @lines.any(line => line is :care(given) and given.detail.kind() == kind)
+  )
+}
 
 pub Report is store.Row {
   version = 2
@@ -197,6 +208,14 @@ pub spec fn is_in_order(lines: [Line]) -> Bool {
     earlier.time() <= later.time()
       and if earlier is :care(given) and later is :entry(line) { given.time < line.time }
   }
+}
+
+pub spec fn are_serious_kinds(kinds: [CareKind], lines: [Line]) -> Bool {
+  has_medicine = any line in lines { line is :care(given) and given.detail is :medicine }
+  has_injury = any line in lines { line is :care(given) and given.detail is :injury }
+  kinds.has(:medicine) == has_medicine
+    and kinds.has(:injury) == has_injury
+    and every kind in kinds { kind is :medicine | :injury }
 }
 
 pub spec fn is_reported(day: ChildDay, entry: Entry) -> Bool {

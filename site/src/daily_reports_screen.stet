@@ -6,6 +6,7 @@ import ../../src/daily_reports { DailyReports, ParentStatus, ReportSummary }
 import ../../src/rooms { Room }
 import ./day_picker { DayPicker }
 import ./layout { Shell }
+import ./timeline { SeriousMarks }
 import ./wording
 
 data ReportRow {
@@ -16,6 +17,7 @@ data ReportRow {
   entries: Int,
   exceptions: Int,
   at_home: Text,
+  is_marked: Bool,
 }
 
 ReportRow is fields.Fields
@@ -31,6 +33,7 @@ fn report_row(report: ReportSummary, is_today: Bool, all_rooms: [Room]) -> Repor
     entries: report.entry_count,
     exceptions: report.exception_count,
     at_home: if report.parents.any(parent => parent.status is :read) { "Read" } else { "Waiting" },
+    is_marked: not report.unread_serious_kinds.is_empty(),
   }
 }
 
@@ -60,16 +63,19 @@ view ReportTable(day: DailyReports, all_rooms: [Room]) {
     data_table.column("entries", "Entries"),
     data_table.column("exceptions", "Exceptions"),
     data_table.column("at_home", "At home", filter: true, cell_class: "wrap"),
+    data_table.column("is_marked", "Unread medicine or injury", hidden: true, searchable: false),
   ]
-  live table = data_table.table(@rows, row => row.id, @columns, default_sort: "name")
+  live table = data_table.table(@rows, row => row.id, @columns, default_sort: "-is_marked,name")
 
   <DataTable table={@table} label="The day's reports" empty="Nobody was signed in on this day.">
     view cell(row, field) {
+      report: read ReportSummary? = day.reports.first_where(it => it.child_id == row.id)
       match field {
-        "name" => <a class="row-link" href="/reports/{row.id}?date={day.date}">{row.name}</a>
-        "at_home" => <Parents
-          parents={day.reports.first_where(it => it.child_id == row.id)?.parents else []}
-        />
+        "name" => <span class="row">
+          <a class="row-link" href="/reports/{row.id}?date={day.date}">{row.name}</a>
+          <SeriousMarks kinds={report?.unread_serious_kinds else []}/>
+        </span>
+        "at_home" => <Parents parents={report?.parents else []}/>
         else => "{@table.cell_text(row, field)}"
       }
     }

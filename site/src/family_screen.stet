@@ -6,7 +6,7 @@ import ../../src/family { DaySummary, Family, OwnChild }
 import ../../src/rooms { Room }
 import ./layout { Shell }
 import ./read_tick { ReadBadge }
-import ./timeline { LineItem }
+import ./timeline { LineItem, SeriousMarks }
 import ./wording
 
 // A parent gets this at "/". This address is for staff who are parents too.
@@ -60,6 +60,9 @@ view ChildCard(child: OwnChild, today: Date, all_rooms: [Room]) {
 }
 
 view TodaySoFar(child: OwnChild, day: DaySummary) {
+  if not day.serious_kinds.is_empty() {
+    <div class="row"><SeriousMarks kinds={day.serious_kinds}/></div>
+  }
   if day.latest is some(line) {
     <ol class="timeline latest">
       <LineItem line={line}>
@@ -77,6 +80,7 @@ view EarlierDays(child_id: Str, days: [DaySummary]) {
     for day in days {
       <li>
         <p><a href="/reports/{child_id}?date={day.date}">{wording.short_day(day.date)}</a></p>
+        <SeriousMarks kinds={day.serious_kinds}/>
         <ReadBadge status={day.status}/>
       </li>
     }

@@ -48,6 +48,13 @@ pub view KindIcon(look: Look) {
   }
 }
 
+pub view SeriousMarks(kinds: [CareKind]) {
+  for kind in kinds {
+    look = care_look(kind)
+    <span class="badge serious tinted kind-{look.name}"><KindIcon look={look}/>{look.label}</span>
+  }
+}
+
 pub view LineItem(line: Line, corner: view()) {
   match line {
     :entry(entry) => <TimelineItem
