@@ -1,19 +1,22 @@
 // Takes the same steps on the real server and on a plain model of NOTES.md. After each step, they
-// have to agree on whether it was accepted, and on every report and tick.
+// have to agree on whether it was accepted, and on every report, total and tick.
 import calls { Edit, Seen }
 import time { Date }
 import server/scenarios { kill, start, wait }
+import ../share/care { CareDetail, CareKind, nap_until }
 import ../share/hours { ClockTime, Visit }
 import ./attendance { Attendance }
 import ./cast { Cast, today, yesterday }
+import ./child_care { NewCare, TypedCare }
 import ./child_report
 import ./entries { Details, NewEntry, RoomEntry }
 import ./exceptions { Exception, Wording }
 import ./main { play }
 import ./messages
-import ./report { Kind, Message, NoteText }
+import ./report { Kind, Line, Message, NoteText }
 import ./room_day
 import ./ticks { ReadStatus, tick }
+import ./totals { Totals }
 
 with scenarios
 
@@ -24,7 +27,7 @@ type Writer = rosa | director
 type Child = mia | leo
 type Room = acorns | oaks
 type Hour = Int where 12 <= it <= 17  // It's just after 16:00, so 17:00 hasn't come.
-type Position = Int where 0 <= it <= 3
+type Position = Int where 0 <= it <= 4
 data Stay { room: Room = :acorns, from: Hour, to: Hour? = none }
 type Stays = List<Stay> where it.size <= 2
 
@@ -39,12 +42,15 @@ type Action =
   | add_exception(Hour?)
   | edit_exception(Hour?)
   | remove_exception
+  | add_care(CareKind, Hour?, Hour?)
+  | correct_care(Hour, Hour?)
+  | delete_care
   | write_message
   | tick
   | untick
   | restart
 
-// `entry` counts that day's entries in the order that they were written.
+// `entry` counts that day's entries, or that child's care, in the order that they were written.
 data Step {
   action: Action,
   child: Child = :mia,
@@ -78,6 +84,16 @@ fn visits_of(cast: Cast, stays: [Stay]) -> List<Visit> {
   })
 }
 
+fn detail_of(kind: CareKind, until: ClockTime?) -> CareDetail {
+  match kind {
+    :diaper => :diaper(:wet)
+    :bottle => :bottle(90)
+    :nap => nap_until(until)
+    :medicine => :medicine
+    :injury => :injury
+  }
+}
+
 // ## The model
 // On purpose, this calls none of the server's code.
 
@@ -93,11 +109,15 @@ data ModelEntry {
   exceptions: Map<Child, Words> = Map(),
 }
 
-data ModelLine { kind: Kind, time: ClockTime, words: Words, is_exception: Bool }
+data ModelCare { id: Text, child: Child, date: Date, kind: CareKind, time: ClockTime, words: Words }
+
+type Source = room | exception | own
+data ModelLine { kind: Text, time: ClockTime, words: Words, source: Source }
 data ModelReport { visits: List<Visit>, lines: List<ModelLine>, message: Text }
 
 data Model {
   entries: List<ModelEntry> = [],
+  care: List<ModelCare> = [],
   visits: Map<(Child, Date), List<Visit>> = Map(),
   messages: Map<(Child, Date), Text> = Map(),
   ticks: Map<(Child, Date), ModelReport> = Map(),
@@ -119,15 +139,78 @@ fn Model.report(self, child: Child, date: Date) -> ModelReport {
       }
 
       lines.push(ModelLine {
-        kind: entry.kind,
+        kind: entry.kind.name,
         time: entry.time,
         words,
-        is_exception: entry.exceptions.has(child),
+        source: if entry.exceptions.has(child) { :exception } else { :room },
       })
     }
   }
 
+  for given in @care_for(child, date) {
+    if not may_be_given(given.kind, given.time, visits) { continue }
+    var words = given.words
+    if words.until is some(woke) {
+      words.until =
+        minutes_of(given.time, woke).first_where(at => not is_signed_in(at, visits)) else woke
+    }
+
+    if given.kind is :nap {
+      lines.retain(line => {
+        line.source is not :room
+          or line.kind != "nap"
+          or not overlap(line.time, line.words, given.time, words)
+      })
+    }
+
+    lines.insert(lines.count(line => line.time <= given.time), ModelLine {
+      kind: given.kind.name,
+      time: given.time,
+      words,
+      source: :own,
+    })
+  }
+
   ModelReport { visits, lines, message: @messages.get((child, date)) else "" }
+}
+
+fn Model.care_for(self, child: Child, date: Date) -> List<ModelCare> {
+  @care.filter(given => given.child == child and given.date == date)
+}
+
+fn is_signed_in(at: ClockTime, visits: [Visit]) -> Bool {
+  visits.any(visit => visit.arrived <= at and at < (visit.left else hours.at("23:59")))
+}
+
+fn may_be_given(kind: CareKind, at: ClockTime, visits: [Visit]) -> Bool {
+  is_signed_in(at, visits) or (kind is not :nap and visits.any(visit => visit.left == at))
+}
+
+fn minutes_of(begins: ClockTime, until: ClockTime?) -> List<ClockTime> {
+  var minutes: List<ClockTime> = [begins], next = begins.plus(1m)
+  while next < (until else begins) {
+    minutes.push(next)
+    next = next.plus(1m)
+  }
+
+  minutes
+}
+
+fn overlap(begins: ClockTime, words: Words, other_begins: ClockTime, other: Words) -> Bool {
+  others = minutes_of(other_begins, other.until)
+  minutes_of(begins, words.until).any(at => others.has(at))
+}
+
+fn ModelReport.totals(self) -> Totals {
+  naps = @lines.filter(line => line.kind == "nap" and line.words.until is not none)
+  asleep = Set.of(naps.flat_map(nap => minutes_of(nap.time, nap.words.until)))
+  bottles = @lines.count(line => line.kind == "bottle")
+  Totals {
+    diapers: @lines.count(line => line.kind == "diaper"),
+    bottles,
+    ml: bottles * 90,
+    minutes_slept: asleep.size,
+  }
 }
 
 // A sign-out doesn't end a nap if the child was back in the room in the same minute.
@@ -145,6 +228,10 @@ fn Model.status(self, child: Child, date: Date) -> ReadStatus {
 
 fn Model.entry_id(self, step: Step) -> Text {
   @entries.filter(entry => entry.date == step.date()).get(step.entry)?.id else "missing"
+}
+
+fn Model.care_id(self, step: Step) -> Text {
+  @care_for(step.child, step.date()).get(step.entry)?.id else "missing"
 }
 
 // A step as it's taken, with words that no other step has.
@@ -179,6 +266,18 @@ fn Model.apply(edit self, cast: Cast, turn: Turn, new_id: Str) -> Bool {
         words,
       })
     }
+    :add_care(kind, hour, until) => {
+      if hour is none and turn.step.is_yesterday { return false }
+      return @save_care(turn, new_id, kind, end_time(hour) else turn.now, end_time(until))
+    }
+    :correct_care(hour, until) => {
+      was = copy @care_for(child, date).get(turn.step.entry) else return false
+      return @save_care(turn, was.id, was.kind, on_the_hour(hour), end_time(until))
+    }
+    :delete_care => {
+      id = @care_id(turn.step)
+      _ = @care.remove(@care.find_where(given => given.id == id) else return false)
+    }
     :write_message if current.visits.is_empty() and not @messages.has((child, date)) => return false
     :write_message => @messages[(child, date)] = turn.text
     :tick if current.visits.is_empty() => return false
@@ -186,6 +285,32 @@ fn Model.apply(edit self, cast: Cast, turn: Turn, new_id: Str) -> Bool {
     :untick => _ = @ticks.swap_remove((child, date))
     :restart => {}
     else => return @change_entry(turn)
+  }
+
+  true
+}
+
+fn Model.save_care(
+  edit self,
+  turn: Turn,
+  id: Str,
+  kind: CareKind,
+  at: ClockTime,
+  until: ClockTime?,
+) -> Bool {
+  (child, date) = (turn.step.child, turn.step.date())
+  words = turn.words(if kind is :nap { :nap } else { :activity }, at, until) else return false
+  is_moved = not @care.any(given => given.id == id and given.time == at)
+  if is_moved and not may_be_given(kind, at, @report(child, date).visits) { return false }
+  other_naps = @care_for(child, date).filter(given => given.kind is :nap and given.id != id)
+  if kind is :nap and other_naps.any(nap => overlap(nap.time, nap.words, at, words)) {
+    return false
+  }
+
+  saved = ModelCare { id, child, date, kind, time: at, words }
+  match @care.find_where(given => given.id == id) {
+    some(i) => @care[i] = saved
+    none => @care.push(saved)
   }
 
   true
@@ -210,6 +335,12 @@ fn Model.correct_hours(edit self, turn: Turn, typed: [Visit]) -> Bool {
     if visit.left is some(left) and left <= visit.arrived { return false }
     if not turn.has_come(last_seen) { return false }
     if visits.get(i + 1) is some(next) and (visit.left is none or next.arrived < last_seen) {
+      return false
+    }
+  }
+
+  for given in @care_for(turn.step.child, turn.step.date()) {
+    if given.kind is :medicine | :injury and not may_be_given(given.kind, given.time, visits) {
       return false
     }
   }
@@ -239,11 +370,8 @@ fn Model.change_entry(edit self, turn: Turn) -> Bool {
       entry.words = Words { ..entry.words, until: turn.now, writer: turn.step.writer }
     }
     :add_exception(until) => {
-      // Each entry has its own words, so a child who reads them was there and has no exception.
-      if not @report(child, entry.date).lines.any(line => line.words.text == entry.words.text) {
-        return false
-      }
-
+      here = @report(child, entry.date).visits.filter(visit => visit.room_id == entry.room_id)
+      if entry.exceptions.has(child) or not is_signed_in(entry.time, here) { return false }
       entry.exceptions[child] =
         turn.words(entry.kind, entry.time, end_time(until)) else return false
     }
@@ -262,17 +390,18 @@ fn Model.change_entry(edit self, turn: Turn) -> Bool {
 
 // ## The server
 
-// The screen has no such entry or exception to act on.
+// The screen has no such entry, exception or care to act on.
 type NotShown {}
 
-// Sends what a screen that's up to date would. It returns the id of any entry that it adds.
-fn send(cast: Cast, turn: Turn, entry_id: Text) -> Text {
+// Sends what a screen that's up to date would. It returns the id of any entry or care that it adds.
+fn send(cast: Cast, turn: Turn, entry_id: Text, care_id: Text) -> Text {
   (step, date, id) = (turn.step, turn.step.date(), child_id(cast, turn.step.child))
   staff = if step.writer is :rosa { cast.rosa } else { cast.director }
   parent = if step.child is :mia { cast.ann } else { cast.bo }
   page = staff.send(Server.child_report.get(id, date))
   attended =
     Seen.of(Attendance { child_id: id, name: page.child_name, date, hours: page.report.hours })
+  shown_care = staff.send(Server.child_care.list(id, date)).map(logged => logged.record)
   match step.action {
     :sign_in(room) => staff.send(Server.attendance.sign_in(attended, room_id(cast, room)))
     :sign_out => staff.send(Server.attendance.sign_out(attended))
@@ -302,6 +431,26 @@ fn send(cast: Cast, turn: Turn, entry_id: Text) -> Text {
     }
     :remove_exception =>
       staff.send(Server.exceptions.remove(Seen.of(shown_exception(cast, date, entry_id, id))))
+    :add_care(kind, hour, until) => {
+      doses = Seen.of(shown_care.filter(record => record.typed.detail is :medicine))
+      new = NewCare {
+        detail: detail_of(kind, end_time(until)),
+        time: end_time(hour),
+        words: turn.text,
+      }
+
+      return staff.send(Server.child_care.add(id, date, doses, new))
+    }
+    :correct_care(hour, until) => {
+      was = shown_care.first_where(record => record.id == care_id)?.typed else fail NotShown {}
+      detail = detail_of(was.detail.kind(), end_time(until))
+      change = Edit.of(was, TypedCare { detail, time: on_the_hour(hour), words: turn.text })
+      _ = staff.send(Server.child_care.update(id, date, care_id, change))
+    }
+    :delete_care => {
+      record = shown_care.first_where(it => it.id == care_id) else fail NotShown {}
+      staff.send(Server.child_care.delete(Seen.of(record)))
+    }
     :write_message => {
       change = Edit.of(page.message_to_edit else panic("staff get the message"), Message(turn.text))
       _ = staff.send(Server.messages.save(id, date, change))
@@ -331,18 +480,31 @@ fn shown_exception(cast: Cast, date: Date, entry_id: Str, id: Str) -> Exception 
 
 // ## Comparing them
 
+fn as_model_line(cast: Cast, line: Line) -> ModelLine {
+  writer: Writer = if line.author_id() == cast.rosa_id { :rosa } else { :director }
+  match line {
+    :entry(shown) => ModelLine {
+      kind: shown.kind.name,
+      time: shown.time,
+      words: Words { text: shown.note.text, until: shown.note.until, writer },
+      source: if shown.is_exception { :exception } else { :room },
+    }
+    :care(given) => ModelLine {
+      kind: given.detail.name,
+      time: given.time,
+      words: Words { text: given.words, until: given.detail.until(), writer },
+      source: :own,
+    }
+  }
+}
+
 fn expect_same_report(cast: Cast, model: Model, child: Child, date: Date) {
   parent = if child is :mia { cast.ann } else { cast.bo }
   page = parent.send(Server.child_report.get(child_id(cast, child), date))
-  lines = page.report.lines.map(shown => {
-    :entry(line) = shown else panic("no step adds care")
-    writer: Writer = if line.note.author_id == cast.rosa_id { :rosa } else { :director }
-    words = Words { text: line.note.text, until: line.note.until, writer }
-    ModelLine { kind: line.kind, time: line.time, words, is_exception: line.is_exception }
-  })
-
-  expect ModelReport { visits: page.report.hours, lines, message: page.report.message }
-    == model.report(child, date)
+  lines = page.report.lines.map(line => as_model_line(cast, line))
+  expected = model.report(child, date)
+  expect ModelReport { visits: page.report.hours, lines, message: page.report.message } == expected
+  expect page.totals == expected.totals()
   expect page.status == model.status(child, date)
 }
 
@@ -352,7 +514,7 @@ fn compare(cast: Cast, steps: [Step]) -> Int {
   for i, step in steps {
     wait(1m)
     turn = Turn { step, text: "Words {i}", now: hours.at("16:{(i + 1).zero_pad(2)}") }
-    reply: Text? = send(cast, turn, model.entry_id(step)) catch e {
+    reply: Text? = send(cast, turn, model.entry_id(step), model.care_id(step)) catch e {
       if e is calls.CallError(refusal) { expect refusal.kind is :invalid | :not_found }
       none
     }
@@ -418,4 +580,56 @@ test "each kind of change leaves the rest of a full day alone" {
 test "the server agrees with the model, whatever is done to a full day" (steps: Steps) {
   set_time_limit(10m)
   play(() => { _ = compare(Cast(), full_day() + steps) })
+}
+
+// Leo has no medicine, so that his hours can still be corrected to anything.
+fn day_of_care() -> List<Step> {
+  var steps = full_day()
+  for child in Child.all {
+    steps.extend([
+      Step { action: :add_care(:nap, 13, 14), child },
+      Step { action: :add_care(:bottle, 12, none), child, writer: :director },
+      Step { action: :add_care(:diaper, 14, none), child },
+    ])
+  }
+
+  steps.extend([
+    Step { action: :add_care(:medicine, 14, none) },
+    Step { action: :edit_entry(:nap, 13, 15), entry: 1 },
+    Step { action: :remove_exception, child: :leo, entry: 1 },
+  ])
+
+  steps
+}
+
+test "each kind of change leaves the rest of a day of care alone" {
+  set_time_limit(2m)
+  changes: List<Step> = [
+    Step { action: :add_care(:injury, none, none) },
+    Step { action: :sign_in(:oaks) },
+    Step { action: :sign_out },
+    Step { action: :tick },
+    Step { action: :correct_care(14, none), entry: 1 },
+    Step { action: :delete_care, entry: 4 },
+    Step { action: :correct_care(12, 16) },
+    Step {
+      action: :correct_hours([Stay { from: 12, to: 13 }, Stay { room: :oaks, from: 13, to: 14 }]),
+    },
+    Step { action: :delete_care },
+    Step { action: :correct_hours([]), child: :leo },
+    Step { action: :correct_care(13, none), child: :leo },
+    Step { action: :correct_hours([Stay { from: 13 }]), child: :leo },
+    Step { action: :add_exception(14), child: :leo, entry: 1 },
+    Step { action: :write_message },
+    Step { action: :delete_entry, entry: 1 },
+    Step { action: :add_care(:medicine, 16, none), is_yesterday: true },
+    Step { action: :restart },
+  ]
+
+  play(() => { expect compare(Cast(), day_of_care() + changes) == 0 })
+}
+
+test "the server agrees with the model, whatever is done to a day of care" (steps: Steps) {
+  set_time_limit(10m)
+  play(() => { _ = compare(Cast(), day_of_care() + steps) })
 }
