@@ -352,6 +352,10 @@ test "from the room's list, a nap is begun, given its end and deleted" with test
     tab.click("Save")
     expect tab.texts(css(".care-log .when")) == ["Nap 4:00 PM – 4:45 PM (45m)"]
 
+    // It can still be reached there once the day has no hours.
+    cast.set_visits(cast.mia, [])
+    tab.reload()
+    tab.click("Care for Mia")
     tab.click("More for the nap at 4:00 PM")
     for _ in 0..2 { tab.click("Delete") }
     expect care_log(cast, cast.mia).is_empty()

@@ -52,8 +52,8 @@ export query get(staff: Staff, db: State, now: Now, room_id: Text, date: Date?) 
 
   files = access.all_files(db, staff)
   for file in files {
-    shown = report.shown_care(file.day(db, day.date))
-    if not shown.is_empty() { day.care[file.id] = CareSummary(shown) }
+    saved = file.day(db, day.date)
+    if not saved.care.is_empty() { day.care[file.id] = CareSummary(report.shown_care(saved)) }
 
     child = Attendance(db, file, day.date)
     belongs_here = file.child.is_enrolled and file.child.room_id == room_id

@@ -11,7 +11,7 @@ import ./timeline { CareItem }
 pub view CareDialog(day: CareDay, on.close) {
   live log = Server.child_care.list(day.child_id, day.date)
 
-  <dialog.Dialog aria-label="{day.name}'s care" on.close={on.close()}>
+  <dialog.Dialog class="care-dialog" aria-label="{day.name}'s care" on.close={on.close()}>
     <NewCareForm day={day} log={@log} on.close={on.close()}/>
     if @log is some(log) and not log.is_empty() {
       <section class="stack so-far">

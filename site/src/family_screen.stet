@@ -79,8 +79,10 @@ view EarlierDays(child_id: Str, days: [DaySummary]) {
   <ul class="list earlier" aria-label="Earlier days">
     for day in days {
       <li>
-        <p><a href="/reports/{child_id}?date={day.date}">{wording.short_day(day.date)}</a></p>
-        <SeriousMarks kinds={day.serious_kinds}/>
+        <p class="row">
+          <a href="/reports/{child_id}?date={day.date}">{wording.short_day(day.date)}</a>
+          <SeriousMarks kinds={day.serious_kinds}/>
+        </p>
         <ReadBadge status={day.status}/>
       </li>
     }

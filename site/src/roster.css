@@ -21,3 +21,4 @@ li > button { min-height: 2.5rem }
 .care { flex-basis: 100%; flex-wrap: nowrap }
 .care button { flex: none; min-height: 2.5rem; margin-inline-start: auto }
 .latest-care { --gap: 0.25rem }
+.latest-care .badge { font-size: 0.75rem }

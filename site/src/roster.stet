@@ -76,7 +76,7 @@ view ChildRow(child: Attendance, day: RoomDay, all_rooms: [Room]) {
     if @is_today { <DoorButton child={child} room_id={day.room_id}/> }
     <ChildMenu child={child} day={day} on.correct={@is_correcting = true}/>
     if child.hours.any(visit => visit.room_id == day.room_id) { <DayBar child={child} day={day}/> }
-    if not child.hours.is_empty() {
+    if not child.hours.is_empty() or day.care.has(child.child_id) {
       <div class="row care">
         <LatestTimes latest={day.care.get(child.child_id)?.latest else []}/>
         <button
