@@ -83,6 +83,8 @@ export mutation correct(
     )
   }
 
+  claim if succeeds { saved_day(db, child_id, date).covers_serious_care() }
+
   file = access.staff_file(db, staff, child_id)
   var visits = change.over(file.day(db, date).hours)
   visits.sort_by(visit => visit.arrived)

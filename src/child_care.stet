@@ -3,7 +3,7 @@ import calls { Edit, Seen }
 import time { Date }
 import unicode
 import server/backend { Staff, Tx }
-import ../share/care { Care, CareDetail, CareWords }
+import ../share/care { Care, CareDetail, CareWords, Nap }
 import ../share/hours { ClockTime }
 import ./access { ChildFile }
 import ./account
@@ -55,20 +55,11 @@ export mutation add(
   claim if succeeds {
     at = new.time else db.clock_at(tx.now).time
     saved = Care { detail: new.detail, time: at, words: new.words, author_id: tx.user_id }
-    saved_day(db, child_id, date).care.get(result) == saved
-      and care.was_there_for_care(was.hours, saved)
+    saved_day(db, child_id, date).care.get(result) == saved and fits(saved, result, was)
   }
 
   // Nobody records a dose without having been shown each of the day's others.
-  claim if succeeds and new.detail is :medicine {
-    every id, dose in was.care {
-      if dose.detail is :medicine {
-        any shown in doses.value {
-          shown.id == id and shown.typed.time == dose.time and shown.typed.words == dose.words
-        }
-      }
-    }
-  }
+  claim if succeeds and new.detail is :medicine { has_every_dose(doses.value, was) }
 
   file = access.staff_file(db, staff, child_id)
   day = file.day(db, date)
@@ -87,13 +78,13 @@ fn check_doses_were_shown(
   day: ChildDay,
   seen: Seen<List<CareRecord>>,
 ) {
-  var doses = List<CareRecord>()
-  for id, saved in day.care {
-    if saved.detail is :medicine {
-      doses.push(CareRecord { id, child_id: file.id, date, typed: TypedCare(saved) })
-    }
-  }
+  claim if succeeds { has_every_dose(seen.value, day) }
 
+  given =
+    day.care.map((id, saved) => CareRecord { id, child_id: file.id, date, typed: TypedCare(saved) })
+  doses = given.filter(record => record.typed.detail is :medicine)
+  prove has_every_dose(given, day)
+  prove has_every_dose(doses, day)
   if doses.all(dose => seen.value.has(dose)) { return }
   seen.check_unchanged(
     doses,
@@ -115,6 +106,10 @@ export mutation update(
     saved_day(old db, child_id, date).care.get(id) is some(was)
       and saved_day(db, child_id, date).care.get(id)
         == corrected(was, change.over(TypedCare(was)), tx.user_id)
+  }
+
+  claim if succeeds and saved_day(db, child_id, date).care.get(id) is some(saved) {
+    identical(db, old db) or fits(saved, id, saved_day(old db, child_id, date))
   }
 
   file = access.staff_file(db, staff, child_id)
@@ -148,6 +143,18 @@ export mutation delete(staff: Staff, edit db: State, seen: Seen<CareRecord>) {
 }
 
 fn save(edit db: State, tx: Tx, file: ChildFile, date: Date, id: Str, typed: TypedCare) {
+  spec was = saved_day(old db, file.id, date)
+  spec saved = Care {
+    detail: typed.detail,
+    time: typed.time,
+    words: typed.words,
+    author_id: tx.user_id,
+  }
+
+  claim records.only_care_differs(old db, db, file.id, date, id)
+  claim if succeeds { saved_day(db, file.id, date).care.get(id) == saved }
+  claim if succeeds { fits(saved, id, was) }
+
   given = Care { detail: typed.detail, time: typed.time, words: typed.words, author_id: tx.user_id }
   var day = file.day(db, date)
   check_words(given)
@@ -180,4 +187,27 @@ fn are_overlapping_naps(one: Care, other: Care) -> Bool {
 pub spec fn corrected(was: Care, typed: TypedCare, author_id: Text) -> Care {
   edited = Care { ..was, detail: typed.detail, time: typed.time, words: typed.words }
   if edited == was { was } else { Care { ..edited, author_id } }
+}
+
+// A new time is within the child's hours, and a nap shares no minute with their others, as typed.
+spec fn fits(given: Care, id: Text, day: ChildDay) -> Bool {
+  (day.care.get(id)?.time == given.time or care.was_there_for_care(day.hours, given))
+    and every other_id, other in day.care {
+      if other_id != id and given.detail is :nap(end) and other.detail is :nap(other_end) {
+        not care.share_a_minute(
+          Nap { start: given.time, until: end.until },
+          Nap { start: other.time, until: other_end.until },
+        )
+      }
+    }
+}
+
+spec fn has_every_dose(seen: [CareRecord], day: ChildDay) -> Bool {
+  every id, dose in day.care {
+    if dose.detail is :medicine {
+      any shown in seen {
+        shown.id == id and shown.typed.time == dose.time and shown.typed.words == dose.words
+      }
+    }
+  }
 }

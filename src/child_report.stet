@@ -35,6 +35,12 @@ export query get(user: User, db: State, now: Now, child_id: Text, date: Date?) -
     records.is_true_report(result.report, db, child_id, result.date)
   }
 
+  // `State.rules` keeps this condition true of every day.
+  claim if succeeds {
+    saved = records.saved_day(db, child_id, result.date)
+    if saved.covers_serious_care() { report.has_all_serious_care(result.report.lines, saved) }
+  }
+
   claim if succeeds { totals.agree(result.totals, result.report.lines) }
 
   claim if succeeds {

@@ -3,8 +3,10 @@
 import calls { Edit, Seen }
 import time { Date }
 import server/backend { Now, Staff, Tx, User }
+import ../share/care
 import ../share/hours { Visit }
 import ./attendance
+import ./child_care { TypedCare }
 import ./child_report
 import ./entries { Details }
 import ./exceptions { Exception, Wording }
@@ -29,6 +31,9 @@ pub fn report_after_correcting_hours(
   claim if succeeds {
     records.is_report_of(result, ChildDay { ..was, hours: result.hours }, old db, date)
   }
+
+  // Rule 9: whatever was typed, it has all of the day's medicine and injuries.
+  claim if succeeds { report.has_all_serious_care(result.lines, was) }
 
   _ = attendance.correct(staff, edit db, edit tx, child_id, date, change)
   child_report.get(reader, db, now, child_id, date).report
@@ -103,12 +108,13 @@ pub fn report_after_removing_exception(
   now: Now,
   seen: Seen<Exception>,
 ) -> Report {
-  // The room's words are back.
+  // The room's words are back, unless an own nap now displaces them.
   spec gone = seen.value
   claim if succeeds
       and db.entries.row((gone.date, gone.entry_id)) is some(entry)
       and entry.id == gone.entry_id
-      and was_there_for(saved_day(old db, gone.child_id, gone.date), entry) {
+      and was_there_for(saved_day(old db, gone.child_id, gone.date), entry)
+      and not report.is_displaced(saved_day(db, gone.child_id, gone.date), entry) {
     any shown in result.lines {
       shown is :entry(line)
         and not line.is_exception
@@ -119,4 +125,30 @@ pub fn report_after_removing_exception(
 
   exceptions.remove(staff, edit db, seen)
   child_report.get(reader, db, now, seen.value.child_id, seen.value.date).report
+}
+
+pub fn report_after_correcting_care(
+  edit db: State,
+  edit tx: Tx,
+  staff: Staff,
+  reader: User,
+  now: Now,
+  child_id: Text,
+  date: Date,
+  id: Text,
+  change: Edit<TypedCare>,
+) -> Report {
+  // If its time is within the child's hours, it's there as it was typed.
+  spec day = saved_day(old db, child_id, date)
+  claim if succeeds and day.care.get(id) is some(was) {
+    typed = child_care.corrected(was, change.over(TypedCare(was)), tx.user_id)
+    if care.was_there_for_care(day.hours, typed) {
+      any line in result.lines {
+        line is :care(shown) and care.tells_of_care(shown, day.hours, typed)
+      }
+    }
+  }
+
+  _ = child_care.update(staff, edit db, edit tx, child_id, date, id, change)
+  child_report.get(reader, db, now, child_id, date).report
 }

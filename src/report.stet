@@ -94,7 +94,10 @@ pub fn assemble(day: ChildDay, entries: [Entry]) -> Report {
   claim has_right_care(result.lines, day)
   claim is_in_order(result.lines)
 
-  var lines = entry_lines(day, entries) + shown_care(day).map(given => Line.care(given))
+  (for_room, own) = (entry_lines(day, entries), care_lines(day))
+  var lines = for_room + own
+  prove has_right_entries(lines, day, entries)
+  prove has_right_care(lines, day)
   lines.sort_by(line => (line.time(), line is :care(_)))
   message: Message = if day.hours.is_empty() or day.message.is_blank() { "" } else { day.message }
   Report { hours: day.hours, lines, message }
@@ -105,10 +108,27 @@ pub fn shown_care(day: ChildDay) -> List<Care> {
   day.care.values().filter_map(typed => typed.as_shown(day.hours))
 }
 
-pub fn own_naps(day: ChildDay) -> List<Nap> { shown_care(day).filter_map(given => given.nap()) }
+fn care_lines(day: ChildDay) -> List<Line> {
+  claim has_right_care(result, day)
+  claim every line in result { line is :care(_) }
+
+  var lines = List<Line>()
+  for typed in day.care.values() {
+    if typed.as_shown(day.hours) is some(shown) { lines.push(:care(shown)) }
+  }
+
+  lines
+}
 
 fn entry_lines(day: ChildDay, entries: [Entry]) -> List<Line> {
-  naps = own_naps(day)
+  claim has_right_entries(result, day, entries)
+  claim every line in result { line is :entry(_) }
+
+  naps = shown_care(day).filter_map(given => given.nap())
+  prove every entry in entries {
+    if line_for(day, entry) is some(line) { line.gives_way_to(naps) == is_displaced(day, entry) }
+  }
+
   var lines = List<Line>()
   for entry in entries {
     if line_for(day, entry) is some(line) and not line.gives_way_to(naps) {
@@ -201,6 +221,13 @@ pub spec fn has_right_care(lines: [Line], day: ChildDay) -> Bool {
   has_nothing_extra and has_nothing_missing and has_no_repeats
 }
 
+// Rule 9, from a parent's side.
+pub spec fn has_all_serious_care(lines: [Line], day: ChildDay) -> Bool {
+  every _, given in day.care {
+    if given.detail is :medicine | :injury { lines.has(:care(given)) }
+  }
+}
+
 // Within a minute, care follows the room's lines.
 pub spec fn is_in_order(lines: [Line]) -> Bool {
   every i in 1..lines.size {
@@ -223,7 +250,7 @@ pub spec fn is_reported(day: ChildDay, entry: Entry) -> Bool {
 }
 
 // Both naps are compared as the report would show them.
-spec fn is_displaced(day: ChildDay, entry: Entry) -> Bool {
+pub spec fn is_displaced(day: ChildDay, entry: Entry) -> Bool {
   entry.kind is :nap
     and not day.exceptions.has(entry.id)
     and line_for(day, entry) is some(line)

@@ -29,9 +29,14 @@ data Sleep { from: Int, to: Int }
 
 // An own nap can overlap an exception, and a room's naps can overlap each other.
 fn minutes_slept(lines: [Line]) -> Int {
+  claim result == range_list(0, 1_440).count(minute => is_asleep(lines, minute))
+
   sleeps = lines.filter_map(line => sleep_in(line))
   var total = 0
   for minute in 0..minutes_in_a_day {
+    invariant total == range_list(0, minute).count(earlier => is_asleep(lines, earlier))
+
+    prove sleeps.any(sleep => sleep.from <= minute < sleep.to) == is_asleep(lines, minute)
     if sleeps.any(sleep => sleep.from <= minute < sleep.to) { total += 1 }
   }
 
