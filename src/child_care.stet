@@ -83,8 +83,6 @@ fn check_doses_were_shown(
   given =
     day.care.map((id, saved) => CareRecord { id, child_id: file.id, date, typed: TypedCare(saved) })
   doses = given.filter(record => record.typed.detail is :medicine)
-  prove has_every_dose(given, day)
-  prove has_every_dose(doses, day)
   if doses.all(dose => seen.value.has(dose)) { return }
   seen.check_unchanged(
     doses,

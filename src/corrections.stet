@@ -71,6 +71,17 @@ pub fn report_after_correcting_entry(
   claim if succeeds { records.is_report_of(result, day, db, date) }
 
   _ = entries.update(staff, edit db, edit tx, date, id, change)
+
+  // The saved entry has other words and another author, but those don't decide who gets it.
+  prove if (old db).entries.row((date, id)) is some(was)
+      and db.entries.row((date, id)) is some(saved) {
+    typed = change.over(Details(was))
+    note = Note { ..was.note, until: typed.until }
+    if is_reported(day, Entry { ..was, kind: typed.kind, time: typed.time, note }) {
+      is_reported(day, saved)
+    }
+  }
+
   child_report.get(reader, db, now, child_id, date).report
 }
 

@@ -102,8 +102,10 @@ pub fn forget_all(edit db: State, files: [ChildFile], date: Date, entry_id: Str)
   claim every file in files { not saved_day(db, file.id, date).exceptions.has(entry_id) }
 
   for i, file in files {
-    // The children so far have lost this exception, and nobody has lost anything else.
+    // The children so far have lost this exception.
     invariant every done in files[..i] { not saved_day(db, done.id, date).exceptions.has(entry_id) }
+
+    // Nobody has lost anything else.
     invariant records.only_exceptions_are_gone(old db, db, date, entry_id)
 
     forget(edit db, file, date, entry_id)

@@ -34,6 +34,7 @@ fn minutes_slept(lines: [Line]) -> Int {
   sleeps = lines.filter_map(line => sleep_in(line))
   var total = 0
   for minute in 0..minutes_in_a_day {
+    // Each earlier minute has counted once, however many naps cover it.
     invariant total == range_list(0, minute).count(earlier => is_asleep(lines, earlier))
 
     prove sleeps.any(sleep => sleep.from <= minute < sleep.to) == is_asleep(lines, minute)
