@@ -433,3 +433,35 @@ test "the second of two caregivers to add a dose sees the first, keeps their wor
     expect care_log(cast, cast.mia).map(logged => logged.author) == ["Rosa", "Director"]
   })
 }
+
+test "a dose that the form listed from the start doesn't stop the next" with test_tabs {
+  play(() => {
+    cast = evening()
+    give(cast, cast.mia, "09:00", :medicine, "Drops")
+
+    // From here, the doses are only fetched as the form opens.
+    tab = cast.rosa.open_tab("/rooms/{cast.acorns}")
+    tab.set_network(each(:ok, :late_reply(300ms)), only: "/_calls/child_care/list")
+    tab.click("Care for Mia")
+    wait(2s)
+    choose(tab, "Medicine")
+    tab.type("Time, if not now", "15:00")
+    tab.type("Name and dose", "More drops")
+    expect tab.texts(css(".doses p")) == ["9:00 AM · Drops · Rosa"]
+    tab.click("Add medicine")
+    wait(2s)
+    expect care_log(cast, cast.mia).size == 2
+  })
+}
+
+test "someone else's dose doesn't stop an injury" with test_tabs {
+  play(() => {
+    cast = evening()
+    tab = begin_dose(cast.director, cast.mia, "Scratch")
+    give(cast, cast.mia, "09:00", :medicine, "Drops")
+    wait(2s)
+    choose(tab, "Injury")
+    tab.click("Add injury")
+    expect care_log(cast, cast.mia).size == 2
+  })
+}

@@ -1,6 +1,7 @@
 // Scenes run the real main on a simulated network, disk and clock.
 import test_tabs { css }
 import server/scenarios
+import ./child_care { give }
 import ./child_report { ordinary_day }
 
 // Starts the server and runs a scene.
@@ -20,12 +21,16 @@ test "no screen is wider than a phone" with scenarios, test_tabs {
   set_time_limit(2m)
   play(() => {
     cast = ordinary_day()
+    give(cast, cast.mia, "10:00", :bottle(120))
+    give(cast, cast.mia, "10:30", :medicine, "Drops".repeat(200))
+    give(cast, cast.mia, "10:30", :injury, "Scratch")
     tab = cast.director.open_tab("/")
     tab.resize(360, 740)
     paths: List<Text> = [
       "/",
       "/rooms/{cast.acorns}",
       "/reports",
+      "/reports/{cast.mia}",
       "/reports/{cast.mia}?date=2027-02-28",
       "/children",
       "/children/{cast.mia}",
