@@ -17,6 +17,8 @@ pub data NapEnd { until: ClockTime? = none }
 pub type CareDetail = diaper(Diaper) | bottle(Milliliters) | nap(NapEnd) | medicine | injury
 
 pub fn CareDetail.kind(self) -> CareKind {
+  claim result.name == @name
+
   match self {
     :diaper(_) => :diaper
     :bottle(_) => :bottle

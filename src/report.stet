@@ -41,6 +41,10 @@ pub data EntryLine { kind: Kind, time: ClockTime, note: Note, is_exception: Bool
 pub type Line = entry(EntryLine) | care(Care)
 
 pub fn Line.time(self) -> ClockTime {
+  // The sort and the claims about it both call this, so only these would notice a mistake in it.
+  claim if self is :entry(line) { result == line.time }
+  claim if self is :care(given) { result == given.time }
+
   match self {
     :entry(line) => line.time
     :care(given) => given.time
