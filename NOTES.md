@@ -1,7 +1,7 @@
 # Notes
 
 ## Open questions
-- **Can care that's left out be corrected without moving it?** Care can only be given a time when the child was signed in, and staff can correct care that's left out. Here only a new time is tested, so the rest can be corrected while it stays left out. The alternative is to refuse any correction that doesn't bring it back within the hours.
+None.
 
 ## Rules that always hold
 Who may do what:
@@ -30,6 +30,11 @@ Care:
 10. The totals always agree with the lines that I'm shown.
 11. I never learn anything of another child's care.
 
+Everyone left:
+
+12. Only the children that I checked are signed out or moved, and only on that day.
+13. A double tap, or two of us saving at once, never signs out or moves a child twice.
+
 ## Other rules
 - Dates and times are the daycare's own, to the minute, and a day ends at its midnight. The clock is in UTC until a director chooses a time zone. Choosing another doesn't move the times that are recorded, so it's refused while that would put the clock back behind any of them.
 - The daycare is never open at night, so times are saved without an offset. When the clocks go back, its clock waits at 01:59 through the repeated hour, and a nap across either of the year's changes would be an hour off.
@@ -56,6 +61,7 @@ Care:
 - Its time is now, unless one is typed. It can only be given a time when the child was signed in, to any room. The minute of leaving counts too, except for a nap's start.
 - It stands among a report's lines in order of time. Within a minute it follows the room's lines, in the order added, which a correction doesn't change.
 - A diaper, bottle or nap that corrected hours don't cover is left out of the report until they cover it again. Staff still see it, marked, and can correct or delete it. Hours that wouldn't cover medicine or an injury are refused, saying which and when.
+- Care that's left out can be corrected without moving it. Only a new time has to be within the child's hours.
 - A nap covers its start but not its end, and with no end it covers just its first minute. An end has to be after the start.
 - A child's own nap is shown cut at the first minute that they were in no room. Two of their own naps can't overlap as typed, even if one is left out.
 - An own nap takes the place of any room's nap that it overlaps, comparing both as the report would show them. The room's screen then doesn't count that child among those who get the room's nap.
@@ -64,3 +70,12 @@ Care:
 - The medicine form lists the day's doses. Medicine from a screen that didn't show them all, as they now stand, is refused, and what was typed stays. If the list changes while the form is open, the next press is stopped once too, since it may not have been noticed.
 - A parent's first screen marks the days with medicine or an injury. The staff's list of reports puts those first, marked, until one of the child's parents has ticked the report as it now stands.
 - Care counts as a line on a parent's first screen, and can be the latest. It isn't counted under Entries in the staff's list.
+
+Everyone left:
+- A room's screen has this button on any day on which a child is still signed in to that room. Its form lists those children, all checked, and at least one has to stay checked.
+- The place is home, unless one other room is chosen. The time is now, unless one is typed, and on an earlier day it has to be typed.
+- Saving ends each checked child's visit at that time. In another room, a visit starts in that same minute and stays open, even on an earlier day. The screen says how many were signed out or moved.
+- It's saved for all of them or for none. It's refused, naming a child, if they arrived after that time, would go home in the minute that they arrived, or would have medicine or an injury left out. A move in the minute of arrival replaces the visit.
+- A child who is no longer enrolled can be sent home, but can't be moved today, since that would sign them in. On an earlier day a move is a correction, so they can.
+- If a checked child's hours have changed since the form was opened, nothing is saved. The form says whose, lists the children who are now in the room, and keeps the place, the time and the checks.
+- A child who is signed in while the form is open joins the end of its list, unchecked. If they're checked, their hours mustn't change from then on.
