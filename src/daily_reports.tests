@@ -3,6 +3,7 @@ import server/scenarios { wait }
 import ./cast { evening }
 import ./child_care { care_log, correct, give }
 import ./child_report { ordinary_day }
+import ./children
 import ./main { play }
 import ./parents
 import ./people { invited }
@@ -74,5 +75,21 @@ test "a report with an injury is first and marked, until a parent has ticked it 
     cast.director.send(Server.parents.unlink(cast.mia, cy_id))
     wait(5s)
     expect rosa.texts(rows) == ["Mia", "Injury", "Leo"]
+  })
+}
+
+test "the list opens with marked reports first and then by name, with no number in a heading"
+    with scenarios, test_tabs {
+  play(() => {
+    cast = evening()
+    for name in ["Sam 10", "Zoë", "Sam 2", "Åke", "ben"] {
+      id = cast.director.send(Server.children.enroll(name, cast.acorns))
+      cast.set_hours(id, "08:00", "17:00")
+      if name is "Zoë" | "ben" { give(cast, id, "16:00", :medicine, "Drops") }
+    }
+
+    tab = cast.rosa.open_tab("/reports")
+    expect tab.texts(css(".row-link")) == ["ben", "Zoë", "Åke", "Leo", "Mia", "Sam 2", "Sam 10"]
+    expect tab.texts(css("th")) == ["Child", "Room", "Hours", "Entries", "Exceptions", "At home"]
   })
 }

@@ -1,5 +1,6 @@
 // A table of one day's reports, and who has read each.
 import fields
+import locale
 import time { Date }
 import extra/data_table { DataTable }
 import ../../src/daily_reports { DailyReports, ParentStatus, ReportSummary }
@@ -37,6 +38,13 @@ fn report_row(report: ReportSummary, is_today: Bool, all_rooms: [Room]) -> Repor
   }
 }
 
+// The table is left to sort only by the mark, since it numbers its headings if it sorts by two.
+fn rows_by_name(day: DailyReports, all_rooms: [Room]) -> List<ReportRow> {
+  var rows = day.reports.map(report => report_row(report, day.date == day.today, all_rooms))
+  locale.sort_by(edit rows, row => row.name)
+  rows
+}
+
 view DailyReportsScreen(edit date: Date? = none) at "/reports" in Shell {
   live day = await Server.daily_reports.get(@date)
   live all_rooms = await Server.rooms.list()
@@ -55,7 +63,7 @@ view DailyReportsScreen(edit date: Date? = none) at "/reports" in Shell {
 }
 
 view ReportTable(day: DailyReports, all_rooms: [Room]) {
-  live rows = day.reports.map(report => report_row(report, day.date == day.today, all_rooms))
+  live rows = rows_by_name(day, all_rooms)
   live columns = [
     data_table.column("name", "Child"),
     data_table.column("room", "Room", filter: true),
@@ -65,7 +73,7 @@ view ReportTable(day: DailyReports, all_rooms: [Room]) {
     data_table.column("at_home", "At home", filter: true, cell_class: "wrap"),
     data_table.column("is_marked", "Unread medicine or injury", hidden: true, searchable: false),
   ]
-  live table = data_table.table(@rows, row => row.id, @columns, default_sort: "-is_marked,name")
+  live table = data_table.table(@rows, row => row.id, @columns, default_sort: "-is_marked")
 
   <DataTable table={@table} label="The day's reports" empty="Nobody was signed in on this day.">
     view cell(row, field) {
