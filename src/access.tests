@@ -5,7 +5,7 @@ import server/two_worlds
 import ../share/care { CareDetail, nap_until }
 import ../share/hours { at, visit, Visit }
 import ./account { signed_in }
-import ./attendance
+import ./attendance { Departure, Leaver }
 import ./cast { Cast, today }
 import ./child_care { NewCare, adding, care_log, give }
 import ./child_report { ordinary_day }
@@ -168,6 +168,7 @@ fn pry(cast: Cast) {
   (leo, painting) = (day.roster[0], day.log[1].entry)
   tower = painting.exceptions[0]
   visits: List<Visit> = leo.hours
+  leaver = Leaver { child_id: cast.leo, hours: leo.hours }
   settings = cast.rosa.send(Server.daycare.get())
   give(cast, cast.leo, "09:45", :bottle(90))
   bottle = copy care_log(cast, cast.leo)[0].record
@@ -175,6 +176,9 @@ fn pry(cast: Cast) {
     replies = [
       outsider.post_call(Server.attendance.sign_in(Seen.of(leo), cast.oaks)),
       outsider.post_call(Server.attendance.sign_out(Seen.of(leo))),
+      outsider.post_call(
+        Server.attendance.everyone_left(cast.acorns, today, [leaver], Departure {})
+      ),
       outsider.post_call(Server.attendance.correct(cast.leo, today, Edit.of(visits, []))),
       outsider.post_call(Server.daycare.update(Edit.of(settings, settings))),
       outsider.post_call(

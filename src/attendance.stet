@@ -32,10 +32,7 @@ export mutation sign_in(
   now = db.clock_at(tx.now)
   file = access.staff_file(db, staff, seen.value.child_id)
   var visits = current_visits(db, file, now, seen)
-  if not file.child.is_enrolled {
-    fail calls.invalid("{file.child.name} is no longer enrolled.")
-  }
-
+  check_enrolled(file)
   if hours.open_visit(visits)?.room_id == room_id {
     fail calls.invalid("{file.child.name} is already signed in.")
   }
@@ -65,6 +62,65 @@ export mutation sign_out(staff: Staff, edit db: State, edit tx: Tx, seen: Seen<A
 
   end_open_visit(edit visits, now.time)
   save_hours(edit db, file, now.date, visits, now)
+}
+
+// A child who is checked in the Everyone left form, with the hours that it listed them with.
+pub data Leaver { child_id: Text, hours: Hours }
+
+// With no room they went home, and with no time it's now.
+pub data Departure { to_room_id: Text? = none, time: ClockTime? = none }
+
+// If any one child is refused, the store saves none of them.
+export mutation everyone_left(
+  staff: Staff,
+  edit db: State,
+  edit tx: Tx,
+  room_id: Text,
+  date: Date,
+  checked: List<Leaver>,
+  departure: Departure,
+) {
+  if checked.is_empty() { fail calls.invalid("Check at least one child.") }
+  if departure.to_room_id == room_id { fail calls.invalid("Choose home or another room.") }
+  now = db.clock_at(tx.now)
+  at = departure.time else now.time_on(date)
+  for leaver in checked {
+    file = access.staff_file(db, staff, leaver.child_id)
+    if file.day(db, date).hours != leaver.hours {
+      fail calls.invalid("{file.child.name}'s hours have changed.").with_code("hours_changed")
+    }
+  }
+
+  for leaver in checked {
+    file = access.staff_file(db, staff, leaver.child_id)
+    leave_room(edit db, file, room_id, departure.to_room_id, WallClock { date, time: at }, now)
+  }
+}
+
+fn leave_room(
+  edit db: State,
+  file: ChildFile,
+  room_id: Text,
+  to_room_id: Text?,
+  when: WallClock,
+  now: WallClock,
+) {
+  var visits: List<Visit> = file.day(db, when.date).hours
+  if hours.open_visit(visits)?.room_id != room_id {
+    fail calls.invalid("{file.child.name} isn't signed in to this room.")
+  }
+
+  if to_room_id is some(next_room_id) {
+    // On an earlier day this is a correction, which a child who has left can still have.
+    if when.date == now.date { check_enrolled(file) }
+    end_open_visit(edit visits, when.time)
+    visits.push(Visit { room_id: next_room_id, arrived: when.time })
+  } else {
+    // This keeps a visit that began in that same minute, so that it's refused and not dropped.
+    visits[visits.size - 1].left = when.time
+  }
+
+  save_hours(edit db, file, when.date, visits, now)
 }
 
 export mutation correct(
@@ -103,6 +159,12 @@ fn current_visits(
   current = Attendance(db, file, now.date)
   seen.check_unchanged(current, "Someone else has just changed {file.child.name}'s hours.")
   current.hours
+}
+
+fn check_enrolled(file: ChildFile) {
+  if not file.child.is_enrolled {
+    fail calls.invalid("{file.child.name} is no longer enrolled.")
+  }
 }
 
 // A visit that began in this same minute was to the wrong room, so it's dropped.
