@@ -1,6 +1,7 @@
 // Signing out or moving a whole room at once.
 import calls { Edit }
 import tasks
+import test_tabs { BrowserTab, becomes_true, css, role }
 import time { Date }
 import server/scenarios { TestClient, wait }
 import ../share/hours { at, visit, Hours, Visit }
@@ -11,10 +12,11 @@ import ./child_report
 import ./children { Details }
 import ./entries { NewEntry }
 import ./main { play }
+import ./overview
 import ./parents
 import ./people { invited }
 import ./report { texts_of }
-import ./room_day
+import ./room_day { hours_shown }
 import ./ticks { tick }
 
 with scenarios
@@ -182,5 +184,247 @@ test "a room is moved once, even if the server crashes or its disk fails" {
     same_call.send(moving)
     moved: List<Visit> = [visit(cast.acorns, "08:00", "17:00"), visit(cast.oaks, "17:00", "")]
     expect all_hours(cast) == [moved, moved, moved]
+  })
+}
+
+// ## The form
+
+fn open_form(cast: Cast, date: Date = today) -> BrowserTab {
+  tab = cast.rosa.open_tab("/rooms/{cast.acorns}?date={date}")
+  tab.click("Everyone left")
+  tab
+}
+
+// Each child in the form, with their check.
+fn checklist(tab: BrowserTab) -> List<Text> {
+  tab.texts(css(".leavers strong")).map(name => {
+    if tab.is_checked(role(:checkbox, name)) { "[x] {name}" } else { "[ ] {name}" }
+  })
+}
+
+fn toggle(tab: BrowserTab, name: Str) { tab.click(css(".leavers strong", text: name)) }
+
+test "everyone goes home now, at a double tap" with test_tabs {
+  play(() => {
+    cast = closing_time().cast
+    tab = open_form(cast)
+    expect checklist(tab) == ["[x] Kai", "[x] Leo", "[x] Mia"]
+    expect tab.texts(css("dialog option")) == ["Home", "Oaks"]
+    tab.double_click("Save")
+    expect hours_shown(tab) == List.filled(3, "8:00 AM – 6:00 PM")
+    expect tab.is_visible("3 children were signed out.") and tab.is_visible("0 here now")
+    expect not tab.is_visible("Everyone left") and tab.count(css("dialog[open], .form-error")) == 0
+    expect cast.ann.send(Server.child_report.get(cast.mia, today)).status == :changed
+  })
+}
+
+test "everyone but one child moves to another room, at an earlier time" with test_tabs {
+  play(() => {
+    Closing { cast, kai, cy } = closing_time()
+    tab = open_form(cast)
+    toggle(tab, "Kai")
+    tab.type("Where to", "Oaks")
+    tab.type("Time, if not now", "17:00")
+    tab.click("Save")
+    moved = "8:00 AM – 5:00 PM · Since 5:00 PM in Oaks"
+    expect hours_shown(tab) == ["Since 8:00 AM", moved, moved]
+    expect tab.is_visible("2 children were moved to Oaks.")
+    anns = cast.ann.send(Server.child_report.get(cast.mia, today))
+    expect texts_of(anns.report.lines) == ["Lunch", "Slept", "Music"]
+    cys = cy.send(Server.child_report.get(kai, today))
+    expect texts_of(cys.report.lines) == ["Lunch", "Slept", "Story"] and cys.status == :read
+
+    // The next form starts afresh.
+    tab.click("Everyone left")
+    expect checklist(tab) == ["[x] Kai"]
+    tab.click("Save")
+    expect hours_shown(tab)[0] == "8:00 AM – 6:00 PM" and tab.is_visible("1 child was signed out.")
+  })
+}
+
+test "only children who are still in the room are listed, and only their last visit ends"
+    with test_tabs {
+  play(() => {
+    cast = closing_time().cast
+    (acorns, oaks) = (cast.acorns, cast.oaks)
+    cast.set_visits(cast.leo, [visit(oaks, "08:00", "09:00"), visit(acorns, "09:00", "")])
+    cast.set_hours(enroll(cast, "Zoë"), "08:00", "12:00")
+    cast.set_visits(enroll(cast, "Sam"), [
+      visit(acorns, "08:00", "15:00"),
+      visit(oaks, "15:00", ""),
+    ])
+    tab = open_form(cast)
+    expect checklist(tab) == ["[x] Kai", "[x] Leo", "[x] Mia"]
+    tab.type("Time, if not now", "17:30")
+    tab.click("Save")
+    expect hours_shown(tab) == [
+      "8:00 AM – 5:30 PM",
+      "8:00 AM – 9:00 AM in Oaks · 9:00 AM – 5:30 PM",
+      "8:00 AM – 5:30 PM",
+      "8:00 AM – 3:00 PM · Since 3:00 PM in Oaks",
+      "8:00 AM – 12:00 PM",
+    ]
+  })
+}
+
+test "on an earlier day the time has to be typed, and today is left alone" with test_tabs {
+  play(() => {
+    cast = closing_time().cast
+    for id in [copy cast.mia, copy cast.leo] { cast.set_hours(id, "08:00", "", date: yesterday) }
+    (todays, yesterdays) = (all_hours(cast), all_hours(cast, yesterday))
+    expect cast.rosa.send(Server.overview.get()).unfinished.size == 2
+    expect cast.rosa.send(leaving(cast, everyone(cast, yesterday)[1..], date: yesterday)) fails e
+      and e.kind is :invalid
+    tab = open_form(cast, yesterday)
+    expect checklist(tab) == ["[x] Leo", "[x] Mia"]
+    tab.click("Save")
+    expect tab.count(css(".field-error")) == 1 and all_hours(cast, yesterday) == yesterdays
+
+    tab.type("Time", "17:30")
+    tab.click("Save")
+    expect hours_shown(tab) == ["Not signed in", "8:00 AM – 5:30 PM", "8:00 AM – 5:30 PM"]
+    expect cast.rosa.send(Server.overview.get()).unfinished.is_empty() and all_hours(cast) == todays
+  })
+}
+
+test "saving with nobody checked is refused" with test_tabs {
+  play(() => {
+    cast = closing_time().cast
+    (was, tab) = (all_hours(cast), open_form(cast))
+    for name in ["Kai", "Leo", "Mia"] { toggle(tab, name) }
+    tab.click("Save")
+    expect tab.is_visible("Check at least one child.") and all_hours(cast) == was
+  })
+}
+
+test "on a phone the form fits, and a double tap that opens it unchecks nobody" with test_tabs {
+  set_time_limit(2m)
+  play(() => {
+    cast = closing_time().cast
+    cast.set_hours(enroll(cast, "W".repeat(100)), "08:00", "")
+    tab = cast.rosa.open_tab("/rooms/{cast.acorns}")
+    tab.resize(360, 740)
+    tab.double_click("Everyone left")
+    expect not tab.overflows_horizontally(css("dialog[open]"))
+    expect tab.bounding_boxes(css(".leavers label")).all(row => row.height >= 44.0)
+    expect tab.count(css(".leavers :checked")) == 4
+  })
+}
+
+// ## While the form is open
+
+fn changed_for(names: Str) -> Text {
+  "Nothing was saved, because hours have changed for {names}. Check the list, and save again."
+}
+
+test "a child who was signed out meanwhile stops the save, whether or not the screen had heard"
+    with test_tabs {
+  has_heard = each(true, false)
+  play(() => {
+    cast = closing_time().cast
+    (tab, other) = (open_form(cast), cast.director.open_tab("/rooms/{cast.acorns}"))
+    tab.type("Where to", "Oaks")
+    tab.type("Time, if not now", "17:00")
+    if not has_heard { tab.set_network(:offline) }
+    other.click("Sign out Leo")
+    wait(5s)
+    expect hours_shown(tab)[1] == if has_heard { "8:00 AM – 6:00 PM" } else { "Since 8:00 AM" }
+    was = all_hours(cast)
+
+    // The second tap mustn't save past a warning that there was no time to read.
+    tab.double_click("Save")
+    tab.set_network(:ok)
+    wait(10s)
+    expect tab.is_visible(changed_for("Leo")) and all_hours(cast) == was
+    expect checklist(tab) == ["[x] Kai", "[x] Mia"]
+    expect tab.value("Where to") == cast.oaks and tab.value("Time, if not now") == "17:00"
+
+    tab.click("Save")
+    moved = "8:00 AM – 5:00 PM · Since 5:00 PM in Oaks"
+    expect hours_shown(tab) == [moved, "8:00 AM – 6:00 PM", moved]
+  })
+}
+
+test "a child who is signed in meanwhile is left alone, unless they're checked" with test_tabs {
+  checks_her = each(false, true)
+  play(() => {
+    cast = closing_time().cast
+    _ = enroll(cast, "Zoë")
+    tab = open_form(cast)
+    cast.director.open_tab("/rooms/{cast.acorns}").click("Sign in Zoë")
+    wait(1m)
+    expect checklist(tab) == ["[x] Kai", "[x] Leo", "[x] Mia", "[ ] Zoë"]
+    if checks_her { toggle(tab, "Zoë") } else { tab.type("Time, if not now", "17:30") }
+    tab.click("Save")
+    if checks_her {
+      expect tab.is_visible("4 children were signed out.") and tab.is_visible("0 here now")
+    } else {
+      expect tab.is_visible("3 children were signed out.")
+      expect hours_shown(tab) == List<Text>.filled(3, "8:00 AM – 5:30 PM") + ["Since 6:00 PM"]
+    }
+  })
+}
+
+test "only checked children whose hours changed are named, and the checks are kept" with test_tabs {
+  play(() => {
+    Closing { cast, kai, .. } = closing_time()
+    tab = open_form(cast)
+    toggle(tab, "Kai")
+    for id in [copy kai, copy cast.leo, copy cast.mia] { cast.set_hours(id, "08:30", "") }
+    cast.set_hours(enroll(cast, "Ada"), "17:00", "")
+    wait(5s)
+
+    // Checking a child again doesn't hide their change.
+    for _ in 0..2 { toggle(tab, "Mia") }
+    tab.click("Save")
+    expect tab.is_visible(changed_for("Leo and Mia"))
+    expect checklist(tab) == ["[ ] Ada", "[ ] Kai", "[x] Leo", "[x] Mia"]
+
+    // Neither an unchecked child's hours nor a checked child's care stops it.
+    cast.set_hours(kai, "09:00", "")
+    give(cast, cast.mia, "17:00", :diaper(:wet))
+    wait(5s)
+    tab.click("Save")
+    expect hours_shown(tab)
+      == ["Since 5:00 PM", "Since 9:00 AM", "8:30 AM – 6:00 PM", "8:30 AM – 6:00 PM"]
+  })
+}
+
+test "a caregiver who is second to save is told, though the button has gone" with test_tabs {
+  play(() => {
+    cast = closing_time().cast
+    tab = open_form(cast)
+    cast.director.send(leaving(cast, everyone(cast), Departure { to_room_id: cast.oaks }))
+    wait(1m)
+    tab.click("Save")
+    expect tab.is_visible(changed_for("Kai, Leo, and Mia"))
+    expect tab.is_visible("Nobody is still signed in to Acorns.")
+    expect hours_shown(tab) == List.filled(3, "8:00 AM – 6:00 PM · Since 6:00 PM in Oaks")
+  })
+}
+
+test "a save whose reply is lost moves everyone once" with test_tabs {
+  play(() => {
+    cast = closing_time().cast
+    tab = open_form(cast)
+    tab.type("Where to", "Oaks")
+    tab.set_network(:lost_reply(1))
+    tab.click("Save")
+    expect becomes_true(30s, () => tab.is_visible("3 children were moved to Oaks."))
+    expect hours_shown(tab) == List.filled(3, "8:00 AM – 6:00 PM · Since 6:00 PM in Oaks")
+  })
+}
+
+test "a form that was canceled or reloaded leaves nothing in the next one" with test_tabs {
+  is_canceled = each(true, false)
+  play(() => {
+    tab = open_form(closing_time().cast)
+    toggle(tab, "Kai")
+    tab.type("Where to", "Oaks")
+    tab.type("Time, if not now", "17:00")
+    if is_canceled { tab.click("Cancel") } else { tab.reload() }
+    tab.click("Everyone left")
+    expect checklist(tab) == ["[x] Kai", "[x] Leo", "[x] Mia"]
+    expect tab.value("Where to") == "" and tab.value("Time, if not now") == ""
   })
 }

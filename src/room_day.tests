@@ -9,7 +9,7 @@ import ./main { play }
 
 with scenarios, test_tabs
 
-fn hours_shown(tab: BrowserTab) -> List<Text> { tab.texts(css(".roster .who small")) }
+pub fn hours_shown(tab: BrowserTab) -> List<Text> { tab.texts(css(".roster .who small")) }
 
 test "a caregiver signs children in and out, by the daycare's clock" {
   play(() => {

@@ -11,6 +11,7 @@ import ../../src/rooms { Room }
 import ./care_forms { CareDay }
 import ./care_log { CareDialog }
 import ./day_bar { DayBar, HourLabels }
+import ./everyone_left { EveryoneLeft }
 import ./hours_dialog { HoursDialog }
 import ./timeline
 import ./wording
@@ -25,6 +26,7 @@ pub view Roster(day: RoomDay, all_rooms: [Room]) {
       <span class="badge end headcount">
         if day.date == day.now.date { "{@here} here now" } else { "{@came} came" }
       </span>
+      <EveryoneLeft day={day} all_rooms={all_rooms}/>
     </header>
     if day.roster.is_empty() {
       <p class="empty">"No children are enrolled in this room yet."</p>
