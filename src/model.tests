@@ -5,7 +5,7 @@ import time { Date }
 import server/scenarios { kill, start, wait }
 import ../share/care { CareDetail, CareKind, nap_until }
 import ../share/hours { ClockTime, Visit }
-import ./attendance { Attendance }
+import ./attendance { Attendance, Departure, Leaver }
 import ./cast { Cast, today, yesterday }
 import ./child_care { NewCare, TypedCare }
 import ./child_report
@@ -31,9 +31,20 @@ type Position = Int where 0 <= it <= 4
 data Stay { room: Room = :acorns, from: Hour, to: Hour? = none }
 type Stays = List<Stay> where it.size <= 2
 
+// With no `to` they go home, and with no `hour` it's now.
+data Exodus {
+  from: Room = :acorns,
+  unchecked: List<Child> = [],
+  to: Room? = none,
+  hour: Hour? = none,
+}
+
+fn Exodus.checked(self) -> List<Child> { Child.all.filter(child => not @unchecked.has(child)) }
+
 type Action =
   | sign_in(Room)
   | sign_out
+  | everyone_left(Exodus)
   | correct_hours(Stays)
   | add_entry(Room, Kind, Hour, Hour?)
   | edit_entry(Kind, Hour, Hour?)
@@ -254,6 +265,7 @@ fn Model.apply(edit self, cast: Cast, turn: Turn, new_id: Str) -> Bool {
   match turn.step.action {
     :sign_in(room) => return @move(turn, room_id(cast, room))
     :sign_out => return @move(turn, none)
+    :everyone_left(exodus) => return @move_everyone(cast, turn, exodus)
     :correct_hours(stays) => return @correct_hours(turn, visits_of(cast, stays))
     :add_entry(room, kind, hour, until) => {
       words = turn.words(kind, on_the_hour(hour), end_time(until)) else return false
@@ -325,6 +337,30 @@ fn Model.move(edit self, turn: Turn, to_room: Text?) -> Bool {
   if open is some(i) { visits[i].left = turn.now }
   if to_room is some(id) { visits.push(Visit { room_id: id, arrived: turn.now }) }
   @visits[(turn.step.child, today)] = visits
+  true
+}
+
+// It's as if each checked child's hours were corrected by hand, for all of them or for none.
+fn Model.move_everyone(edit self, cast: Cast, turn: Turn, exodus: Exodus) -> Bool {
+  if exodus.checked().is_empty() or exodus.to == exodus.from { return false }
+  if exodus.hour is none and turn.step.is_yesterday { return false }
+  at = end_time(exodus.hour) else turn.now
+  var after = self
+  for child in exodus.checked() {
+    var visits = @report(child, turn.step.date()).visits
+    last = visits.pop() else return false
+    if last.left is not none or last.room_id != room_id(cast, exodus.from) { return false }
+    is_replaced = exodus.to is not none and last.arrived == at
+    if not is_replaced { visits.push(Visit { ..last, left: at }) }
+    if exodus.to is some(room) {
+      visits.push(Visit { room_id: room_id(cast, room), arrived: at })
+    }
+
+    theirs = Turn { ..turn, step: Step { ..turn.step, child } }
+    if not after.correct_hours(theirs, visits) { return false }
+  }
+
+  self = after
   true
 }
 
@@ -405,6 +441,21 @@ fn send(cast: Cast, turn: Turn, entry_id: Text, care_id: Text) -> Text {
   match step.action {
     :sign_in(room) => staff.send(Server.attendance.sign_in(attended, room_id(cast, room)))
     :sign_out => staff.send(Server.attendance.sign_out(attended))
+    :everyone_left(exodus) => {
+      checked = exodus.checked().map(child => {
+        shown = staff.send(Server.child_report.get(child_id(cast, child), date))
+        Leaver { child_id: child_id(cast, child), hours: shown.report.hours }
+      })
+
+      departure = Departure {
+        to_room_id: exodus.to.map(room => room_id(cast, room)),
+        time: end_time(exodus.hour),
+      }
+
+      staff.send(
+        Server.attendance.everyone_left(room_id(cast, exodus.from), date, checked, departure)
+      )
+    }
     :correct_hours(stays) => {
       was: List<Visit> = page.report.hours
       _ = staff.send(Server.attendance.correct(id, date, Edit.of(was, visits_of(cast, stays))))
@@ -623,6 +674,24 @@ test "each kind of change leaves the rest of a day of care alone" {
     Step { action: :write_message },
     Step { action: :delete_entry, entry: 1 },
     Step { action: :add_care(:medicine, 16, none), is_yesterday: true },
+    Step { action: :restart },
+  ]
+
+  play(() => { expect compare(Cast(), day_of_care() + changes) == 0 })
+}
+
+test "a whole room leaves, on either day, and the rest of a day of care is left alone" {
+  set_time_limit(2m)
+  changes: List<Step> = [
+    Step { action: :correct_hours([Stay { from: 12 }]), is_yesterday: true },
+    Step { action: :everyone_left(Exodus { to: :oaks, hour: 14 }) },
+    Step { action: :everyone_left(Exodus { unchecked: [:leo], hour: 13 }), is_yesterday: true },
+    Step {
+      action: :everyone_left(Exodus { from: :oaks, unchecked: [:mia], to: :acorns, hour: 14 }),
+    },
+    Step { action: :everyone_left(Exodus { from: :oaks, unchecked: [:leo], to: :acorns }) },
+    Step { action: :tick },
+    Step { action: :everyone_left(Exodus {}), writer: :director },
     Step { action: :restart },
   ]
 
