@@ -81,6 +81,12 @@ pub proof fn never_in_two_places(hours: Hours, earlier: Int, later: Int, at: Clo
     and hours[later].covers(hours[later].room_id, at))
 }
 
+pub proof fn all_end_before_the_last(hours: Hours) {
+  claim every i in 0..hours.size - 1 {
+    hours[i].left is some(left) and left <= hours[hours.size - 1].arrived
+  }
+}
+
 // This doesn't ask `is_backwards`, or a mistake there would change the rule along with the code.
 pub proof fn never_leaves_before_arriving(hours: Hours) {
   claim every visit in hours {

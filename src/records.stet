@@ -100,6 +100,31 @@ pub spec fn only_hours_differ(before: State, after: State, child_id: Text, date:
     and identical(day, ChildDay { ..was, hours: day.hours })
 }
 
+// The same for several children at once.
+pub spec fn only_their_hours_differ(
+  before: State,
+  after: State,
+  child_ids: [Text],
+  date: Date,
+) -> Bool {
+  identical(after, State { ..before, child_days: after.child_days }) and every key: (Text, Date) {
+    (was, row) = (before.child_days.row(key), after.child_days.row(key))
+    identical(was, row)
+      or (key.1 == date and child_ids.has(key.0) and has_new_hours(key.0, was, row))
+  }
+}
+
+spec fn has_new_hours(
+  child_id: Text,
+  before: Private<ChildDay>?,
+  after: Private<ChildDay>?,
+) -> Bool {
+  reader = private_rows.read_as(child_id)
+  before?.read(reader) is some(was)
+    and after?.read(reader) is some(day)
+    and identical(day, ChildDay { ..was, hours: day.hours })
+}
+
 pub spec fn only_message_differs(before: State, after: State, child_id: Text, date: Date) -> Bool {
   (was, day) = (saved_day(before, child_id, date), saved_day(after, child_id, date))
   only_day_differs(before, after, child_id, date)
