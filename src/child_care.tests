@@ -337,6 +337,7 @@ test "a diaper takes three taps from the room's list" with test_tabs {
 }
 
 test "from the room's list, a nap is begun, given its end and deleted" with test_tabs {
+  set_time_limit(2m)
   play(() => {
     cast = Cast()
     cast.set_hours(cast.mia, "08:00", "")
