@@ -1,6 +1,6 @@
 # One Note, Every Child
 
-A daycare's daily report. Caregivers sign children in and out, and write each meal, nap and activity once for the room, with an exception for any child whose day went differently. They record diapers, bottles, naps, medicine and injuries for one child at a time. Parents read just what happened while their own child was there, and tick it as read. A director sets up the rooms, the children and the accounts. NOTES.md has the rules.
+A daycare's daily report. Caregivers sign children in and out, one at a time or a whole room at once, and write each meal, nap and activity once for the room, with an exception for any child whose day went differently. They record diapers, bottles, naps, medicine and injuries for one child at a time. Parents read just what happened while their own child was there, and tick it as read. A director sets up the rooms, the children and the accounts. NOTES.md has the rules.
 
 ## Starting it
 
@@ -16,7 +16,7 @@ To read the code, start with src/report.stet, which assembles a report. share/ca
 
 ## What's proved
 
-The numbers are those of the rules in NOTES.md. src/records.stet and the ends of src/report.stet and share/care.stet define the words that the claims use.
+The numbers are those of the rules in NOTES.md. src/records.stet and the ends of src/report.stet, src/attendance.stet and share/care.stet define the words that the claims use.
 
 - **A report has a line for each entry that the child was signed in for, and for no other entry,** in order of time (1). It leaves out just a room's nap that overlaps an own nap, as both would be shown, and has no exception. If the child has an exception, the line has its words, author and end, and nothing of the room's note (2). A nap ends when the caregiver said, or at the first minute that the child wasn't in the room if that's sooner. A day without hours sends a parent no lines and no message. This is proved of what `child_report.get` sends, from the saved rows of that child and date.
 - **It has a line for each piece of care within the child's hours, and for no other.** That's as it was typed, except that a nap is cut at the first minute in no room. Within a minute, care follows the room's lines. That it keeps the order in which it was added is only tested.
@@ -28,7 +28,9 @@ The numbers are those of the rules in NOTES.md. src/records.stet and the ends of
 - **Another child's hours, exceptions, care and message make no difference to any query that a parent may call,** or to the answer when they tick or untick (3, 11). Nor do anyone else's ticks, even for the same child. This leaves out a parent who is also staff. See src/privacy.stet. That a parent isn't sent another child's name, or a room's entry beside the report, is only tested. That the routes for accounts give nothing away is only tested, as is refusing a parent the staff's queries. Nothing checks how long a reply takes.
 - **A correction to hours, an entry, an exception or care saves what was typed, and the next report follows it** (4). See src/corrections.stet.
 - **Signing in or out puts a child in that room, or in none, from this minute on,** and doesn't change where they were before it. A new entry or new care holds what was typed, with the daycare's time if none was.
-- **A change leaves the rest of the day alone** (8). Each mutation of hours, an entry, an exception, care, a message or a tick changes that one thing, and no other record. Deleting an entry also deletes its exceptions, and no others.
+- **Everyone left changes only the hours of the children that the page sent, and only on that day** (12). Each of them was still signed in to that room, with the hours that the page sent. From the typed time on, or the daycare's if none was typed, they're in just the chosen room or in none, and where they were before it hasn't changed. That the page sends just the checked children, with the hours that the form listed, is only tested. So is that a refusal saves none of them.
+- **Of two saves of Everyone left for one room and day, one after the other, only one can have any given child** (13). That the store takes simultaneous saves in turn is taken on trust, and tested.
+- **A change leaves the rest of the day alone** (8). Each other mutation of hours, an entry, an exception, care, a message or a tick changes that one thing, and no other record. Deleting an entry also deletes its exceptions, and no others.
 - **A tick saves exactly the report that the parent's page sent back.** A parent sees a report as read only while it's the same as the one in their own tick (5).
 - **A child is never in two places at once, and never leaves before arriving** (6).
 - **Editing a child doesn't change their parents,** and linking or unlinking a parent changes just that pair. Withdrawing an invitation unlinks that person, and nobody else. Inviting a parent links one account to that child, and changes no other link. That it's the invited account is only tested.
@@ -56,17 +58,19 @@ Everything else, including all of the page, the staff's lists and the managing o
 - src/clock.tests has the days on which the clocks go forward and back. The daycare is closed at those hours.
 - test/old_data.py opens a data folder from before there was care, and checks that its reports are still read. No proof covers the upgrade of their ticks.
 - test/large_day.py gives the built server a child with a nap in every minute, and the longest words.
+- test/large_room.py moves a room of 600 children and sends them home, one of them after a visit in every minute.
 - Scenes open the real page for several people, and read back its lists, counts and bars. They also try screens that are out of date, two caregivers acting at once, lost replies, crashes, midnight, and strangers who call the server directly.
 
 Nothing can stop a caregiver from writing about one child in a room's entry. The form warns them if an enrolled child's first name is one of its words, with the same capitals. That misses a nickname, or a language that's written without spaces.
 
 ## Stet's parts
 
-The page uses the starter's look, extra/data_table, dialogs, menus, toasts, comboboxes, avatars and icons. It leaves out three that might have fit:
+The page uses the starter's look, extra/data_table, dialogs, menus, toasts, comboboxes, avatars and icons. It leaves out these, which might have fit:
 - Tabs show one panel at a time, and a room's two halves are side by side except on a phone. That gets the look's segmented buttons.
 - The kinds of care are radio buttons and not tabs, since they're a field of one form.
 - Panes would let those halves be resized, which neither needs.
 - MultiSelect removes a chip at a press of Backspace. A parent is added or removed one at a time, since that decides who can read a child's reports.
+- The children in Everyone left are checkboxes, and not a table or a MultiSelect. They're one field of a form, with nothing to sort or search, and on a phone each check should be in view and take one tap.
 
 ## Putting it online
 Stet's pages are experimental.
