@@ -16,40 +16,51 @@ To read the code, start with src/report.stet, which assembles a report. share/ca
 
 ## What's proved
 
-The numbers are those of the rules in NOTES.md. src/records.stet and the ends of src/report.stet, src/attendance.stet and share/care.stet define the words that the claims use.
+The numbers are those of the rules in NOTES.md. These limits apply to everything below:
+- **The proofs are about the server.** That the page shows what it's sent, and sends what a person saw, typed and checked, is only tested.
+- **They say what a change does if it's accepted.** That a valid one is accepted is only tested. So is refusing one from a screen that's out of date, except where a rule below says so.
+- **They start from each person's role and the daycare's clock.** That only a director gives roles, and that the clock follows the time zone, are only tested.
+- **They take Stet's store and sign-in on trust,** including that changes are saved one at a time, and that a refused one saves nothing.
 
-- **A report has a line for each entry that the child was signed in for, and for no other entry,** in order of time (1). It leaves out just a room's nap that overlaps an own nap, as both would be shown, and has no exception. If the child has an exception, the line has its words, author and end, and nothing of the room's note (2). A nap ends when the caregiver said, or at the first minute that the child wasn't in the room if that's sooner. A day without hours sends a parent no lines and no message. This is proved of what `child_report.get` sends, from the saved rows of that child and date.
-- **It has a line for each piece of care within the child's hours, and for no other.** That's as it was typed, except that a nap is cut at the first minute in no room. Within a minute, care follows the room's lines. That it keeps the order in which it was added is only tested.
-- **Medicine and injuries stay in the report** (9). It has all that are within the child's hours, no mutation puts or leaves one outside them, and care is only ever removed by itself.
-- **The totals that are sent agree with the lines that are sent,** with each minute of sleep counted once (10). That the page draws each line once is only tested.
-- **Medicine is only added if the page sent back each of the day's doses,** with its present time and words. Care is only given a new time that's within the child's hours, and an own nap is only saved if it overlaps none of their others. That medicine and injuries need words is only tested.
-- **A day on a parent's first screen is marked just when its report has medicine or an injury.** So is a child's summary for staff, unless one of their parents has ticked the report as it stands. Putting those first, and the latest times in a room's list, are only tested.
-- **Staff and a child's own parents get that report, and nobody else does.** A parent's first screen lists just their own children, and each day on it agrees with that day's report. It leaves out no recent day on which the child came. That those are the last 14 days, latest first, is only tested.
-- **Another child's hours, exceptions, care and message make no difference to any query that a parent may call,** or to the answer when they tick or untick (3, 11). Nor do anyone else's ticks, even for the same child. This leaves out a parent who is also staff. See src/privacy.stet. That a parent isn't sent another child's name, or a room's entry beside the report, is only tested. That the routes for accounts give nothing away is only tested, as is refusing a parent the staff's queries. Nothing checks how long a reply takes.
-- **A correction to hours, an entry, an exception or care saves what was typed, and the next report follows it** (4). See src/corrections.stet.
-- **Signing in or out puts a child in that room, or in none, from this minute on,** and doesn't change where they were before it. A new entry or new care holds what was typed, with the daycare's time if none was.
-- **Everyone left changes only the hours of the children that the page sent, and only on that day** (12). Each of them was still signed in to that room, with the hours that the page sent. From the typed time on, or the daycare's if none was typed, they're in just the chosen room or in none, and where they were before it hasn't changed. That the page sends just the checked children, with the hours that the form listed, is only tested. So is that a refusal saves none of them.
-- **Of two saves of Everyone left for one room and day, one after the other, only one can have any given child** (13). That the store takes simultaneous saves in turn is taken on trust, and tested.
-- **A change leaves the rest of the day alone** (8). Each other mutation of hours, an entry, an exception, care, a message or a tick changes that one thing, and no other record. Deleting an entry also deletes its exceptions, and no others.
-- **A tick saves exactly the report that the parent's page sent back.** A parent sees a report as read only while it's the same as the one in their own tick (5).
-- **A child is never in two places at once, and never leaves before arriving** (6).
-- **Editing a child doesn't change their parents,** and linking or unlinking a parent changes just that pair. Withdrawing an invitation unlinks that person, and nobody else. Inviting a parent links one account to that child, and changes no other link. That it's the invited account is only tested.
-- **No change of time zone puts the clock back behind a saved time** (7).
-- **No mutation breaks these rules,** which are also checked at each write:
-  - Only a director changes the daycare, its rooms, its children or their parents, and such a change touches no hours, entries, exceptions, care or messages.
-  - Only staff write those records, and only a director sets someone else's name.
-  - Whenever a day's hours change, each of its visits lasts at least a minute.
-  - A parent ticks only for themselves and their own child (5).
-  - No hours, entry, care or exception's end is saved for a time that the daycare's clock hasn't reached (7).
-  - An exception is removed only with its entry, or by a change that leaves the entries and the rest of that child's day alone (8).
-  - Care keeps its kind, and is removed only by a change that leaves the entries and the rest of that child's day alone (8).
-  - A day's hours go on covering all of its medicine and injuries (9).
+### Reports
+- **A report has each entry that the child was signed in to that room for, and no other,** in order of time (1). The one thing left out is a room's nap that overlaps the child's own, unless they have an exception to it.
+- **An exception always replaces the room's words** (2), with its own author and end.
+- **A report has all of the care that's within the child's hours, and no other,** as it was typed. Within a minute, care follows the room's entries. That it keeps the order in which it was added is only tested.
+- **A nap is cut short when the child leaves:** a room's nap when they leave that room, and their own when they're in no room.
+- **Recorded medicine and injuries are always in the report** (9). No change can leave one outside the child's hours.
+- **The totals agree with the report's lines** (10), and each minute of sleep counts once.
+- **The report follows each correction** to hours, an entry, an exception or care (4).
+- **A parent gets no lines and no message for a day on which the child has no hours.**
+- **A tick is for just the report that the parent sent back** (5). They see it as read only while it's still the same.
+- **A parent's first screen has just their own children, and each recent day on which they came.** Each day agrees with its report, and is marked if that has medicine or an injury, and not otherwise. That "recent" means 14 days, latest first, is only tested.
+- **Staff get the same mark until one of the child's parents has ticked the report as it stands.** That their list has every child who came, with the marked ones first, is only tested.
 
-The proofs take Stet's store and sign-in on trust. They start from the daycare's clock, and working that out from the time zone is only tested. They say what a mutation does if it's accepted. That a valid one is accepted is only tested, as is refusing one from a screen that's out of date.
+### Who sees and changes what
+- **Staff and a child's own parents can read that child's report, and nobody else can.**
+- **Nothing on a parent's screens depends on another child's hours, exceptions, care or message, or on anyone else's ticks** (3, 11). Nor does the answer when they tick or untick.
+  - This doesn't cover a parent who is also staff, what a caregiver writes about one child in another's report, or how long a reply takes.
+  - It's only tested that a parent is refused the staff's screens, is sent no other child's name and no entry beside the report, and learns nothing by signing in or resetting a password.
+- **Only staff write hours, entries, exceptions, care and messages.**
+- **Only a director changes the daycare, its rooms, its children or their parents,** and that touches nothing that staff have recorded. Only a director sets someone else's name.
+- **A parent ticks only for themselves and their own child** (5).
+- **Adding or removing a child's parent changes no other child or parent,** and editing a child changes nobody's parents. Withdrawing an invitation removes just that person, from all of their children. Inviting a parent adds one person to that child, but that it's the invited person is only tested.
+
+### Changes to a day
+- **An entry, an exception, care or corrected hours are saved as they were typed.** A new entry or new care with no time gets the daycare's time.
+- **A change leaves the rest of the day alone** (8). Care never changes its kind, and goes only when that very record is deleted. An exception goes only when it's removed, or when its entry is deleted, which removes all of that entry's. A child's hours for a day count as one thing here, so correcting one time saves all of the form's visits over the old ones.
+- **Signing in or out puts a child in that room, or in none, from this minute on.** Where they were before it doesn't change.
+- **Everyone left changes only the hours of the children who were sent, and only on that day** (12). From its time on they're in just the chosen room, or in none, and where they were before it doesn't change. It's refused unless each is still signed in to the room, with the hours that were sent.
+- **Saving Everyone left twice in a row, for the same room and day, never signs out or moves a child twice** (13).
+- **A child is never in two places at once, and never leaves before arriving** (6). Each save checks this, and refuses hours that break it. Each visit that's saved lasts at least a minute.
+- **Care can only be added at, or moved to, a time within the child's hours,** and two of a child's own naps can't overlap.
+- **Medicine is refused unless the page sends back each of the day's doses,** with its present time and words. That medicine and injuries need words is only tested.
+- **Nothing is recorded for a time that hasn't come yet** (7), and no change of time zone puts the clock back behind a record.
+
+Most claims are beside the code that they're about. The rest are in src/privacy.stet, src/corrections.stet and `State.rules` in src/state.stet. src/records.stet and the ends of src/report.stet, src/attendance.stet and share/care.stet define the words that they use.
 
 ## What's checked at run time
 
-A request panics if it finds a child's day under another child's id, or is to change an entry that's under another's. It's proved that no mutation saves one there. Adding care also checks on every call that its new id is unused, so that it can't replace other care.
+Each write is checked against `State.rules`, and isn't saved if it breaks one. A request panics if it finds a child's day under another child's id, or is to change an entry that's under another's. It's proved that no mutation saves one there. Adding care also checks on every call that its new id is unused, so that it can't replace other care.
 
 ## What's only tested
 
@@ -61,7 +72,7 @@ Everything else, including all of the page, the staff's lists and the managing o
 - test/large_room.py moves a room of 600 children and sends them home, one of them after a visit in every minute.
 - Scenes open the real page for several people, and read back its lists, counts and bars. They also try screens that are out of date, two caregivers acting at once, lost replies, crashes, midnight, and strangers who call the server directly.
 
-Nothing can stop a caregiver from writing about one child in a room's entry. The form warns them if an enrolled child's first name is one of its words, with the same capitals. That misses a nickname, or a language that's written without spaces.
+Nothing can stop a caregiver from writing about one child where another's parents will read it. The form for a room's entry warns them if an enrolled child's first name is one of its words, with the same capitals. That misses a nickname, or a language that's written without spaces. The forms for an exception, care and a message give no warning.
 
 ## Stet's parts
 
