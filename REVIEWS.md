@@ -42,3 +42,36 @@ These follow NOTES.md or README.md, and may be deliberate. I saw each one, and e
 - **A move on an earlier day leaves the child signed in until midnight.** Moved to Oaks at 16:00 yesterday, Mia got its 18:00 supper. The report warns that nobody signed her out.
 - **A move at the arrival time replaces the whole visit.** Everyone left, with Oaks and 8:00, turned a day in Acorns since 8:00 into a day in Oaks, and nothing asks first.
 - **An entry in the minute of a sign-out is left out,** even if it was written first.
+
+## 2027-01-08, a second review, of commit ed6cfcd
+
+The code hasn't changed since the review above, so its bugs are still open, and I looked elsewhere. I ran the built server, calling it directly and through Chromium with emulated phones and tablets.
+- **Accounts:** repeated and disabled invitations, odd addresses and names, a changed password, Back after signing out, an ADMIN_EMAIL that's taken, and a mail relay that's down or refuses.
+- **Two people:** one entry, bottle, diaper, nap or message corrected by both, and a row that moves just before a tap.
+- **Screens:** turning the device, a slow or lost connection, changing the day, one dialog over another, long names, and the list of reports with 64 children.
+- **Data:** ticking reports with control characters, HTML or 1,000 emoji, amounts typed in three locales, a second server on one folder, and a data file cut short, which the server refuses to open.
+
+I found no wrong report, and no way to get another child's records without a staff role. Both bugs are in the page.
+
+### Bugs, worst first
+
+**1. Turning a tablet or phone upright with a form open freezes the room's screen.**
+- Input: Acorns has children signed in, and lunch at 11:30. On a touch screen of 1180×820, open Acorns, tap Add an exception, choose Mia and type "Skipped lunch". Turn the screen to 820×1180.
+- Right: the form stays in view with what was typed, and can be saved or canceled.
+- Seen: the form vanishes. The screen shows Who's here and looks normal, but taps do nothing, and there's no message. Turning it back brings back the form and its words, though nothing suggests that. Edit the entry does the same from 844×390, 1024×768 and 1280×800. So does a half-typed injury, if Entries was last chosen while the screen was upright.
+
+**2. On a phone, tapping Previous day twice goes back to today.**
+- Input: at 390×664 or 360×640, open today's report for a child, a room's screen or the list of reports. Tap Previous day, wait a second, and tap the same spot again.
+- Right: the day before yesterday, as at 1180×820.
+- Seen: after the first tap, Today is where the arrow was, so the second tap returns to today. Four taps gave yesterday, today, yesterday, today.
+
+### For the owner to decide
+These may be deliberate. I saw each one, and each could hurt someone.
+- **Invite a new parent can hand out a staff account.** Di had an unused invitation as a caregiver. Inviting her address as Mia's parent sent a new link, with which she read Leo's report. The form mentions only Mia's reports, and the child's screen shows no role. An unused invitation as a director keeps its role too.
+- **A disabled director's invitations still work.** Eve invited a second address as a director, and was then disabled. The link still made a director. Only its own row under People shows that it's waiting.
+- **The name beside a dose may not be who gave it.** When Sam mended a spelling in Rosa's dose, it became Sam's. When Sam then changed his own name to "Rosa", the dose and the parent's report followed, and the report stayed read.
+- **A tap beside a form throws it away.** A typed injury went with no question and no notice, and the next form was a blank diaper.
+- **An exception to a nap that's still going on counts as no sleep.** Mia had "Slept with her teddy", with no end yet. They're awake then gave the others their sleep, and left her with none. Nothing asks for her end.
+- **A slow second tap on Move here moves another child.** With six children under Children from other rooms, on a phone, two taps 0.6 seconds apart moved Ben and then Eli, whose row had taken his place. At 0.45 seconds only Ben moved.
+- **The list of reports can hide what staff look for.** It stays on page 2 when the day changes, so that day's unread injury, on page 1, isn't in view. On a phone, a child's card shows "Waiting for Annabel Thompson", and "Benjamin Thompson has read it" is off the edge until it's scrolled sideways.
+- **A director isn't told that an invitation was refused.** After the relay answered "no such user", the person was still listed as invited. Only the server's log says so.
