@@ -1,5 +1,5 @@
 import test_tabs { css }
-import server/scenarios { anonymous, checkpoint }
+import server/scenarios { TestClient, anonymous, checkpoint, wait }
 import ./account { mailed_code, signed_in }
 import ./cast { Cast }
 import ./child_report
@@ -7,6 +7,7 @@ import ./children
 import ./main { play }
 import ./people
 import ./reset
+import ./roles { Role }
 
 with scenarios
 
@@ -54,5 +55,33 @@ test "someone who is invited from a child's screen can read that child's reports
     cy = signed_in("cy")
     expect cy.send(Server.child_report.get(cast.mia, none)).child_name == "Mia"
     expect cy.send(Server.child_report.get(cast.leo, none)) fails e and e.kind is :not_found
+  })
+}
+
+fn accept(name: Str, code: Str) -> TestClient {
+  anonymous().send(Server.reset.set_password(code, "a-password"))
+  signed_in(name)
+}
+
+test "an address that's invited as staff can't be invited as a parent" with test_tabs {
+  (name, role) = each(("Di", Role.caregiver), ("Flo", Role.director))
+  play(() => {
+    (Cast { director, mia, .. }, since) = (Cast(), checkpoint())
+    director.send(Server.people.invite(name, "{name.lower_ascii()}@example.com", role))
+    code = mailed_code(name, since)
+    (everyone, since_invited) = (director.send(Server.people.list()), checkpoint())
+
+    tab = director.open_tab("/children/{mia}")
+    tab.click("Invite a new parent")
+    tab.type("Their name", "Mia's aunt")
+    tab.type("Their email", "{name}@example.com")
+    tab.click("Send invitation")
+    expect tab.texts(css(".field-error"))
+      == ["That address is already invited as a {role.name}. Choose them from the list."]
+    wait(1m)
+    expect since_invited.outgoing_calls("MAIL {name.lower_ascii()}@example.com").is_empty()
+    expect director.send(Server.people.list()) == everyone
+    expect tab.texts(css(".parents li p")) == ["Ann"]
+    expect accept(name, code).send(Server.account.me()).role == role
   })
 }
