@@ -1,7 +1,7 @@
 // Scenes get their users from `signed_in`, and from `invited` in people.tests.
 import test_tabs { BrowserTab, open_tab }
 import server/scenarios {
-  Checkpoint, TestClient, anonymous, as_user, becomes_true, checkpoint, last_as_reply,
+  Checkpoint, OutgoingCall, TestClient, anonymous, as_user, becomes_true, checkpoint, last_as_reply,
 }
 import ./main { play }
 import ./people { invited }
@@ -10,7 +10,11 @@ import ./people { invited }
 pub fn mailed_code(name: Str, since: Checkpoint) -> Text {
   to_them: Text = "MAIL {name.lower_ascii()}@example.com"
   expect becomes_true(20s, () => not since.outgoing_calls(to_them).is_empty())
-  line = copy last_as_reply(since.outgoing_calls(to_them)).body.lines()[0]
+  code_in(since.outgoing_calls(to_them))
+}
+
+pub fn code_in(mails: [OutgoingCall]) -> Text {
+  line = copy last_as_reply(mails).body.lines()[0]
   Text(line.cut('#').1 else line)
 }
 

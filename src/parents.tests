@@ -1,10 +1,11 @@
 import test_tabs { css }
 import server/scenarios { TestClient, anonymous, checkpoint, wait }
-import ./account { mailed_code, signed_in }
+import ./account { code_in, mailed_code, signed_in }
 import ./cast { Cast }
 import ./child_report
 import ./children
 import ./main { play }
+import ./overview
 import ./people
 import ./reset
 import ./roles { Role }
@@ -83,5 +84,61 @@ test "an address that's invited as staff can't be invited as a parent" with test
     expect director.send(Server.people.list()) == everyone
     expect tab.texts(css(".parents li p")) == ["Ann"]
     expect accept(name, code).send(Server.account.me()).role == role
+  })
+}
+
+// What may have happened to Gus's address before he's invited as Mia's parent.
+type Earlier = invited_as(Role) | invited_for_leo | given(Role) | disabled | enabled | withdrawn
+type History = List<Earlier> where it.size <= 4
+
+fn attempt(cast: Cast, step: Earlier) {
+  everyone = cast.director.send(Server.people.list())
+  id = everyone.first_where(it => it.email == "gus@example.com")?.id else "nobody"
+  _ = cast.director.post_call(match step {
+    :invited_as(role) => Server.people.invite("Gus", "gus@example.com", role)
+    :invited_for_leo => Server.parents.invite(cast.leo, "Gus", "gus@example.com")
+    :given(role) => Server.people.set_role(id, role)
+    :disabled => Server.people.set_disabled(id, true)
+    :enabled => Server.people.set_disabled(id, false)
+    :withdrawn => Server.people.withdraw(id)
+  })
+}
+
+test "whatever came before, a parent's link opens only their own children's reports" (
+  first_role: Role?,
+  history: History,
+  has_capitals: Bool,
+) {
+  set_time_limit(2m)
+  is_from_people = each(false, true)
+  play(() => {
+    cast = Cast()
+    if first_role is some(role) { attempt(cast, :invited_as(role)) }
+    for step in history { attempt(cast, step) }
+    wait(1m)
+    (everyone, since) = (cast.director.send(Server.people.list()), checkpoint())
+    address = if has_capitals { "Gus@Example.com" } else { "gus@example.com" }
+    reply = cast.director.post_call(
+      if is_from_people {
+        Server.people.invite("Gus", address, :parent)
+      } else {
+        Server.parents.invite(cast.mia, "Gus", address)
+      }
+    )
+
+    wait(1m)
+    mails = since.outgoing_calls("MAIL")
+    if reply.status() != 200 {
+      expect everyone.any(it => it.name == "Gus" and (it.is_disabled or it.role != :parent))
+      expect mails.is_empty() and cast.director.send(Server.people.list()) == everyone
+      return
+    }
+
+    gus = accept("gus", code_in(mails))
+    expect gus.send(Server.overview.get()) fails e and e.kind is :forbidden
+    for child in cast.director.send(Server.children.list()) {
+      is_read = gus.post_call(Server.child_report.get(child.id, none)).status() == 200
+      expect is_read == child.parents.any(it => it.name == "Gus")
+    }
   })
 }
