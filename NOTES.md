@@ -35,6 +35,10 @@ Everyone left:
 12. Only the children that I checked are signed out or moved, and only on that day.
 13. A double tap, or two of us saving at once, never signs out or moves a child twice.
 
+Invitations and forms:
+
+14. Inviting someone as a parent never gives them more than their own children's reports.
+
 ## Other rules
 - Dates and times are the daycare's own, to the minute, and a day ends at its midnight. The clock is in UTC until a director chooses a time zone. Choosing another doesn't move the times that are recorded, so it's refused while that would put the clock back behind any of them.
 - The daycare is never open at night, so times are saved without an offset. When the clocks go back, its clock waits at 01:59 through the repeated hour, and a nap across either of the year's changes would be an hour off.
@@ -53,6 +57,7 @@ Everyone left:
 - A parent's first screen lists the last 14 days. Older reports are reached by date.
 - Staff are reminded of the ten latest missed sign-outs at a time.
 - A parent who is added to a child can read all of that child's reports, and one who is removed can read none. Staff can be parents too.
+- "Invite a new parent" refuses an address that has an unused invitation as staff, and names that role. Nothing is changed or mailed, and they can still be chosen from the list. Inviting them as a parent under People lowers their role instead.
 - A child who has left can't be signed in, but their days can still be corrected and read. A room lists them only on days that they came, so to add a forgotten day, a director has to enroll them again. Children are never deleted.
 - Everyone who is signed in can see the names of the daycare and its rooms. Two rooms can't share a name, and a room can only be removed if it has no children, visits or entries.
 

@@ -6,6 +6,7 @@ import server/password_reset
 import ./access
 import ./account_mail
 import ./records
+import ./roles
 import ./state { database, Name, State }
 
 // Any account will do, since a caregiver can be a parent too.
@@ -70,6 +71,16 @@ Invitation is backend.Change {
     }
 
     member = password_reset.invite(edit tx, @email, members.as_staff(staff), database)
+
+    // Someone who is invited again keeps their role. Failing here also takes back the new link.
+    if roles.is_staff(member.role) {
+      role = roles.with_rank(member.role)
+      fail calls.invalid(
+        "That address is already invited as a {role.name}. Choose them from the list.",
+        field: "email",
+      )
+    }
+
     db.names.put(member.id, @name)
     add_parent(edit db, tx, @child_id, member.id)
   }

@@ -87,6 +87,20 @@ test "an address that's invited as staff can't be invited as a parent" with test
   })
 }
 
+test "someone who is invited for two children before accepting reads both reports" {
+  play(() => {
+    (Cast { director, mia, leo, .. }, since) = (Cast(), checkpoint())
+    director.send(Server.parents.invite(mia, "Gus", "gus@example.com"))
+    _ = mailed_code("gus", since)
+    since_first = checkpoint()
+    director.send(Server.parents.invite(leo, "Gus", "gus@example.com"))
+    gus = accept("gus", mailed_code("gus", since_first))
+    expect gus.send(Server.child_report.get(mia, none)).child_name == "Mia"
+    expect gus.send(Server.child_report.get(leo, none)).child_name == "Leo"
+    expect gus.send(Server.overview.get()) fails e and e.kind is :forbidden
+  })
+}
+
 // What may have happened to Gus's address before he's invited as Mia's parent.
 type Earlier = invited_as(Role) | invited_for_leo | given(Role) | disabled | enabled | withdrawn
 type History = List<Earlier> where it.size <= 4
