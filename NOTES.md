@@ -58,6 +58,7 @@ Invitations and forms:
 - Staff are reminded of the ten latest missed sign-outs at a time.
 - A parent who is added to a child can read all of that child's reports, and one who is removed can read none. Staff can be parents too.
 - "Invite a new parent" refuses an address that has an unused invitation as staff, and names that role. Nothing is changed or mailed, and they can still be chosen from the list. Inviting them as a parent under People lowers their role instead.
+- That list, and a child's list of parents, show the role of anyone who is staff.
 - A child who has left can't be signed in, but their days can still be corrected and read. A room lists them only on days that they came, so to add a forgotten day, a director has to enroll them again. Children are never deleted.
 - Everyone who is signed in can see the names of the daycare and its rooms. Two rooms can't share a name, and a room can only be removed if it has no children, visits or entries.
 

@@ -87,6 +87,25 @@ test "an address that's invited as staff can't be invited as a parent" with test
   })
 }
 
+test "staff are shown with their role, in the list to choose from and as parents" with test_tabs {
+  play(() => {
+    Cast { director, mia, .. } = Cast()
+    director.send(Server.people.invite("Di", "di@example.com", :caregiver))
+    tab = director.open_tab("/children/{mia}")
+    tab.type("Someone who has an account", "example")
+    expect tab.texts(css("[role=option]")) == [
+      "Director (admin@example.com) · Director",
+      "Rosa (rosa@example.com) · Caregiver",
+      "Bo (bo@example.com)",
+      "Di (di@example.com) · Caregiver",
+    ]
+    tab.click("Di (di@example.com) · Caregiver")
+    tab.click("Add as a parent")
+    expect tab.texts(css(".parents li small"))
+      == ["ann@example.com", "di@example.com · Caregiver (invited)"]
+  })
+}
+
 test "someone who is invited for two children before accepting reads both reports" {
   play(() => {
     (Cast { director, mia, leo, .. }, since) = (Cast(), checkpoint())

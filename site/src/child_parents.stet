@@ -8,6 +8,7 @@ import ../../src/children { Parent, Profile }
 import ../../src/parents
 import ../../src/people { Person }
 import ./form_parts { Field }
+import ./wording
 
 pub view ParentsSection(child: Profile, everyone: [Person]) {
   var is_inviting = false
@@ -36,6 +37,11 @@ pub view ParentsSection(child: Profile, everyone: [Person]) {
   }
 }
 
+// Staff can read every child's report, so a director should see who they are.
+fn staff_role(person: Person) -> Text {
+  if person.role is :parent { "" } else { " · {wording.role_label(person.role)}" }
+}
+
 view ParentRow(child: Profile, parent: Parent, account: Person?) {
   fn remove() {
     detail: Text = "They won't be able to read any of {child.details.name}'s reports."
@@ -55,7 +61,7 @@ view ParentRow(child: Profile, parent: Parent, account: Person?) {
       <p>{parent.name}</p>
       if account is some(person) {
         <small>
-          {person.email}
+          "{person.email}{staff_role(person)}"
           if person.is_invited { " (invited)" }
         </small>
       }
@@ -70,7 +76,10 @@ view LinkForm(child: Profile, everyone: [Person]) {
   var search = ""
   live options = everyone
     .filter(person => not person.is_disabled and not child.parents.any(it => it.id == person.id))
-    .map(person => combobox.Option { value: person.id, label: "{person.name} ({person.email})" })
+    .map(person => combobox.Option {
+      value: person.id,
+      label: "{person.name} ({person.email}){staff_role(person)}",
+    })
     .filter(option => text_search.contains(option.label, @search))
 
   // allow(unchecked-edit): This only adds a parent, and starts out blank.

@@ -9,16 +9,11 @@ import ../../src/people { Person }
 import ../../src/roles { Role }
 import ./form_parts { Field }
 import ./layout { Shell }
+import ./wording { role_label }
 
 data PersonRow { id: Text, name: Text, email: Text, role: Text, status: Text }
 
 PersonRow is fields.Fields
-
-table role_label(role: Role) -> Str {
-  :parent    => "Parent"
-  :caregiver => "Caregiver"
-  :director  => "Director"
-}
 
 fn person_row(person: Person) -> PersonRow {
   PersonRow {

@@ -1,10 +1,17 @@
-// How names, times, days and rooms are put into words.
+// How names, roles, times, days and rooms are put into words.
 import locale
 import time { Date }
 import ../../share/hours { Visit }
+import ../../src/roles { Role }
 import ../../src/rooms { Room }
 
 pub fn first_name(name: Str) -> Text { name.trim().cut(' ').0 }
+
+pub table role_label(role: Role) -> Str {
+  :parent    => "Parent"
+  :caregiver => "Caregiver"
+  :director  => "Director"
+}
 
 pub fn day_title(date: Date, today: Date) -> Text {
   in_full = locale.date(date, :full)
