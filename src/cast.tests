@@ -86,3 +86,11 @@ pub fn evening() -> Cast {
   _ = cast.rosa.send(Server.entries.add(cast.acorns, today, nap))
   cast
 }
+
+// The same, but both children are still signed in, and Acorns has had a story at 17:00.
+pub fn after_story() -> Cast {
+  cast = evening()
+  for child_id in [copy cast.mia, copy cast.leo] { cast.set_hours(child_id, "08:00", "") }
+  _ = cast.record(:activity, "17:00", "Story")
+  cast
+}
