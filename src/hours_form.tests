@@ -89,3 +89,80 @@ test "after someone else's move, the form starts again and says what had been ty
     expect saved_hours(cast) == moved and not tab.is_visible("Save hours")
   })
 }
+
+type Row = Int where 0 <= it < 3
+type Step = arrival(Row) | leaving(Row) | room(Row) | removal(Row) | addition
+type Steps = List<Step> where 1 <= it.size <= 2
+
+fn three_visits(cast: Cast) -> List<Visit> {
+  [
+    visit(cast.acorns, "08:00", "09:00"),
+    visit(cast.acorns, "10:00", "11:00"),
+    visit(cast.acorns, "12:00", ""),
+  ]
+}
+
+// What the steps make of `visits`, for someone whose times all have these minutes. This knows which
+// visit each step was for, which the page has to work out.
+fn after_steps(cast: Cast, visits: [Visit], steps: [Step], minutes: Str) -> List<Visit> {
+  var changed = List<Visit>()
+  if steps.has(:addition) { changed.push(visit(cast.acorns, "06:{minutes}", "07:00")) }
+  for row, was in visits {
+    if steps.has(:removal(row)) { continue }
+    changed.push(Visit {
+      room_id: if steps.has(:room(row)) { copy cast.oaks } else { copy was.room_id },
+      arrived: if steps.has(:arrival(row)) { at(new_time(row, 0, minutes)) } else { was.arrived },
+      left: if steps.has(:leaving(row)) { at(new_time(row, 1, minutes)) } else { was.left },
+    })
+  }
+
+  changed
+}
+
+fn new_time(row: Int, hours_later: Int, minutes: Str) -> Text {
+  "{(8 + 2 * row + hours_later).zero_pad(2)}:{minutes}"
+}
+
+fn take_steps(tab: BrowserTab, steps: [Step], minutes: Str) {
+  for row in reverse 0..3 {
+    if steps.has(:arrival(row)) { tab.type(arrived_field(row), new_time(row, 0, minutes)) }
+    if steps.has(:leaving(row)) { tab.type(left_field(row), new_time(row, 1, minutes)) }
+    if steps.has(:room(row)) { tab.type(in_visit(row, "select"), "Oaks") }
+    if steps.has(:removal(row)) { tab.click(in_visit(row, "button")) }
+    wait(1s)
+  }
+
+  if steps.has(:addition) {
+    tab.click("Add a visit")
+    row = tab.count(css(".visit")) - 1
+    tab.type(arrived_field(row), "06:{minutes}")
+    tab.type(left_field(row), "07:00")
+  }
+}
+
+test "whatever two people change, the stopped form shows the other's change, and keeps it" (
+  mine: Steps,
+  theirs: Steps,
+) {
+  set_time_limit(2m)
+  play(() => {
+    cast = Cast()
+    cast.set_visits(cast.mia, three_visits(cast))
+    tab = open_form(cast)
+    take_steps(tab, mine, "10")
+    their_hours = after_steps(cast, three_visits(cast), theirs, "20")
+    cast.set_visits(cast.mia, their_hours)
+    wait(5s)
+    tab.click("Save hours")
+    expect saved_hours(cast) == their_hours
+
+    starts_again = mine.any(step => theirs.has(step))
+      or (mine + theirs).any(step => step is :removal(_) | :addition)
+    right = if starts_again { their_hours } else { after_steps(cast, their_hours, mine, "10") }
+    expect visits_shown(tab) == right
+    expect tab.has_text(css("dialog"), "You had typed") == starts_again
+    wait(1s)
+    tab.click("Save hours")
+    expect saved_hours(cast) == right and not tab.is_visible("Save hours")
+  })
+}
