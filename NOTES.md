@@ -38,6 +38,7 @@ Everyone left:
 Invitations and forms:
 
 14. Inviting someone as a parent never gives them more than their own children's reports.
+15. Correcting hours never undoes someone else's change that my form didn't show me.
 
 ## Other rules
 - Dates and times are the daycare's own, to the minute, and a day ends at its midnight. The clock is in UTC until a director chooses a time zone. Choosing another doesn't move the times that are recorded, so it's refused while that would put the clock back behind any of them.
@@ -76,6 +77,11 @@ Care:
 - The medicine form lists the day's doses. Medicine from a screen that didn't show them all, as they now stand, is refused, and what was typed stays. If the list changes while the form is open, the next press is stopped once too, since it may not have been noticed.
 - A parent's first screen marks the days with medicine or an injury. The staff's list of reports puts those first, marked, until one of the child's parents has ticked the report as it now stands.
 - Care counts as a line on a parent's first screen, and can be the latest. It isn't counted under Entries in the staff's list.
+
+Correcting hours:
+- The form follows the saved hours until it's touched. If they change after that, the save is stopped, and the form shows them as they now stand, along with the person's own change. Saving again keeps both.
+- If both people changed the same field, even to the same value, or either added or removed a visit, the form instead starts again from the saved hours, and says what had been typed.
+- A visit that someone else has left with none of its old minutes counts as removed, with another added, since the saved hours can't tell those apart.
 
 Everyone left:
 - A room's screen has this button on any day on which a child is still signed in to that room. Its form lists those children, all checked, and at least one has to stay checked.

@@ -16,6 +16,10 @@ pub fn Attendance.new(db: State, file: ChildFile, date: Date) -> Attendance {
   Attendance { child_id: file.id, name: file.child.name, date, hours: file.day(db, date).hours }
 }
 
+export query hours_of(staff: Staff, db: State, child_id: Text, date: Date) -> List<Visit> {
+  access.staff_file(db, staff, child_id).day(db, date).hours
+}
+
 // A child who is in another room is signed out of that one at the same time.
 export mutation sign_in(
   staff: Staff,

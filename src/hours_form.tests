@@ -84,9 +84,71 @@ test "after someone else's move, the form starts again and says what had been ty
     moved: List<Visit> = [visit(cast.acorns, "08:00", "16:00"), visit(cast.oaks, "16:00", "")]
     expect visits_shown(tab) == moved and saved_hours(cast) == moved
     expect tab.is_visible("You had typed: Since 8:30 AM in Acorns.")
+    expect not tab.is_visible("Dismiss")
 
     tab.click("Save hours")
     expect saved_hours(cast) == moved and not tab.is_visible("Save hours")
+  })
+}
+
+test "a form that hasn't been touched follows someone else's change" {
+  play(() => {
+    cast = after_story()
+    tab = open_form(cast)
+    acorns_leaves(cast, none)
+    expect visits_shown(tab) == [visit(cast.acorns, "08:00", "16:00")]
+    tab.type("Arrived", "08:30")
+    tab.click("Save hours")
+    expect saved_hours(cast) == [visit(cast.acorns, "08:30", "16:00")]
+  })
+}
+
+test "a sign-out that comes while Left is half typed isn't saved over" {
+  set_time_limit(2m)
+  play(() => {
+    cast = after_story()
+    tab = open_form(cast)
+    tab.resize(390, 664)
+    for key in ["0", "5"] { tab.press_in("Left", key) }
+    acorns_leaves(cast, none)
+    for key in ["3", "0", "p", "enter"] { tab.press(key) }
+    sent_home: List<Visit> = [visit(cast.acorns, "08:00", "16:00")]
+    expect saved_hours(cast) == sent_home and visits_shown(tab) == sent_home
+    expect tab.is_visible("You had typed: 8:00 AM – 5:30 PM in Acorns.")
+  })
+}
+
+test "each further change stops the save again" {
+  play(() => {
+    cast = after_story()
+    tab = open_form(cast)
+    tab.type("Arrived", "08:30")
+    for left in ["16:00", "15:00"] {
+      cast.set_hours(cast.mia, "08:00", left)
+      wait(5s)
+      tab.click("Save hours")
+      expect visits_shown(tab) == [visit(cast.acorns, "08:30", left)]
+      expect saved_hours(cast) == [visit(cast.acorns, "08:00", left)]
+    }
+
+    cast.set_visits(cast.mia, [])
+    wait(5s)
+    tab.click("Save hours")
+    expect tab.is_visible("Mia wasn't here on this day.") and saved_hours(cast).is_empty()
+    expect tab.is_visible("You had typed: 8:30 AM – 3:00 PM in Acorns.")
+  })
+}
+
+test "a correction whose reply is lost is saved, and isn't taken for someone else's" {
+  play(() => {
+    cast = after_story()
+    tab = open_form(cast)
+    tab.type("Arrived", "08:30")
+    tab.set_network(:lost_reply(1))
+    tab.click("Save hours")
+    wait(30s)
+    expect saved_hours(cast) == [visit(cast.acorns, "08:30", "")]
+    expect not tab.is_visible("Save hours") and tab.count(css(".form-error")) == 0
   })
 }
 
