@@ -79,7 +79,8 @@ Care:
 - Care counts as a line on a parent's first screen, and can be the latest. It isn't counted under Entries in the staff's list.
 
 Correcting hours:
-- The form follows the saved hours until it's touched. If they change after that, the save is stopped, and the form shows them as they now stand, along with the person's own change. Saving again keeps both.
+- The form stays open even if someone else's change takes away the row or the reminder that it was opened from.
+- It follows the saved hours until it's touched. If they change after that, the save is stopped, and the form shows them as they now stand, along with the person's own change. Saving again keeps both.
 - If both people changed the same field, even to the same value, or either added or removed a visit, the form instead starts again from the saved hours, and says what had been typed.
 - A visit that someone else has left with none of its old minutes counts as removed, with another added, since the saved hours can't tell those apart.
 

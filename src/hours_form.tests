@@ -4,7 +4,7 @@ import time { Date }
 import server/scenarios { wait }
 import ../share/hours { at, visit, Visit }
 import ./attendance { Departure, Leaver }
-import ./cast { Cast, after_story, today }
+import ./cast { Cast, after_story, today, yesterday }
 import ./child_report
 import ./main { play }
 import ./report { texts_of }
@@ -88,6 +88,38 @@ test "after someone else's move, the form starts again and says what had been ty
 
     tab.click("Save hours")
     expect saved_hours(cast) == moved and not tab.is_visible("Save hours")
+  })
+}
+
+test "the form outlasts the reminder that it was opened from" {
+  play(() => {
+    cast = Cast()
+    cast.set_hours(cast.mia, "08:00", "", date: yesterday)
+    tab = cast.rosa.open_tab("/")
+    tab.click("Correct hours")
+    tab.type("Arrived", "08:30")
+    acorns_leaves(cast, none, date: yesterday)
+    tab.click("Save hours")
+    both: List<Visit> = [visit(cast.acorns, "08:30", "16:00")]
+    expect visits_shown(tab) == both
+    wait(1s)
+    tab.click("Save hours")
+    expect saved_hours(cast, yesterday) == both
+  })
+}
+
+test "the form stays open when its child is moved into the room" {
+  play(() => {
+    cast = after_story()
+    tab = cast.rosa.open_tab("/rooms/{cast.oaks}")
+    tab.click("Children from other rooms")
+    open_hours(tab, "Mia")
+    tab.type("Arrived", "08:30")
+    acorns_leaves(cast, cast.oaks)
+    tab.click("Save hours")
+    expect visits_shown(tab)
+      == [visit(cast.acorns, "08:00", "16:00"), visit(cast.oaks, "16:00", "")]
+    expect tab.is_visible("You had typed: Since 8:30 AM in Acorns.")
   })
 }
 

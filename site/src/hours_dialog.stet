@@ -12,12 +12,15 @@ import ./form_parts { Field, RoomOptions }
 import ./hours_correction { Correction }
 import ./wording
 
-// A visit that's added starts out in the room `room_id`.
+// `child` is as the form was opened with. Draw this outside their row, which someone else's change
+// can take away. A visit that's added starts out in the room `room_id`.
 pub view HoursDialog(child: Attendance, room_id: Str, all_rooms: [Room], on.close) {
+  live saved = Server.attendance.hours_of(child.child_id, child.date)
+
   // The form follows the saved hours only until it's touched. A field with half a time in it
   // wouldn't show someone else's change, though the draft has no edit yet.
   var held: List<Visit>? = none
-  live start: List<Visit> = @held else child.hours
+  live start: List<Visit> = @held else @saved else child.hours
   var draft = Draft<Correction>.blank().preset((edit new) => {
     new.set(Correction.of(@start))
     if @start.is_empty() { add_visit(edit new, -1, room_id) }

@@ -11,6 +11,7 @@ import ./wording
 
 pub view RoomCards(is_director: Bool, all_rooms: [Room]) {
   live answer = Server.overview.get()
+  var correcting: Attendance? = none
 
   summary = @answer else return
 
@@ -36,12 +37,20 @@ pub view RoomCards(is_director: Bool, all_rooms: [Room]) {
         </hgroup>
         <ul class="list unfinished">
           for child in summary.unfinished key "{child.child_id} {child.date}" {
-            <Reminder child={child} all_rooms={all_rooms}/>
+            <Reminder child={child} all_rooms={all_rooms} on.correct={@correcting = child}/>
           }
         </ul>
       </section>
     }
   </main>
+  if @correcting is some(child) and hours.open_visit(child.hours) is some(visit) {
+    <HoursDialog
+      child={child}
+      room_id={visit.room_id}
+      all_rooms={all_rooms}
+      on.close={@correcting = none}
+    />
+  }
 }
 
 view RoomCard(room: RoomSummary) {
@@ -72,9 +81,7 @@ view RoomCard(room: RoomSummary) {
   </article>
 }
 
-view Reminder(child: Attendance, all_rooms: [Room]) {
-  var is_correcting = false
-
+view Reminder(child: Attendance, all_rooms: [Room], on.correct) {
   visit = hours.open_visit(child.hours) else return
 
   <li>
@@ -85,15 +92,7 @@ view Reminder(child: Attendance, all_rooms: [Room]) {
         "{wording.short_day(child.date)}, in {wording.room_name(all_rooms, visit.room_id)}"
       </small>
     </div>
-    <button on.click={@is_correcting = true}>"Correct hours"</button>
-    if @is_correcting {
-      <HoursDialog
-        child={child}
-        room_id={visit.room_id}
-        all_rooms={all_rooms}
-        on.close={@is_correcting = false}
-      />
-    }
+    <button on.click={on.correct()}>"Correct hours"</button>
   </li>
 }
 

@@ -19,6 +19,7 @@ import ./wording
 pub view Roster(day: RoomDay, all_rooms: [Room]) {
   live here = day.roster.count(child => hours.open_visit(child.hours)?.room_id == day.room_id)
   live came = day.roster.count(child => child.hours.any(visit => visit.room_id == day.room_id))
+  var correcting: Attendance? = none
 
   <section class="stack">
     <header class="row">
@@ -34,7 +35,7 @@ pub view Roster(day: RoomDay, all_rooms: [Room]) {
     if @came > 0 { <HourLabels day={day}/> }
     <ul class="roster">
       for child in day.roster {
-        <ChildRow child={child} day={day} all_rooms={all_rooms}/>
+        <ChildRow child={child} day={day} all_rooms={all_rooms} on.correct={@correcting = child}/>
       }
     </ul>
     if @came > 0 and not day.log.is_empty() {
@@ -47,17 +48,29 @@ pub view Roster(day: RoomDay, all_rooms: [Room]) {
         <summary>"Children from other rooms"</summary>
         <ul>
           for child in day.others {
-            <ChildRow child={child} day={day} all_rooms={all_rooms}/>
+            <ChildRow
+              child={child}
+              day={day}
+              all_rooms={all_rooms}
+              on.correct={@correcting = child}
+            />
           }
         </ul>
       </details>
     }
   </section>
+  if @correcting is some(child) {
+    <HoursDialog
+      child={child}
+      room_id={day.room_id}
+      all_rooms={all_rooms}
+      on.close={@correcting = none}
+    />
+  }
 }
 
-view ChildRow(child: Attendance, day: RoomDay, all_rooms: [Room]) {
+view ChildRow(child: Attendance, day: RoomDay, all_rooms: [Room], on.correct) {
   live is_today = day.date == day.now.date
-  var is_correcting = false
   var is_caring = false
 
   <li
@@ -76,7 +89,7 @@ view ChildRow(child: Attendance, day: RoomDay, all_rooms: [Room]) {
       </small>
     </div>
     if @is_today { <DoorButton child={child} room_id={day.room_id}/> }
-    <ChildMenu child={child} day={day} on.correct={@is_correcting = true}/>
+    <ChildMenu child={child} day={day} on.correct={on.correct()}/>
     if child.hours.any(visit => visit.room_id == day.room_id) { <DayBar child={child} day={day}/> }
     if not child.hours.is_empty() or day.care.has(child.child_id) {
       <div class="row care">
@@ -99,14 +112,6 @@ view ChildRow(child: Attendance, day: RoomDay, all_rooms: [Room]) {
           is_today: @is_today,
         }}
         on.close={@is_caring = false}
-      />
-    }
-    if @is_correcting {
-      <HoursDialog
-        child={child}
-        room_id={day.room_id}
-        all_rooms={all_rooms}
-        on.close={@is_correcting = false}
       />
     }
   </li>
