@@ -6,7 +6,7 @@ import ../share/hours { at, visit, Visit }
 import ./attendance { Departure, Leaver }
 import ./cast { Cast, after_story, today, yesterday }
 import ./child_report
-import ./main { play }
+import ./main { on_touch_screen, play, tap_spot }
 import ./report { texts_of }
 import ./room_day { open_hours }
 
@@ -258,5 +258,31 @@ test "whatever two people change, the stopped form shows the other's change, and
     wait(1s)
     tab.click("Save hours")
     expect saved_hours(cast) == right and not tab.is_visible("Save hours")
+  })
+}
+
+// ## Removing a visit
+
+test "a double tap on Remove visit removes one, and two taps a second apart remove two" {
+  set_time_limit(2m)
+  pause = each(200ms, 1s)
+  play(() => {
+    cast = after_story()
+    (first, last) = (visit(cast.acorns, "08:00", "09:00"), visit(cast.acorns, "10:00", "15:00"))
+    cast.set_visits(cast.mia, [first, visit(cast.oaks, "09:00", "10:00"), last])
+    tab = on_touch_screen("rosa", (390, 664), "/rooms/{cast.acorns}")
+    open_hours(tab, "Mia")
+    wait(1s)
+    spot = tab.bounding_box(in_visit(1, "button"))
+    tap_spot(tab, spot)
+    wait(pause)
+    tap_spot(tab, spot)
+    wait(1s)
+    tab.tap("Save hours")
+    if pause == 200ms {
+      expect saved_hours(cast) == [first, last] and ann_reads(cast) == ["Lunch", "Slept"]
+    } else {
+      expect saved_hours(cast) == [first]
+    }
   })
 }
