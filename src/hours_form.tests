@@ -286,3 +286,31 @@ test "a double tap on Remove visit removes one, and two taps a second apart remo
     }
   })
 }
+
+// Whatever the first tap brings under the finger, such as Save or the page behind, gets no press.
+test "a double tap removes just its own visit, on any screen and in any row" {
+  set_time_limit(4m)
+  size = each((390, 664), (360, 640), (844, 390), (1180, 820))
+  play(() => {
+    cast = Cast()
+    tab = on_touch_screen("rosa", size, "/rooms/{cast.acorns}")
+    for count in 1..=4 {
+      visits = List.filled_by(count, i => visit(cast.acorns, "1{i}:00", "1{i}:30"))
+      cast.set_visits(cast.mia, visits)
+      for row in 0..count {
+        wait(1s)
+        open_hours(tab, "Mia")
+        wait(1s)
+        tab.hover(in_visit(row, "button"))
+        spot = tab.bounding_box(in_visit(row, "button"))
+        tap_spot(tab, spot)
+        wait(if row % 2 == 0 { 450ms } else { 100ms })
+        tap_spot(tab, spot)
+        wait(1s)
+        expect tab.is_visible("Save hours")
+        expect visits_shown(tab) == visits.filter(it => it != visits[row])
+        tab.click("Cancel")
+      }
+    }
+  })
+}
