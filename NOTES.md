@@ -83,6 +83,7 @@ Correcting hours:
 - It follows the saved hours until it's touched. If they change after that, the save is stopped, and the form shows them as they now stand, along with the person's own change. Saving again keeps both.
 - If both people changed the same field, even to the same value, or either added or removed a visit, the form instead starts again from the saved hours, and says what had been typed.
 - A visit that someone else has left with none of its old minutes counts as removed, with another added, since the saved hours can't tell those apart.
+- Two taps on one spot within half a second remove one visit.
 
 Everyone left:
 - A room's screen has this button on any day on which a child is still signed in to that room. Its form lists those children, all checked, and at least one has to stay checked.

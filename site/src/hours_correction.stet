@@ -3,7 +3,7 @@
 import ../../share/hours { Visit }
 
 // `id` is the visit's position in the hours that the form started from. An added one's is negative.
-pub data VisitRow { id: Int, visit: Visit }
+pub data VisitRow { key id: Int, visit: Visit }
 
 // `was` has the saved hours that the form has shown, which are all that it may replace.
 pub data Correction { was: List<Visit>, rows: List<VisitRow> }

@@ -80,7 +80,7 @@ pub view HoursDialog(child: Attendance, room_id: Str, all_rooms: [Room], on.clos
         <h2>"{child.name}'s hours"</h2>
         <p>"{locale.date(child.date, :full)}. Their report will follow these times."</p>
       </hgroup>
-      for i, _ in @draft.rows key i {
+      for i, row in @draft.rows {
         <VisitFields
           visit={edit @draft.rows[i].visit}
           all_rooms={all_rooms}
