@@ -16,6 +16,7 @@ pub view NewEntryForm(day: RoomDay) {
   live kind = @draft.kind.value() else :meal
 
   <form
+    id="new-entry"
     class="card"
     aria-label="New entry"
     edits={edit @draft}

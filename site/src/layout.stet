@@ -1,5 +1,6 @@
 // The frames that go around the screens.
 import avatar { Avatar }
+import browser
 import icons { Icon }
 import router
 import widgets/dialog
@@ -36,6 +37,16 @@ pub view Shell(children: view()) in Layout {
     loop {
       await sleep(1m)
       Server.refresh()
+    }
+  }
+
+  // Turning a screen can leave the field that's being typed in below its edge.
+  task keep_field_in_view {
+    loop {
+      width = Window.size().0
+      await Window.wait_for(["resize"])
+      field = document.query_selector("form :focus:not(button)") else continue
+      if Window.size().0 != width { field.scroll_into_view(block: :center) }
     }
   }
 

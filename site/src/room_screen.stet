@@ -1,4 +1,5 @@
 // Where caregivers spend their day.
+import form_state
 import time { Date }
 import ../../src/room_day
 import ../../src/rooms
@@ -12,6 +13,20 @@ view RoomScreen(id: Text, edit date: Date? = none) at "/rooms/{id}" in Shell {
   live day = await Server.room_day.get(id, @date)
   live all_rooms = await Server.rooms.list()
   var is_writing = false
+
+  // A narrow window shows the half that was last used, but narrowing never hides a half-typed
+  // entry.
+  live is_entry_begun = form_state.is_dirty("new-entry")
+
+  task keep_entry_in_view {
+    run while @is_entry_begun
+
+    loop {
+      had_both_halves = not Window.matches_media("(max-width: 52rem)")
+      await Window.wait_for(["resize"])
+      if had_both_halves { @is_writing = true }
+    }
+  }
 
   <title>{@day.room_name}</title>
   <main class="flow">
@@ -27,10 +42,13 @@ view RoomScreen(id: Text, edit date: Date? = none) at "/rooms/{id}" in Shell {
       <button aria-pressed={@is_writing} on.click={@is_writing = true}>"Entries"</button>
     </div>
     <div class="halves">
-      <div class.chosen={not @is_writing}>
+      <div
+        class.chosen={not @is_writing}
+        on.focusin={if not @is_entry_begun { @is_writing = false }}
+      >
         <Roster key={"{@day.date}"} day={@day} all_rooms={@all_rooms}/>
       </div>
-      <div class.chosen={@is_writing}><RoomLog day={@day}/></div>
+      <div class.chosen={@is_writing} on.focusin={@is_writing = true}><RoomLog day={@day}/></div>
     </div>
   </main>
 }
