@@ -20,7 +20,7 @@ pub fn play(scene: fn()) {
 
 // Signs someone in on a touch screen of this size.
 pub fn on_touch_screen(name: Str, size: (Int, Int), address: Str) -> BrowserTab {
-  tab = open_blank_tab(browser: "touch screen")
+  tab = open_blank_tab(browser: "{name} {address}")
   tab.add_touch_screen()
   tab.resize(size.0, size.1)
   tab.visit("/")
