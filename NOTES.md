@@ -62,6 +62,7 @@ Invitations and forms:
 - "Invite a new parent" refuses an address that has an unused invitation as staff, and names that role. Nothing is changed or mailed, and they can still be chosen from the list. Inviting them as a parent under People lowers their role instead.
 - That list, and a child's list of parents, show the role of anyone who is staff.
 - A child who has left can't be signed in, but their days can still be corrected and read. A room lists them only on days that they came, so to add a forgotten day, a director has to enroll them again. Children are never deleted.
+- The arrows for the previous and the next day stay where they are as the day changes.
 - When a room's screen gets too narrow for both halves, it shows Entries if a new entry is half typed, and otherwise the half that was last used. An open dialog stays in front, whichever half it's from.
 - When any screen's width changes, the field that's being typed in is scrolled into view.
 - Everyone who is signed in can see the names of the daycare and its rooms. Two rooms can't share a name, and a room can only be removed if it has no children, visits or entries.

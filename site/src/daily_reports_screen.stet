@@ -5,7 +5,7 @@ import time { Date }
 import extra/data_table { DataTable }
 import ../../src/daily_reports { DailyReports, ParentStatus, ReportSummary }
 import ../../src/rooms { Room }
-import ./day_picker { DayPicker }
+import ./day_picker { DayHeader }
 import ./layout { Shell }
 import ./timeline { SeriousMarks }
 import ./wording
@@ -51,13 +51,7 @@ view DailyReportsScreen(edit date: Date? = none) at "/reports" in Shell {
 
   <title>"Reports"</title>
   <main class="flow">
-    <header>
-      <hgroup>
-        <h1>"Reports"</h1>
-        <p>{wording.day_title(@day.date, @day.today)}</p>
-      </hgroup>
-      <DayPicker date={@day.date} today={@day.today} on.pick={@date = value}/>
-    </header>
+    <DayHeader title="Reports" date={@day.date} today={@day.today} on.pick={@date = value}/>
     <ReportTable day={@day} all_rooms={@all_rooms}/>
   </main>
 }

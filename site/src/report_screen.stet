@@ -10,7 +10,7 @@ import ../../src/rooms { Room }
 import ../../src/totals { Totals }
 import ./care_forms { CareDay }
 import ./care_log { CareSection }
-import ./day_picker { DayPicker }
+import ./day_picker { DayHeader }
 import ./layout { Shell }
 import ./message_home { MessageHome }
 import ./read_tick { ReadTick }
@@ -25,13 +25,7 @@ view ReportScreen(child_id: Text, edit date: Date? = none) at "/reports/{child_i
 
   <title>"{@name}'s day"</title>
   <main class="flow narrow">
-    <header>
-      <hgroup>
-        <h1>"{@name}'s day"</h1>
-        <p>{wording.day_title(@page.date, @page.today)}</p>
-      </hgroup>
-      <DayPicker date={@page.date} today={@page.today} on.pick={@date = value}/>
-    </header>
+    <DayHeader title="{@name}'s day" date={@page.date} today={@page.today} on.pick={@date = value}/>
     if @page.report.hours.is_empty() {
       <p class="empty">
         if @page.date >= @page.today {

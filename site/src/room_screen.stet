@@ -3,11 +3,10 @@ import form_state
 import time { Date }
 import ../../src/room_day
 import ../../src/rooms
-import ./day_picker { DayPicker }
+import ./day_picker { DayHeader }
 import ./layout { Shell }
 import ./room_log { RoomLog }
 import ./roster { Roster }
-import ./wording
 
 view RoomScreen(id: Text, edit date: Date? = none) at "/rooms/{id}" in Shell {
   live day = await Server.room_day.get(id, @date)
@@ -30,13 +29,12 @@ view RoomScreen(id: Text, edit date: Date? = none) at "/rooms/{id}" in Shell {
 
   <title>{@day.room_name}</title>
   <main class="flow">
-    <header>
-      <hgroup>
-        <h1>{@day.room_name}</h1>
-        <p>{wording.day_title(@day.date, @day.now.date)}</p>
-      </hgroup>
-      <DayPicker date={@day.date} today={@day.now.date} on.pick={@date = value}/>
-    </header>
+    <DayHeader
+      title={@day.room_name}
+      date={@day.date}
+      today={@day.now.date}
+      on.pick={@date = value}
+    />
     <div class="segmented">
       <button aria-pressed={not @is_writing} on.click={@is_writing = false}>"Who's here"</button>
       <button aria-pressed={@is_writing} on.click={@is_writing = true}>"Entries"</button>
