@@ -5,10 +5,11 @@ import server/scenarios { wait }
 import ../share/hours { at, visit, Visit }
 import ./attendance { Departure, Leaver }
 import ./cast { Cast, after_story, today, yesterday }
+import ./child_care { give }
 import ./child_report
 import ./main { on_touch_screen, play, tap_spot }
 import ./report { texts_of }
-import ./room_day { open_hours }
+import ./room_day { hours_shown, open_hours }
 
 with scenarios, test_tabs
 
@@ -312,5 +313,33 @@ test "a double tap removes just its own visit, on any screen and in any row" {
         tab.click("Cancel")
       }
     }
+  })
+}
+
+// ## Hours that would leave out medicine or an injury
+
+// Tries to end Mia's day at 17:30 with Everyone left and then with her hours, and gives the
+// refusals.
+fn refusals(tab: BrowserTab) -> List<Text> {
+  tab.click("Everyone left")
+  tab.type("Time, if not now", "17:30")
+  tab.click("Save")
+  for_the_room = tab.texts(css(".form-error"))
+  tab.click("Cancel")
+  wait(1s)
+  open_hours(tab, "Mia")
+  tab.type("Left", "17:30")
+  tab.click("Save hours")
+  for_the_room + tab.texts(css(".form-error"))
+}
+
+test "a refusal writes the time of a dose as the rest of the page does" {
+  play(() => {
+    cast = after_story()
+    give(cast, cast.mia, "17:45", :medicine, "Drops")
+    tab = cast.rosa.open_tab("/rooms/{cast.acorns}")
+    expect refusals(tab) == List.filled(2, "Those hours would leave out Mia's medicine at 5:45 PM.")
+    wait(5s)
+    expect hours_shown(tab) == ["Since 8:00 AM", "Since 8:00 AM"]
   })
 }
