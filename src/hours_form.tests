@@ -1,8 +1,9 @@
 // The form in which a caregiver corrects a child's hours.
-import test_tabs { BrowserTab, css }
+import test_tabs { BrowserTab, css, open_blank_tab }
 import time { Date }
 import server/scenarios { wait }
 import ../share/hours { at, visit, Visit }
+import ./account { sign_in_by_form }
 import ./attendance { Departure, Leaver }
 import ./cast { Cast, after_story, today, yesterday }
 import ./child_care { give }
@@ -318,17 +319,17 @@ test "a double tap removes just its own visit, on any screen and in any row" {
 
 // ## Hours that would leave out medicine or an injury
 
-// Tries to end Mia's day at 17:30 with Everyone left and then with her hours, and gives the
+// Tries to end Mia's day at `left` with Everyone left and then with her hours, and gives the
 // refusals.
-fn refusals(tab: BrowserTab) -> List<Text> {
+fn refusals(tab: BrowserTab, left: Str) -> List<Text> {
   tab.click("Everyone left")
-  tab.type("Time, if not now", "17:30")
+  tab.type("Time, if not now", left)
   tab.click("Save")
   for_the_room = tab.texts(css(".form-error"))
   tab.click("Cancel")
   wait(1s)
   open_hours(tab, "Mia")
-  tab.type("Left", "17:30")
+  tab.type("Left", left)
   tab.click("Save hours")
   for_the_room + tab.texts(css(".form-error"))
 }
@@ -338,8 +339,31 @@ test "a refusal writes the time of a dose as the rest of the page does" {
     cast = after_story()
     give(cast, cast.mia, "17:45", :medicine, "Drops")
     tab = cast.rosa.open_tab("/rooms/{cast.acorns}")
-    expect refusals(tab) == List.filled(2, "Those hours would leave out Mia's medicine at 5:45 PM.")
+    expect refusals(tab, "17:30")
+      == List.filled(2, "Those hours would leave out Mia's medicine at 5:45 PM.")
     wait(5s)
     expect hours_shown(tab) == ["Since 8:00 AM", "Since 8:00 AM"]
+  })
+}
+
+test "in any language, each time in a refusal reads as it does in the child's care" {
+  set_time_limit(2m)
+  language = each("en-US", "en-GB", "fi", "ko")
+  play(() => {
+    cast = after_story()
+    for time in ["09:05", "12:00", "12:00"] { give(cast, cast.mia, time, :injury, "Scratch") }
+    give(cast, cast.mia, "17:45", :medicine, "Drops")
+    tab = open_blank_tab()
+    tab.set_language(language)
+    tab.visit("/reports/{cast.mia}")
+    sign_in_by_form(tab, "rosa", "a-password")
+    which = tab.texts(css(".care-log .when")).reversed().map(heading => {
+      heading.replace("Injury", "injury at").replace("Medicine", "medicine at")
+    })
+
+    tab.visit("/rooms/{cast.acorns}")
+    expect which.size == 4
+    expect refusals(tab, "09:00")
+      == List.filled(2, Text("Those hours would leave out Mia's {which.join(" and ")}."))
   })
 }
