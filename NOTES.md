@@ -71,7 +71,7 @@ Care:
 - Care is for one child. It's a diaper (wet, soiled or dry), a bottle (1 to 500 whole ml), a nap, medicine or an injury. It may have up to 1,000 characters of words, and medicine and injuries must have some.
 - Its time is now, unless one is typed. It can only be given a time when the child was signed in, to any room. The minute of leaving counts too, except for a nap's start.
 - It stands among a report's lines in order of time. Within a minute it follows the room's lines, in the order added, which a correction doesn't change.
-- A diaper, bottle or nap that corrected hours don't cover is left out of the report until they cover it again. Staff still see it, marked, and can correct or delete it. Hours that wouldn't cover medicine or an injury are refused, saying which and when.
+- A diaper, bottle or nap that corrected hours don't cover is left out of the report until they cover it again. Staff still see it, marked, and can correct or delete it. Hours that wouldn't cover medicine or an injury are refused, saying which and when, with the times written as the rest of the page writes them.
 - Care that's left out can be corrected without moving it. Only a new time has to be within the child's hours.
 - A nap covers its start but not its end, and with no end it covers just its first minute. An end has to be after the start.
 - A child's own nap is shown cut at the first minute that they were in no room. Two of their own naps can't overlap as typed, even if one is left out.

@@ -311,7 +311,11 @@ fn check_serious_care(day: ChildDay, name: Str) {
   if lost.is_empty() { return }
   which =
     lost.map(given => "{given.detail.name} at {given.time.hour}:{given.time.minute.zero_pad(2)}")
-  fail calls.invalid("Those hours would leave out {name}'s {which.join(" and ")}.")
+
+  // Only the page knows how its reader writes a time, so it rewrites those in `timed`.
+  fail calls.invalid(`Those hours would leave out {name}'s {timed}.`)
+    .with_value("name", name)
+    .with_value("timed", which.join(" and "))
 }
 
 // From this minute on, the child is in just that room, or in none. Where they were before it hasn't

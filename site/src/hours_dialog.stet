@@ -32,7 +32,7 @@ pub view HoursDialog(child: Attendance, room_id: Str, all_rooms: [Room], on.clos
   fn save(typed: Correction) {
     change = Edit.of(typed.was, typed.visits())
     _ = await Server.attendance.correct(child.child_id, child.date, change) catch e {
-      if e.code != "changed_elsewhere" { fail e }
+      if e.code != "changed_elsewhere" { fail wording.with_readers_times(e) }
       outcome = catch_up(typed, await Server.attendance.hours_of(child.child_id, child.date))
       fail calls.invalid(
         "Nothing was saved, because someone else has changed {child.name}'s hours. {outcome}"

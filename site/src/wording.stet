@@ -1,4 +1,6 @@
 // How names, roles, times, days and rooms are put into words.
+import calls { CallError }
+import json
 import locale
 import time { Date }
 import ../../share/hours { Visit }
@@ -47,6 +49,22 @@ pub fn hours_text(visits: [Visit], is_today: Bool, usual_room_id: Str, all_rooms
   })
 
   texts.join(" · ")
+}
+
+// The server writes a time as 9:05 or 17:45, in the part of a refusal that it calls `timed`.
+pub fn with_readers_times(refusal: CallError) -> CallError {
+  // On this page `message_template` is always none, though the reply has the template.
+  reply = refusal.reply else return refusal
+  var template = json.try_decode<calls.RefusalBody>(reply)?.template else return refusal
+  for edit part in template.values {
+    if part.0 == "timed" { part.1 = part.1.split(' ').list().map(reword_time).join(" ") }
+  }
+
+  CallError { ..refusal, message: template.filled() }
+}
+
+fn reword_time(word: Str) -> Text {
+  if time.TimeOfDay.parse(word.pad_start(5, '0')) is some(at) { locale.time(at) } else { word }
 }
 
 // A room that has just been added may not have reached the page yet.
