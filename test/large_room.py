@@ -45,6 +45,8 @@ with tempfile.TemporaryDirectory() as folder, server.director(folder) as ann:
     except server.Refused as refusal:
         assert "Child 000 can't leave before arriving" in str(refusal), refusal
     assert roster(acorns) == before
+    busiest = ann.call("attendance/hours_of", child_id=before[0]["child_id"], date=DATE)
+    assert busiest == before[0]["hours"] and len(busiest) == BUSY_MINUTES + 1
 
     everyone_left(acorns, before, to_room_id=oaks, time="23:57")
     everyone_left(oaks, roster(oaks), time="23:59")
