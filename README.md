@@ -17,7 +17,7 @@ To read the code, start with src/report.stet, which assembles a report. share/ca
 ## What's proved
 
 The numbers are those of the rules in NOTES.md. These limits apply to everything below:
-- **The proofs are about the server.** That the page shows what it's sent, and sends what a person saw, typed and checked, is only tested.
+- **The proofs are about the server,** but for one about the hours form. That the page shows what it's sent, and sends what a person saw, typed and checked, is only tested.
 - **They say what a change does if it's accepted.** That a valid one is accepted is only tested. So is refusing one from a screen that's out of date, except where a rule below says so.
 - **They start from each person's role and the daycare's clock.** That only a director gives roles, and that the clock follows the time zone, are only tested.
 - **They take Stet's store and sign-in on trust,** including that changes are saved one at a time, and that a refused one saves nothing.
@@ -43,11 +43,12 @@ The numbers are those of the rules in NOTES.md. These limits apply to everything
 - **Only staff write hours, entries, exceptions, care and messages.**
 - **Only a director changes the daycare, its rooms, its children or their parents,** and that touches nothing that staff have recorded. Only a director sets someone else's name.
 - **A parent ticks only for themselves and their own child** (5).
-- **Adding or removing a child's parent changes no other child or parent,** and editing a child changes nobody's parents. Withdrawing an invitation removes just that person, from all of their children. Inviting a parent adds one person to that child, but that it's the invited person is only tested.
+- **Adding or removing a child's parent changes no other child or parent,** and editing a child changes nobody's parents. Withdrawing an invitation removes just that person, from all of their children. Inviting a parent adds one person to that child, but that it's the invited person, and that they get no staff role (14), are only tested.
 
 ### Changes to a day
 - **An entry, an exception, care or corrected hours are saved as they were typed.** A new entry or new care with no time gets the daycare's time.
 - **A change leaves the rest of the day alone** (8). Care never changes its kind, and goes only when that very record is deleted. An exception goes only when it's removed, or when its entry is deleted, which removes all of that entry's. A child's hours for a day count as one thing here, so correcting one time saves all of the form's visits over the old ones.
+- **When the hours form combines two people's changes, it keeps each field that either changed, and changes no other** (15). When it combines them and when it starts again are only tested, as are matching their visits, stopping the save and showing the result.
 - **Signing in or out puts a child in that room, or in none, from this minute on.** Where they were before it doesn't change.
 - **Everyone left changes only the hours of the children who were sent, and only on that day** (12). From its time on they're in just the chosen room, or in none, and where they were before it doesn't change. It's refused unless each is still signed in to the room, with the hours that were sent.
 - **Saving Everyone left twice in a row, for the same room and day, never signs out or moves a child twice** (13).
@@ -64,15 +65,36 @@ Each write is checked against `State.rules`, and isn't saved if it breaks one. A
 
 ## What's only tested
 
-Everything else, including all of the page, the staff's lists and the managing of accounts.
+Everything else, including the rest of the page, the staff's lists and the managing of accounts.
 - src/model.tests takes generated steps on the server and on a plain model of NOTES.md. After each, it compares whether the step was accepted, and both children's reports, totals and ticks on two days.
 - src/clock.tests has the days on which the clocks go forward and back. The daycare is closed at those hours.
+- src/parents.tests draws what has happened to an address before it's invited as a parent, and checks what its link opens (14).
+- src/hours_form.tests draws what two people change in one child's hours (15), and double-taps Remove visit in each row.
+- src/turning.tests takes the forms that open, and the one for a new entry, through five sizes of screen (16). src/changing_day.tests measures the day's arrows at eight widths. Both use Chromium, and no real phone.
 - test/old_data.py opens a data folder from before there was care, and checks that its reports are still read. No proof covers the upgrade of their ticks.
 - test/large_day.py gives the built server a child with a nap in every minute, and the longest words.
 - test/large_room.py moves a room of 600 children and sends them home, one of them after a visit in every minute.
 - Scenes open the real page for several people, and read back its lists, counts and bars. They also try screens that are out of date, two caregivers acting at once, lost replies, crashes, midnight, and strangers who call the server directly.
 
+## Limits that could hurt someone
+
 Nothing can stop a caregiver from writing about one child where another's parents will read it. The form for a room's entry warns them if an enrolled child's first name is one of its words, with the same capitals. That misses a nickname, or a language that's written without spaces. The forms for an exception, care and a message give no warning.
+
+- That warning also misses a child who was enrolled as "Park, Sam", with a no-break space, or with an accent as a separate character.
+- A disabled director's invitations still work, even one for a new director, until they're withdrawn under People.
+- A director isn't told when the mail relay refuses an invitation. The person is still listed as invited.
+- The name beside a dose may not be who gave it. It's whoever last corrected it, under their present name, and a change of name doesn't mark a report as changed.
+- A parent who had read about a dose that's then deleted is told that the report changed, but not what has gone.
+- Staff see an unread injury only in that day's list of reports, and one that's added to a day over two weeks ago isn't on the parent's first screen.
+- The list of reports stays on its page when the day changes, so that day's unread injury may be on an earlier one.
+- On a phone, that list can show that one parent hasn't read a report, with the other's tick off the edge until it's scrolled sideways.
+- A tap beside a dialog closes it without asking, and throws away what was typed, even an injury.
+- A care form that's opened under Children from other rooms closes unsaved if someone moves the child into that room. A notice quotes its words.
+- Two taps on Move here, over half a second apart, can also move the child whose row has taken the first one's place.
+- Nothing asks first when corrected hours or Everyone left take an exception, a diaper, a bottle or a nap out of a report.
+- An own nap with no end takes the place of a room's nap that it falls in, and the report then counts no sleep for either.
+- "They're awake" doesn't end an exception to that nap, so the child gets no sleep for it until someone adds its end.
+- A report can be too large to tick, since a tick sends all of it back and the server takes about 2 MB. One with 600 care notes of 1,000 accented letters is, for a caller who sends them as JSON escapes. The page sends them as UTF-8, which fits about 950 notes of "é".
 
 ## Stet's parts
 
