@@ -12,6 +12,7 @@ main form, main p { max-width: none }
 main > section { border-top: 1px solid var(--border) }
 .stack > * { margin-block: 0 }
 [role=combobox] { width: 100% }
+[role=option] { white-space: normal; overflow-wrap: anywhere }
 
 .sign-in { width: 100%; max-width: 25rem; margin: 8vh auto 0; padding: 2rem }
 .sign-in hgroup { display: grid; gap: 0.5rem; justify-items: center; text-align: center }

@@ -101,8 +101,22 @@ test "staff are shown with their role, in the list to choose from and as parents
     ]
     tab.click("Di (di@example.com) · Caregiver")
     tab.click("Add as a parent")
-    expect tab.texts(css(".parents li small"))
-      == ["ann@example.com", "di@example.com · Caregiver (invited)"]
+    expect tab.texts(css(".parents li div > *"))
+      == ["Ann", "ann@example.com", "Di", "di@example.com (invited)", "Caregiver"]
+  })
+}
+
+test "on a phone, a long address doesn't push the role out of the list" with test_tabs {
+  set_time_limit(2m)
+  play(() => {
+    Cast { director, mia, .. } = Cast()
+    director.send(
+      Server.people.invite("Diana Wright", "diana.thompson.wright@example.com", :director)
+    )
+    tab = director.open_tab("/children/{mia}")
+    tab.resize(360, 740)
+    tab.type("Someone who has an account", "diana")
+    expect not tab.overflows_horizontally(css("[role=listbox], [role=option]"))
   })
 }
 

@@ -37,11 +37,6 @@ pub view ParentsSection(child: Profile, everyone: [Person]) {
   }
 }
 
-// Staff can read every child's report, so a director should see who they are.
-fn staff_role(person: Person) -> Text {
-  if person.role is :parent { "" } else { " · {wording.role_label(person.role)}" }
-}
-
 view ParentRow(child: Profile, parent: Parent, account: Person?) {
   fn remove() {
     detail: Text = "They won't be able to read any of {child.details.name}'s reports."
@@ -61,9 +56,12 @@ view ParentRow(child: Profile, parent: Parent, account: Person?) {
       <p>{parent.name}</p>
       if account is some(person) {
         <small>
-          "{person.email}{staff_role(person)}"
+          {person.email}
           if person.is_invited { " (invited)" }
         </small>
+        if person.role is not :parent {
+          <span class="badge">{wording.role_label(person.role)}</span>
+        }
       }
     </div>
     <button class="ghost" aria-label="Remove {parent.name}" on.click={await remove()}>
@@ -72,14 +70,17 @@ view ParentRow(child: Profile, parent: Parent, account: Person?) {
   </li>
 }
 
+// Staff can read every child's report, so a director should see who they are.
+fn option_label(person: Person) -> Text {
+  label: Text = "{person.name} ({person.email})"
+  if person.role is :parent { label } else { "{label} · {wording.role_label(person.role)}" }
+}
+
 view LinkForm(child: Profile, everyone: [Person]) {
   var search = ""
   live options = everyone
     .filter(person => not person.is_disabled and not child.parents.any(it => it.id == person.id))
-    .map(person => combobox.Option {
-      value: person.id,
-      label: "{person.name} ({person.email}){staff_role(person)}",
-    })
+    .map(person => combobox.Option { value: person.id, label: option_label(person) })
     .filter(option => text_search.contains(option.label, @search))
 
   // allow(unchecked-edit): This only adds a parent, and starts out blank.
