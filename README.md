@@ -37,21 +37,21 @@ The numbers are those of the rules in NOTES.md. These limits apply to everything
 
 ### Who sees and changes what
 - **Staff and a child's own parents can read that child's report, and nobody else can.**
-- **Nothing on a parent's screens depends on another child's hours, exceptions, care or message, or on anyone else's ticks** (3, 11). Nor does the answer when they tick or untick.
+- **Nothing on a parent's screens depends on another child's hours, exceptions, care or message, or on anyone else's ticks** (3). Nor does the answer when they tick or untick.
   - This doesn't cover a parent who is also staff, what a caregiver writes about one child in another's report, or how long a reply takes.
   - It's only tested that a parent is refused the staff's screens, is sent no other child's name and no entry beside the report, and learns nothing by signing in or resetting a password.
 - **Only staff write hours, entries, exceptions, care and messages.**
 - **Only a director changes the daycare, its rooms, its children or their parents,** and that touches nothing that staff have recorded. Only a director sets someone else's name.
 - **A parent ticks only for themselves and their own child** (5).
-- **Adding or removing a child's parent changes no other child or parent,** and editing a child changes nobody's parents. Withdrawing an invitation removes just that person, from all of their children. Inviting a parent adds one person to that child, but that it's the invited person, and that they get no staff role (14), are only tested.
+- **Adding or removing a child's parent changes no other child or parent,** and editing a child changes nobody's parents. Withdrawing an invitation removes just that person, from all of their children. Inviting a parent adds one person to that child, but that it's the invited person, and that they get no staff role (13), are only tested.
 
 ### Changes to a day
 - **An entry, an exception, care or corrected hours are saved as they were typed.** A new entry or new care with no time gets the daycare's time.
 - **A change leaves the rest of the day alone** (8). Care never changes its kind, and goes only when that very record is deleted. An exception goes only when it's removed, or when its entry is deleted, which removes all of that entry's. A child's hours for a day count as one thing here, so correcting one time saves all of the form's visits over the old ones.
-- **When the hours form combines two people's changes, it keeps each field that either changed, and changes no other** (15). When it combines them and when it starts again are only tested, as are matching their visits, stopping the save and showing the result.
+- **When the hours form combines two people's changes, it keeps each field that either changed, and changes no other** (14). When it combines them and when it starts again are only tested, as are matching their visits, stopping the save and showing the result.
 - **Signing in or out puts a child in that room, or in none, from this minute on.** Where they were before it doesn't change.
-- **Everyone left changes only the hours of the children who were sent, and only on that day** (12). From its time on they're in just the chosen room, or in none, and where they were before it doesn't change. It's refused unless each is still signed in to the room, with the hours that were sent.
-- **Saving Everyone left twice in a row, for the same room and day, never signs out or moves a child twice** (13).
+- **Everyone left changes only the hours of the children who were sent, and only on that day** (11). From its time on they're in just the chosen room, or in none, and where they were before it doesn't change. It's refused unless each is still signed in to the room, with the hours that were sent.
+- **Saving Everyone left twice in a row, for the same room and day, never signs out or moves a child twice** (12).
 - **A child is never in two places at once, and never leaves before arriving** (6). Each save checks this, and refuses hours that break it. Each visit that's saved lasts at least a minute.
 - **Care can only be added at, or moved to, a time within the child's hours,** and two of a child's own naps can't overlap.
 - **Medicine is refused unless the page sends back each of the day's doses,** with its present time and words. That medicine and injuries need words is only tested.
@@ -66,11 +66,11 @@ Each write is checked against `State.rules`, and isn't saved if it breaks one. A
 ## What's only tested
 
 Everything else, including the rest of the page, the staff's lists and the managing of accounts.
-- src/model.tests takes generated steps on the server and on a plain model of NOTES.md. After each, it compares whether the step was accepted, and both children's reports, totals and ticks on two days.
+- src/model.tests takes generated steps on the server and on a plain model of its rules. After each, it compares whether the step was accepted, and both children's reports, totals and ticks on two days.
 - src/clock.tests has the days on which the clocks go forward and back. The daycare is closed at those hours.
-- src/parents.tests draws what has happened to an address before it's invited as a parent, and checks what its link opens (14).
-- src/hours_form.tests draws what two people change in one child's hours (15), and double-taps Remove visit in each row.
-- src/turning.tests takes the forms that open, and the one for a new entry, through five sizes of screen (16). src/changing_day.tests measures the day's arrows at eight widths. Both use Chromium, and no real phone.
+- src/parents.tests draws what has happened to an address before it's invited as a parent, and checks what its link opens (13).
+- src/hours_form.tests draws what two people change in one child's hours (14), and double-taps Remove visit in each row.
+- src/turning.tests takes the forms that open, and the one for a new entry, through five sizes of screen (15). src/changing_day.tests measures the day's arrows at eight widths. Both use Chromium, and no real phone.
 - test/old_data.py opens a data folder from before there was care, and checks that its reports are still read. No proof covers the upgrade of their ticks.
 - test/large_day.py gives the built server a child with a nap in every minute, and the longest words.
 - test/large_room.py moves a room of 600 children and sends them home, one of them after a visit in every minute.

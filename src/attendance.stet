@@ -84,7 +84,7 @@ export mutation everyone_left(
   checked: List<Leaver>,
   departure: Departure,
 ) {
-  // Rule 12: nobody else's day changes, and nor does any other day.
+  // Rule 11: nobody else's day changes, and nor does any other day.
   claim records.only_their_hours_differ(old db, db, checked.map(it => it.child_id), date)
 
   spec began = (old db).clock_at((old tx).now)
@@ -147,7 +147,7 @@ export mutation everyone_left(
   }
 }
 
-// Proves rule 13: of two saves for one room and day, only one can have any given child. The store
+// Proves rule 12: of two saves for one room and day, only one can have any given child. The store
 // takes changes one at a time, so this is a double tap, or two caregivers at once. Nothing calls
 // it.
 pub fn everyone_left_twice(

@@ -1,4 +1,4 @@
-// Takes the same steps on the real server and on a plain model of NOTES.md. After each step, they
+// Takes the same steps on the real server and on a plain model of its rules. After each step, they
 // have to agree on whether it was accepted, and on every report, total and tick.
 import calls { Edit, Seen }
 import time { Date }

@@ -22,7 +22,7 @@ pub fn Correction.visits(self) -> List<Visit> { @rows.map(row => row.visit) }
 // Makes the same changes to `latest`. It's none if both people changed one field, or either added
 // or removed a visit.
 pub fn Correction.moved_onto(self, latest: [Visit]) -> Correction? {
-  // Rule 15: neither person's change is lost, and nothing else changes.
+  // Rule 14: neither person's change is lost, and nothing else changes.
   claim if result is some(moved) {
     moved.was == latest
       and moved.rows.size == latest.size == @was.size == @rows.size
