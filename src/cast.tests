@@ -28,6 +28,7 @@ pub data Cast {
   bo: TestClient,
   rosa_id: Text,
   ann_id: Text,
+  bo_id: Text,
   acorns: Text,
   oaks: Text,
   mia: Text,
@@ -46,7 +47,7 @@ pub fn Cast.new(zone: Str = "Asia/Bangkok") -> Cast {
     (invited("Rosa", :caregiver), invited("Ann"), invited("Bo"))
   director.send(Server.parents.link(mia, ann_id))
   director.send(Server.parents.link(leo, bo_id))
-  Cast { director, rosa, ann, bo, rosa_id, ann_id, acorns, oaks, mia, leo }
+  Cast { director, rosa, ann, bo, rosa_id, ann_id, bo_id, acorns, oaks, mia, leo }
 }
 
 // Has Rosa write an entry for Acorns, and returns its id.

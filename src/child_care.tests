@@ -3,7 +3,7 @@ import test_tabs { BrowserTab, css }
 import server/scenarios { TestClient, wait }
 import ../share/care { nap_until }
 import ../share/hours { at, visit }
-import ./cast { Cast, evening, today, yesterday }
+import ./cast { Cast, after_story, evening, today, yesterday }
 import ./child_report
 import ./exceptions { Wording }
 import ./main { play }
@@ -333,6 +333,36 @@ test "a diaper takes three taps from the room's list" with test_tabs {
     expect not tab.is_visible("Add diaper")
     expect cast.ann.open_tab("/reports/{cast.mia}").texts(css(".when, .written"))
       == ["Diaper 4:00 PM", "Soiled"]
+  })
+}
+
+test "on an earlier day, an entry and care each need a time, and go in just that day's report"
+    with test_tabs {
+  set_time_limit(2m)
+  play(() => {
+    cast = after_story()
+    cast.set_hours(cast.mia, "08:00", "17:00", date: yesterday)
+    tab = cast.rosa.open_tab("/rooms/{cast.acorns}?date={yesterday}")
+    tab.type("What happened", "Pears")
+    tab.click("Add for the room")
+    expect tab.texts(css(".field-error")) == ["This is required."]
+    tab.type("Time", "15:00")
+    tab.click("Add for the room")
+
+    // Measuring also moves this test to Chromium. The simulated browser can't add a diaper, since
+    // it wants each of the required radio buttons checked.
+    tab.click("Care for Mia")
+    expect not tab.overflows_horizontally(css("dialog[open]"))
+    choose(tab, "Wet")
+    tab.click("Add diaper")
+    expect tab.texts(css(".field-error")) == ["This is required."]
+    tab.type("Time", "15:00")
+    tab.click("Add diaper")
+
+    ann = cast.ann.open_tab("/reports/{cast.mia}?date={yesterday}")
+    expect ann.texts(css(".when, .written")) == ["Meal 3:00 PM", "Pears", "Diaper 3:00 PM", "Wet"]
+    ann.click("Today")
+    expect ann.texts(css(".written")) == ["Lunch", "Slept", "Story"]
   })
 }
 

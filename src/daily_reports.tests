@@ -1,6 +1,6 @@
 import test_tabs { css }
 import server/scenarios { wait }
-import ./cast { evening }
+import ./cast { after_story, evening }
 import ./child_care { care_log, correct, give }
 import ./child_report { ordinary_day }
 import ./children
@@ -91,5 +91,19 @@ test "the list opens with marked reports first and then by name, with no number 
     tab = cast.rosa.open_tab("/reports")
     expect tab.texts(css(".row-link")) == ["ben", "Zoë", "Åke", "Leo", "Mia", "Sam 2", "Sam 10"]
     expect tab.texts(css("th")) == ["Child", "Room", "Hours", "Entries", "Exceptions", "At home"]
+  })
+}
+
+test "a child with no parent is listed as having none, and is still marked for an injury"
+    with scenarios, test_tabs {
+  play(() => {
+    cast = after_story()
+    cast.director.send(Server.parents.unlink(cast.leo, cast.bo_id))
+    give(cast, cast.leo, "10:00", :injury, "Scratch")
+    cast.set_hours(cast.director.send(Server.children.enroll("Kai", cast.acorns)), "08:00", "")
+    tab = cast.rosa.open_tab("/reports")
+    expect tab.texts(css(".row-link, .serious")) == ["Leo", "Injury", "Kai", "Mia"]
+    expect tab.texts(css("tbody td:last-child"))
+      == ["No parent is linked", "No parent is linked", "Waiting for Ann"]
   })
 }

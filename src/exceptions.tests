@@ -2,7 +2,7 @@ import tasks
 import test_tabs { css }
 import server/scenarios { wait }
 import ../share/hours { at }
-import ./cast { Cast, today }
+import ./cast { Cast, after_story, today }
 import ./entries
 import ./main { play }
 
@@ -35,6 +35,27 @@ test "a caregiver adds an exception for a child who was there, edits it and remo
     tab.click(css(".exception"))
     tab.click("Remove")
     expect tab.count(css(".exception")) == 0
+  })
+}
+
+test "an exception's end is shown only while its nap begins before it" with test_tabs {
+  play(() => {
+    cast = after_story()
+    woke = Wording { text: "Woke early", until: at("13:00") }
+    cast.rosa.send(Server.exceptions.add(today, cast.log()[1].entry.id, cast.mia, woke))
+    edits: List<(Text, Text, List<Text>)> = [
+      ("13:00", "Nap 1:00 PM", []),
+      ("12:45", "Nap 12:45 PM – 1:00 PM (15m)", ["15m of sleep"]),
+    ]
+
+    for (begins, heading, totals) in edits {
+      nap = copy cast.log()[1].entry
+      change = Edit.of(nap.details, entries.Details { ..nap.details, time: at(begins) })
+      _ = cast.rosa.send(Server.entries.update(today, nap.id, change))
+      ann = cast.ann.open_tab("/reports/{cast.mia}")
+      expect ann.texts(css(".timeline .kind-nap p")) == [heading, "Woke early"]
+      expect ann.texts(css(".totals li")) == totals
+    }
   })
 }
 

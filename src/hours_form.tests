@@ -93,6 +93,72 @@ test "after someone else's move, the form starts again and says what had been ty
   })
 }
 
+test "a visit that keeps one of its minutes is the same visit, and one that keeps none is another" {
+  arrived = each("08:59", "09:00")
+  play(() => {
+    cast = after_story()
+    cast.set_hours(cast.mia, "08:00", "09:00")
+    tab = open_form(cast)
+    tab.type("Room", "Oaks")
+    cast.set_hours(cast.mia, arrived, "11:00")
+    wait(5s)
+    tab.click("Save hours")
+    expect saved_hours(cast) == [visit(cast.acorns, arrived, "11:00")]
+    if arrived == "08:59" {
+      wait(1s)
+      tab.click("Save hours")
+      expect saved_hours(cast) == [visit(cast.oaks, "08:59", "11:00")]
+    } else {
+      expect visits_shown(tab) == [visit(cast.acorns, "09:00", "11:00")]
+      expect tab.is_visible("You had typed: 8:00 AM – 9:00 AM in Oaks.")
+    }
+  })
+}
+
+test "a form with no visits left starts again from someone else's sign-out, and keeps it" {
+  play(() => {
+    cast = after_story()
+    tab = open_form(cast)
+    tab.click("Remove visit")
+    acorns_leaves(cast, none)
+    tab.click("Save hours")
+    sent_home: List<Visit> = [visit(cast.acorns, "08:00", "16:00")]
+    expect visits_shown(tab) == sent_home and tab.is_visible("You had removed every visit.")
+    wait(1s)
+    tab.click("Save hours")
+    expect saved_hours(cast) == sent_home and not tab.is_visible("Save hours")
+  })
+}
+
+test "a form that was touched but not changed is stopped, and quotes nothing" {
+  play(() => {
+    cast = after_story()
+    tab = open_form(cast)
+    tab.click("Arrived")
+    acorns_leaves(cast, none)
+    tab.click("Save hours")
+    expect tab.is_visible(
+      "Nothing was saved, because someone else has changed Mia's hours. The form now has them."
+    )
+    expect visits_shown(tab) == [visit(cast.acorns, "08:00", "16:00")]
+    expect not tab.has_text(css("dialog"), "You had")
+  })
+}
+
+test "the form starts again if both people changed one field, even to the same time" {
+  play(() => {
+    cast = after_story()
+    tab = open_form(cast)
+    tab.type("Arrived", "08:30")
+    tab.type("Left", "16:00")
+    acorns_leaves(cast, none)
+    tab.click("Save hours")
+    expect tab.has_text(css(".form-error"), "The form has started again from them.")
+    expect visits_shown(tab) == [visit(cast.acorns, "08:00", "16:00")]
+    expect tab.is_visible("You had typed: 8:30 AM – 4:00 PM in Acorns.")
+  })
+}
+
 test "the form outlasts the reminder that it was opened from" {
   play(() => {
     cast = Cast()
@@ -107,6 +173,19 @@ test "the form outlasts the reminder that it was opened from" {
     wait(1s)
     tab.click("Save hours")
     expect saved_hours(cast, yesterday) == both
+  })
+}
+
+test "on an earlier day, a typed visit with no end isn't quoted as a missed sign-out" {
+  play(() => {
+    cast = Cast()
+    cast.set_hours(cast.mia, "08:00", "", date: yesterday)
+    tab = cast.rosa.open_tab("/")
+    tab.click("Correct hours")
+    tab.type("Arrived", "08:30")
+    acorns_leaves(cast, cast.oaks, date: yesterday)
+    tab.click("Save hours")
+    expect tab.is_visible("You had typed: Since 8:30 AM in Acorns.")
   })
 }
 

@@ -1,7 +1,7 @@
 import test_tabs { css }
 import server/scenarios { TestClient, anonymous, checkpoint, wait }
 import ./account { code_in, mailed_code, signed_in }
-import ./cast { Cast }
+import ./cast { Cast, after_story }
 import ./child_report
 import ./children
 import ./main { play }
@@ -131,6 +131,31 @@ test "someone who is invited for two children before accepting reads both report
     expect gus.send(Server.child_report.get(mia, none)).child_name == "Mia"
     expect gus.send(Server.child_report.get(leo, none)).child_name == "Leo"
     expect gus.send(Server.overview.get()) fails e and e.kind is :forbidden
+  })
+}
+
+test "inviting a parent again replaces their link, and withdrawing it takes them off their child"
+    with test_tabs {
+  play(() => {
+    (Cast { director, leo, bo_id, .. }, since) = (after_story(), checkpoint())
+    director.send(Server.parents.unlink(leo, bo_id))
+    director.send(Server.parents.invite(leo, "Gus", "gus@example.com"))
+    first_code = mailed_code("gus", since)
+
+    (tab, since_first) = (director.open_tab("/people"), checkpoint())
+    tab.click("More for gus@example.com")
+    tab.click("Invite again")
+    second_code = mailed_code("gus", since_first)
+    expect second_code != first_code
+    expect accept("gus", first_code) fails _
+    expect director.send(Server.children.get(leo)).parents.map(parent => parent.name) == ["Gus"]
+
+    tab.click("More for gus@example.com")
+    tab.click("Withdraw invitation")
+    expect accept("gus", second_code) fails _
+    expect tab.is_visible("ann@example.com") and not tab.is_visible("gus@example.com")
+    tab.visit("/children/{leo}")
+    expect tab.is_visible("Nobody at home can read Leo's reports yet.")
   })
 }
 
