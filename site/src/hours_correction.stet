@@ -19,9 +19,23 @@ pub fn Correction.of(saved: [Visit]) -> Correction {
 
 pub fn Correction.visits(self) -> List<Visit> { @rows.map(row => row.visit) }
 
+// What became of the person's own change, when someone else's stopped the save.
+pub table Outcome | words: Str {
+  nothing_typed   | "The form now has them."
+  combined        | "The form now has them, along with your change. Save again to keep both."
+  started_again   | "The form has started again from them."
+}
+
+// Gives what the form should hold, now that the saved hours are `latest`.
+pub fn Correction.catch_up(self, latest: [Visit]) -> (Correction, Outcome) {
+  if @visits() == @was { return (Correction.of(latest), :nothing_typed) }
+  both = @moved_onto(latest) else return (Correction.of(latest), :started_again)
+  (both, :combined)
+}
+
 // Makes the same changes to `latest`. It's none if both people changed one field, or either added
 // or removed a visit.
-pub fn Correction.moved_onto(self, latest: [Visit]) -> Correction? {
+fn Correction.moved_onto(self, latest: [Visit]) -> Correction? {
   // Rule 14: neither person's change is lost, and nothing else changes.
   claim if result is some(moved) {
     moved.was == latest

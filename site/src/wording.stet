@@ -38,7 +38,7 @@ pub fn visit_times(visit: Visit, is_today: Bool) -> Text {
 }
 
 // A visit's room is named unless it's `usual_room_id`.
-pub fn hours_text(visits: [Visit], is_today: Bool, usual_room_id: Str, all_rooms: [Room]) -> Text {
+pub fn hours_text(visits: [Visit], is_today: Bool, usual_room_id: Str?, all_rooms: [Room]) -> Text {
   texts = visits.map(visit => {
     times = visit_times(visit, is_today)
     if visit.room_id == usual_room_id {
@@ -49,6 +49,12 @@ pub fn hours_text(visits: [Visit], is_today: Bool, usual_room_id: Str, all_rooms
   })
 
   texts.join(" · ")
+}
+
+// Quotes hours that were never saved. A visit with no end isn't a missed sign-out, so on any day it
+// reads as today's would. Every room is named, since the room may be what was changed.
+pub fn typed_hours_text(visits: [Visit], all_rooms: [Room]) -> Text {
+  hours_text(visits, is_today: true, usual_room_id: none, all_rooms)
 }
 
 // The server writes a time as 9:05 or 17:45, in the part of a refusal that it calls `timed`.
