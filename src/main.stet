@@ -13,7 +13,8 @@ import server/http
 import server/private_rows
 import server/saved_state
 import ./access
-import ./corrections  // so that its claims are proved
+import ./corrections   // so that its claims are proved
+import ./double_saves  // so that its claims are proved
 import ./people
 import ./privacy  // so that its claims are proved
 import ./routes
