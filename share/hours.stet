@@ -39,6 +39,14 @@ pub fn are_in_order(visits: [Visit]) -> Bool {
 // The visit that the child hasn't been signed out of.
 pub fn open_visit(visits: [Visit]) -> Visit? { visits.last_where(visit => visit.left is none) }
 
+pub fn is_signed_in_to(visits: [Visit], room_id: Str) -> Bool {
+  open_visit(visits)?.room_id == room_id
+}
+
+pub fn came_to(visits: [Visit], room_id: Str) -> Bool {
+  visits.any(visit => visit.room_id == room_id)
+}
+
 // When a nap is shown to end. With no `room_id`, it goes on through a move to another room.
 pub fn cut_short(visits: Hours, room_id: Text?, start: ClockTime, until: ClockTime) -> ClockTime {
   if end_of_stay(visits, room_id, start) is some(left) and left < until { left } else { until }

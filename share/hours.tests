@@ -26,3 +26,10 @@ test "visits may touch, but can't overlap, run backwards or follow one that's op
   expect not are_in_order([visit("acorns", "10:00", "09:59")])
   expect not are_in_order([visit("acorns", "07:00", ""), morning])
 }
+
+test "a child came to each room that they visited, and is signed in to one that they haven't left" {
+  visits = [visit("acorns", "08:00", "10:00"), visit("oaks", "10:00", "")]
+  expect ["acorns", "oaks", "attic"].map(id => came_to(visits, id)) == [true, true, false]
+  expect ["acorns", "oaks", "attic"].map(id => is_signed_in_to(visits, id)) == [false, true, false]
+  expect not is_signed_in_to(visits[..1], "acorns") and not is_signed_in_to([], "acorns")
+}

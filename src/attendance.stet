@@ -40,7 +40,7 @@ export mutation sign_in(
   file = access.staff_file(db, staff, seen.value.child_id)
   var visits = current_visits(db, file, now, seen)
   check_enrolled(file)
-  if hours.open_visit(visits)?.room_id == room_id {
+  if hours.is_signed_in_to(visits, room_id) {
     fail calls.invalid("{file.child.name} is already signed in.")
   }
 

@@ -23,13 +23,17 @@ pub fn TypedCare.new(saved: Care) -> TypedCare {
 // Care as staff see it, which is as it was typed.
 pub data CareRecord { key id: Text, child_id: Text, date: Date, typed: TypedCare }
 
+fn CareRecord.new(child_id: Str, date: Date, id: Str, saved: Care) -> CareRecord {
+  CareRecord { id, child_id, date, typed: TypedCare(saved) }
+}
+
 pub data LoggedCare { record: CareRecord, author: Text, is_left_out: Bool }
 
 // Earliest first.
 export query list(staff: Staff, db: State, child_id: Text, date: Date) -> List<LoggedCare> {
   day = access.staff_file(db, staff, child_id).day(db, date)
   log = day.care.map((id, saved) => LoggedCare {
-    record: CareRecord { id, child_id, date, typed: TypedCare(saved) },
+    record: CareRecord(child_id, date, id, saved),
     author: account.name_of(db, saved.author_id),
     is_left_out: not saved.is_within(day.hours),
   })
@@ -80,8 +84,7 @@ fn check_doses_were_shown(
 ) {
   claim if succeeds { has_every_dose(seen.value, day) }
 
-  given =
-    day.care.map((id, saved) => CareRecord { id, child_id: file.id, date, typed: TypedCare(saved) })
+  given = day.care.map((id, saved) => CareRecord(file.id, date, id, saved))
   doses = given.filter(record => record.typed.detail is :medicine)
   if doses.all(dose => seen.value.has(dose)) { return }
   seen.check_unchanged(
@@ -133,7 +136,7 @@ export mutation delete(staff: Staff, edit db: State, seen: Seen<CareRecord>) {
   CareRecord { id, child_id, date, .. } = seen.value
   var day = access.staff_file(db, staff, child_id).day(db, date)
   current = day.care.get(id) else return
-  seen.check_unchanged(CareRecord { id, child_id, date, typed: TypedCare(current) })
+  seen.check_unchanged(CareRecord(child_id, date, id, current))
 
   // Unlike `swap_remove`, this keeps the rest in the order that they were added.
   day.care.retain((other, _) => other != id)

@@ -110,7 +110,7 @@ fn leave_room(
   }
 
   var visits: List<Visit> = file.day(db, when.date).hours
-  if hours.open_visit(visits)?.room_id != room_id {
+  if not hours.is_signed_in_to(visits, room_id) {
     fail calls.invalid("{file.child.name} isn't signed in to this room.")
   }
 

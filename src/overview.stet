@@ -45,7 +45,7 @@ export query get(staff: Staff, db: State, now: Now) -> Overview {
 
 fn summarize(db: State, staff: Staff, id: Str, today: Date, children: [Attendance]) -> RoomSummary {
   written = access.room_entries(db, staff, id, today)
-  here = children.filter(child => hours.open_visit(child.hours)?.room_id == id)
+  here = children.filter(child => hours.is_signed_in_to(child.hours, id))
   RoomSummary {
     id,
     name: access.room(db, id).name,

@@ -57,7 +57,7 @@ export query get(staff: Staff, db: State, now: Now, room_id: Text, date: Date?) 
 
     child = Attendance(db, file, day.date)
     belongs_here = file.child.is_enrolled and file.child.room_id == room_id
-    if belongs_here or child.hours.any(visit => visit.room_id == room_id) {
+    if belongs_here or hours.came_to(child.hours, room_id) {
       day.roster.push(child)
     } else if file.child.is_enrolled {
       day.others.push(child)

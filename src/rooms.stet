@@ -2,6 +2,7 @@
 import calls { Edit }
 import unicode
 import server/backend { Staff, Tx, User }
+import ../share/hours
 import ./access
 import ./state { Name, State }
 
@@ -55,7 +56,7 @@ fn is_in_use(db: State, staff: Staff, id: Str) -> Bool {
   }
 
   db.child_days.all().keys().any(((child_id, date)) => {
-    access.staff_file(db, staff, child_id).day(db, date).hours.any(visit => visit.room_id == id)
+    hours.came_to(access.staff_file(db, staff, child_id).day(db, date).hours, id)
   })
 }
 

@@ -6,7 +6,7 @@ import time { Date }
 import widgets/dialog
 import ../../share/care { CareDetail, CareKind, CareWords, Diaper }
 import ../../src/child_care { CareRecord, LoggedCare, NewCare }
-import ./form_parts { Field }
+import ./form_parts { Field, TimeOrNowField }
 import ./timeline { KindIcon }
 
 // Whose care a screen is about.
@@ -33,12 +33,7 @@ pub view NewCareForm(day: CareDay, log: List<LoggedCare>?, on.close) {
     <KindChoice detail={edit @draft.detail}/>
     if @kind is :medicine and log is not none { <Doses doses={@doses}/> }
     <CareFields kind={@kind} detail={edit @draft.detail} words={edit @draft.words}>
-      <Field
-        label={if day.is_today { "Time, if not now" } else { "Time" }}
-        type="time"
-        value={edit @draft.time}
-        required={not day.is_today}
-      />
+      <TimeOrNowField time={edit @draft.time} is_today={day.is_today}/>
     </CareFields>
     <footer>
       <button class="primary">"Add {@kind.name}"</button>

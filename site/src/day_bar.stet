@@ -6,6 +6,7 @@ import ../../share/hours { ClockTime }
 import ../../src/attendance { Attendance }
 import ../../src/room_day { RoomDay }
 import ./audience { Occasion }
+import ./room_facts { is_today }
 
 // The whole hours that the bars run between.
 data Scale { first_hour: Int, last_hour: Int }
@@ -31,7 +32,7 @@ fn Scale.percent(self, at: ClockTime) -> F64 {
 const last_minute: ClockTime = time.TimeOfDay { hour: 23, minute: 59, second: 0, ms: 0 }
 
 fn end_of(visit: hours.Visit, day: RoomDay) -> ClockTime {
-  visit.left else if day.date == day.now.date { day.now.time } else { last_minute }
+  visit.left else if is_today(day) { day.now.time } else { last_minute }
 }
 
 // The words beside it say the same, so a screen reader skips this.

@@ -6,13 +6,13 @@ import ../../src/entries { NewEntry, RoomEntry }
 import ../../src/report { Kind, NoteText }
 import ../../src/room_day { RoomDay }
 import ./audience { Occasion }
-import ./form_parts { Field }
+import ./form_parts { Field, TimeOrNowField }
+import ./room_facts { is_today }
 import ./timeline { KindIcon }
 import ./wording
 
 pub view NewEntryForm(day: RoomDay) {
   var draft = Draft<NewEntry>.blank()
-  live is_today = day.date == day.now.date
   live kind = @draft.kind.value() else :meal
 
   <form
@@ -29,18 +29,13 @@ pub view NewEntryForm(day: RoomDay) {
     <KindChoice kind={edit @draft.kind}/>
     <NoteField text={edit @draft.text} kind={@kind} day={day}/>
     <div class="row times">
-      <Field
-        label={if @is_today { "Time, if not now" } else { "Time" }}
-        type="time"
-        value={edit @draft.time}
-        required={not @is_today}
-      />
+      <TimeOrNowField time={edit @draft.time} is_today={is_today(day)}/>
       if @kind is :nap {
         <Field label="Until, if it's over" type="time" value={edit @draft.until}/>
       }
       <button class="primary end">"Add for the room"</button>
     </div>
-    if @is_today or @draft.time.value() is not none {
+    if is_today(day) or @draft.time.value() is not none {
       <Recipients
         day={day}
         occasion={Occasion {

@@ -8,11 +8,12 @@ import ../../share/hours
 import ../../src/attendance { Attendance, Departure, Leaver }
 import ../../src/room_day { RoomDay }
 import ../../src/rooms { Room }
-import ./form_parts { Field, RoomOptions }
+import ./form_parts { RoomOptions, TimeOrNowField }
+import ./room_facts { is_today }
 import ./wording
 
 fn still_in(day: RoomDay) -> List<Attendance> {
-  day.roster.filter(child => hours.open_visit(child.hours)?.room_id == day.room_id)
+  day.roster.filter(child => hours.is_signed_in_to(child.hours, day.room_id))
 }
 
 // The form outlasts its button, so that it can say why it didn't save if someone else was first.
@@ -37,7 +38,6 @@ view DepartureForm(day: RoomDay, all_rooms: [Room], on.close) {
   var draft = Draft<Departure>.blank()
   live newcomers =
     still_in(day).filter(child => not @listed.any(it => it.child_id == child.child_id))
-  live is_today = day.date == day.now.date
 
   fn set_checked(child: Attendance, is_checked: Bool) {
     if is_checked {
@@ -108,12 +108,7 @@ view DepartureForm(day: RoomDay, all_rooms: [Room], on.close) {
           <RoomOptions all_rooms={all_rooms.filter(room => room.id != day.room_id)}/>
         </select>
       </label>
-      <Field
-        label={if @is_today { "Time, if not now" } else { "Time" }}
-        type="time"
-        value={edit @draft.time}
-        required={not @is_today}
-      />
+      <TimeOrNowField time={edit @draft.time} is_today={is_today(day)}/>
     </div>
     <footer>
       <button class="primary">"Save"</button>

@@ -10,6 +10,7 @@ import ../../src/room_day { LoggedEntry, RoomDay }
 import ./audience { Occasion }
 import ./entry_forms { EntryDialog, NewEntryForm }
 import ./exception_dialogs { ExceptionDialog, NewExceptionDialog }
+import ./room_facts { is_today }
 import ./timeline { TimelineItem }
 
 pub view RoomLog(day: RoomDay) {
@@ -45,7 +46,7 @@ view LogItem(logged: LoggedEntry, day: RoomDay) {
     until={@details.until}
   >
     view corner() {
-      if @details.kind is :nap and @details.until is none and day.date == day.now.date {
+      if @details.kind is :nap and @details.until is none and is_today(day) {
         <button class="small" on.click={await Server.entries.end_nap(day.date, @entry.id)}>
           "They're awake"
         </button>

@@ -13,19 +13,20 @@ import ./care_log { CareDialog }
 import ./day_bar { DayBar, HourLabels }
 import ./everyone_left { EveryoneLeft }
 import ./hours_dialog { HoursDialog }
+import ./room_facts { is_today }
 import ./timeline
 import ./wording
 
 pub view Roster(day: RoomDay, all_rooms: [Room]) {
-  live here = day.roster.count(child => hours.open_visit(child.hours)?.room_id == day.room_id)
-  live came = day.roster.count(child => child.hours.any(visit => visit.room_id == day.room_id))
+  live here = day.roster.count(child => hours.is_signed_in_to(child.hours, day.room_id))
+  live came = day.roster.count(child => hours.came_to(child.hours, day.room_id))
   var correcting: Attendance? = none
 
   <section class="stack">
     <header class="row">
       <h2>"Children"</h2>
       <span class="badge end headcount">
-        if day.date == day.now.date { "{@here} here now" } else { "{@came} came" }
+        if is_today(day) { "{@here} here now" } else { "{@came} came" }
       </span>
       <EveryoneLeft day={day} all_rooms={all_rooms}/>
     </header>
@@ -70,13 +71,9 @@ pub view Roster(day: RoomDay, all_rooms: [Room]) {
 }
 
 view ChildRow(child: Attendance, day: RoomDay, all_rooms: [Room], on.correct) {
-  live is_today = day.date == day.now.date
   var is_caring = false
 
-  <li
-    tabindex="-1"
-    class.here={@is_today and hours.open_visit(child.hours)?.room_id == day.room_id}
-  >
+  <li tabindex="-1" class.here={is_today(day) and hours.is_signed_in_to(child.hours, day.room_id)}>
     <span class="face"><Avatar name={child.name}/></span>
     <div class="who">
       <strong>{child.name}</strong>
@@ -84,13 +81,13 @@ view ChildRow(child: Attendance, day: RoomDay, all_rooms: [Room], on.correct) {
         if child.hours.is_empty() {
           "Not signed in"
         } else {
-          {wording.hours_text(child.hours, @is_today, day.room_id, all_rooms)}
+          {wording.hours_text(child.hours, is_today(day), day.room_id, all_rooms)}
         }
       </small>
     </div>
-    if @is_today { <DoorButton child={child} room_id={day.room_id}/> }
+    if is_today(day) { <DoorButton child={child} room_id={day.room_id}/> }
     <ChildMenu child={child} day={day} on.correct={on.correct()}/>
-    if child.hours.any(visit => visit.room_id == day.room_id) { <DayBar child={child} day={day}/> }
+    if hours.came_to(child.hours, day.room_id) { <DayBar child={child} day={day}/> }
     if not child.hours.is_empty() or day.care.has(child.child_id) {
       <div class="row care">
         <LatestTimes latest={day.care.get(child.child_id)?.latest else []}/>
@@ -109,7 +106,7 @@ view ChildRow(child: Attendance, day: RoomDay, all_rooms: [Room], on.correct) {
           child_id: child.child_id,
           name: child.name,
           date: day.date,
-          is_today: @is_today,
+          is_today: is_today(day),
         }}
         on.close={@is_caring = false}
       />
@@ -165,7 +162,7 @@ view ChildMenu(child: Attendance, day: RoomDay, on.correct) {
 
   <menus.Menu class="ghost icon" aria-label="More for {child.name}">
     view label() { <Icon name={icons.ellipsis_vertical}/> }
-    if @has_gone_home and day.date == day.now.date {
+    if @has_gone_home and is_today(day) {
       <menus.MenuItem on.click={await Server.attendance.sign_in(@decision.seen, day.room_id)}>
         "Sign back in"
       </menus.MenuItem>
