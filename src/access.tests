@@ -4,24 +4,26 @@ import server/scenarios { TestClient, anonymous }
 import server/two_worlds
 import ../share/care { CareDetail, nap_until }
 import ../share/hours { at, visit, Visit }
-import ./account { signed_in }
+import ./account
 import ./attendance { Departure, Leaver }
-import ./cast { Cast, today }
-import ./child_care { NewCare, adding, care_log, give }
-import ./child_report { ordinary_day }
+import ./child_care
+import ./child_report
 import ./children
 import ./daycare
 import ./entries { NewEntry }
 import ./exceptions { Wording }
+import ./helpers/accounts { invited, signed_in }
+import ./helpers/actions { adding, care_log, give, tick }
+import ./helpers/cast { Cast, ordinary_day, today }
 import ./main { play }
 import ./messages
 import ./parents
-import ./people { invited }
+import ./people
 import ./report { Message }
 import ./room_day
 import ./rooms
 import ./state { Name }
-import ./ticks { tick }
+import ./ticks
 
 with scenarios
 

@@ -1,9 +1,9 @@
 import tasks
 import server/scenarios { wait }
 import ../share/hours { visit }
-import ./cast { Cast, today }
 import ./child_report
 import ./children { Details }
+import ./helpers/cast { Cast, today }
 import ./main { play }
 import ./room_day
 

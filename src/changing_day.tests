@@ -1,8 +1,9 @@
 // The arrows that move a screen from one day to another.
 import test_tabs { BoundingBox, BrowserTab, css }
 import server/scenarios { wait }
-import ./cast { Cast, after_story }
-import ./main { on_touch_screen, play, tap_spot }
+import ./helpers/cast { Cast, after_story }
+import ./helpers/screens { on_touch_screen, tap_spot }
+import ./main { play }
 
 with scenarios, test_tabs
 

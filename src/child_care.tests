@@ -3,44 +3,14 @@ import test_tabs { BrowserTab, css }
 import server/scenarios { TestClient, wait }
 import ../share/care { nap_until }
 import ../share/hours { at, visit }
-import ./cast { Cast, after_story, evening, today, yesterday }
 import ./child_report
 import ./exceptions { Wording }
+import ./helpers/actions { adding, care_log, correct, give, tick }
+import ./helpers/cast { Cast, after_story, evening, today, yesterday }
 import ./main { play }
 import ./report { texts_of }
-import ./ticks { tick }
 
 with scenarios
-
-// This comes from a screen that shows no doses.
-pub fn adding(
-  child_id: Str,
-  time: Str,
-  detail: CareDetail,
-  words: CareWords = "",
-) -> calls.ExportCall<Text> {
-  Server.child_care.add(child_id, today, Seen.of(List<CareRecord>()), NewCare {
-    detail,
-    time: at(time),
-    words,
-  })
-}
-
-pub fn give(cast: Cast, child_id: Str, time: Str, detail: CareDetail, words: CareWords = "") {
-  _ = cast.rosa.send(adding(child_id, time, detail, words))
-}
-
-pub fn care_log(cast: Cast, child_id: Str) -> List<LoggedCare> {
-  cast.rosa.send(Server.child_care.list(child_id, today))
-}
-
-pub fn correct(staff: TestClient, record: CareRecord, retype: fn(edit TypedCare)) {
-  var typed = record.typed
-  retype(edit typed)
-  _ = staff.send(
-    Server.child_care.update(record.child_id, today, record.id, Edit.of(record.typed, typed))
-  )
-}
 
 fn headings(parent: TestClient, child_id: Str) -> List<Text> {
   parent.open_tab("/reports/{child_id}").texts(css(".when"))

@@ -3,26 +3,13 @@ import test_tabs { css }
 import server/scenarios { anonymous, kill, start, wait }
 import ../share/hours { visit, Visit }
 import ./attendance
-import ./cast { Cast, today, yesterday }
 import ./entries
+import ./helpers/cast { Cast, ordinary_day, today }
+import ./helpers/screens { open_hours }
 import ./main { play }
 import ./parents
-import ./room_day { open_hours }
 
 with scenarios
-
-// Mia came for the morning and skipped lunch. Leo came late, stayed on, and didn't paint.
-pub fn ordinary_day() -> Cast {
-  cast = Cast()
-  cast.set_hours(cast.mia, "08:00", "12:15")
-  cast.set_hours(cast.leo, "09:30", "")
-  _ = cast.record(:meal, "08:30", "Porridge")
-  cast.add_exception(cast.record(:meal, "11:30", "Pasta"), cast.mia, "Skipped lunch")
-  cast.add_exception(cast.record(:activity, "10:00", "Painting"), cast.leo, "Built a tower")
-  _ = cast.record(:nap, "12:30", "Slept")
-  _ = cast.record(:meal, "11:00", "Soup", date: yesterday)
-  cast
-}
 
 test "each parent reads their own child's day, and is sent nothing of the rest" with test_tabs {
   play(() => {

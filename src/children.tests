@@ -1,10 +1,10 @@
 import test_tabs { css }
 import server/scenarios
 import ../share/hours { visit, Visit }
-import ./account { signed_in }
 import ./attendance
-import ./cast { today }
-import ./child_report { ordinary_day }
+import ./child_report
+import ./helpers/accounts { signed_in }
+import ./helpers/cast { ordinary_day, today }
 import ./main { play }
 import ./report { texts_of }
 import ./rooms

@@ -2,13 +2,12 @@ import calls { Seen }
 import server/scenarios { wait }
 import ../share/hours { at, visit }
 import ./attendance { Attendance }
-import ./cast { Cast }
 import ./child_report
 import ./entries { NewEntry }
 import ./family
+import ./helpers/cast { Cast }
 import ./main { play }
-import ./report { texts_of }
-import ./report { NoteText, Report }
+import ./report { texts_of, NoteText, Report }
 
 test "an evening in Los Angeles is still that day, though it's the next in UTC" {
   clock = in_zone("America/Los_Angeles", time.parse("2027-03-02T01:30:59Z") else never)

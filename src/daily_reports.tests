@@ -1,13 +1,11 @@
 import test_tabs { css }
 import server/scenarios { wait }
-import ./cast { after_story, evening }
-import ./child_care { care_log, correct, give }
-import ./child_report { ordinary_day }
 import ./children
+import ./helpers/accounts { invited }
+import ./helpers/actions { care_log, correct, give, tick }
+import ./helpers/cast { after_story, evening, ordinary_day }
 import ./main { play }
 import ./parents
-import ./people { invited }
-import ./ticks { tick }
 
 test "staff see what's in each of the day's reports, and who has read it"
     with scenarios, test_tabs {

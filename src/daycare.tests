@@ -2,10 +2,10 @@ import test_tabs { css, open_blank_tab }
 import server/scenarios { wait }
 import ../share/care { nap_until }
 import ../share/hours { at }
-import ./account { sign_in_by_form, signed_in }
-import ./cast { Cast }
-import ./child_care { give }
-import ./child_report { ordinary_day }
+import ./helpers/accounts { signed_in }
+import ./helpers/actions { give }
+import ./helpers/cast { Cast, ordinary_day }
+import ./helpers/screens { sign_in_by_form }
 import ./main { play }
 
 test "a director names the daycare, and is offered their own time zone" with scenarios, test_tabs {

@@ -1,8 +1,8 @@
 import test_tabs { css }
 import server/scenarios { kill, start, wait }
 import ../share/hours { at }
-import ./cast { Cast, today, yesterday }
 import ./children
+import ./helpers/cast { Cast, today, yesterday }
 import ./main { play }
 
 with scenarios

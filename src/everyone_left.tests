@@ -6,18 +6,18 @@ import time { Date }
 import server/scenarios { TestClient, wait }
 import ../share/hours { at, visit, Hours, Visit }
 import ./attendance { Departure, Leaver }
-import ./cast { Cast, today, yesterday }
-import ./child_care { give }
 import ./child_report
 import ./children { Details }
 import ./entries { NewEntry }
+import ./helpers/accounts { invited }
+import ./helpers/actions { give, tick }
+import ./helpers/cast { Cast, today, yesterday }
+import ./helpers/screens { hours_shown }
 import ./main { play }
 import ./overview
 import ./parents
-import ./people { invited }
 import ./report { texts_of }
-import ./room_day { hours_shown }
-import ./ticks { tick }
+import ./room_day
 
 with scenarios
 

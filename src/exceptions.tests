@@ -2,8 +2,8 @@ import tasks
 import test_tabs { css }
 import server/scenarios { wait }
 import ../share/hours { at }
-import ./cast { Cast, after_story, today }
 import ./entries
+import ./helpers/cast { Cast, after_story, today }
 import ./main { play }
 
 with scenarios

@@ -1,12 +1,10 @@
 import test_tabs { css }
 import server/scenarios { wait }
-import ./cast { Cast, evening, yesterday }
-import ./child_care { give }
-import ./child_report { ordinary_day }
+import ./helpers/accounts { invited }
+import ./helpers/actions { give, tick }
+import ./helpers/cast { Cast, evening, ordinary_day, yesterday }
 import ./main { play }
 import ./parents
-import ./people { invited }
-import ./ticks { tick }
 
 with scenarios, test_tabs
 

@@ -3,14 +3,14 @@ import test_tabs { BrowserTab, css, open_blank_tab }
 import time { Date }
 import server/scenarios { wait }
 import ../share/hours { at, visit, Visit }
-import ./account { sign_in_by_form }
 import ./attendance { Departure, Leaver }
-import ./cast { Cast, after_story, today, yesterday }
-import ./child_care { give }
 import ./child_report
-import ./main { on_touch_screen, play, tap_spot }
+import ./helpers/actions { give }
+import ./helpers/cast { Cast, after_story, today, yesterday }
+import ./helpers/screens { hours_shown, on_touch_screen, open_hours, sign_in_by_form, tap_spot }
+import ./main { play }
 import ./report { texts_of }
-import ./room_day { hours_shown, open_hours }
+import ./room_day
 
 with scenarios, test_tabs
 

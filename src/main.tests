@@ -1,9 +1,9 @@
-// Scenes run the real main on a simulated network, disk and clock.
-import test_tabs { BoundingBox, BrowserTab, css, open_blank_tab }
+// Scenes run the real main on a simulated network, disk and clock. Their other helpers are in
+// helpers/.
+import test_tabs { css }
 import server/scenarios
-import ./account { sign_in_by_form }
-import ./child_care { give }
-import ./child_report { ordinary_day }
+import ./helpers/actions { give }
+import ./helpers/cast { ordinary_day }
 
 // Starts the server and runs a scene.
 pub fn play(scene: fn()) {
@@ -16,26 +16,6 @@ pub fn play(scene: fn()) {
   ]
 
   scenarios.run(main, settings: settings, scene)
-}
-
-// Signs someone in on a touch screen of this size.
-pub fn on_touch_screen(name: Str, size: (Int, Int), address: Str) -> BrowserTab {
-  tab = open_blank_tab(browser: "{name} {address}")
-  tab.add_touch_screen()
-  tab.resize(size.0, size.1)
-  tab.visit("/")
-  sign_in_by_form(tab, name, "a-password")
-  tab.visit(address)
-  tab
-}
-
-// Taps the middle of a part of the window, whatever is there by now.
-pub fn tap_spot(tab: BrowserTab, spot: BoundingBox) {
-  top = css(if tab.count(css("dialog[open]")) > 0 { "dialog[open]" } else { "html" })
-  corner = tab.bounding_box(top)
-  (x, y) = (spot.x + spot.width / 2.0, spot.y + spot.height / 2.0)
-  tab.finger_down(top, x - corner.x, y - corner.y)
-  tab.finger_up()
 }
 
 test "no screen is wider than a phone" with scenarios, test_tabs {

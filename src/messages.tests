@@ -1,10 +1,10 @@
 import test_tabs { css }
 import server/scenarios
-import ./cast { today, yesterday }
-import ./child_report { ordinary_day }
+import ./child_report
+import ./helpers/actions { tick }
+import ./helpers/cast { ordinary_day, today, yesterday }
+import ./helpers/screens { open_hours }
 import ./main { play }
-import ./room_day { open_hours }
-import ./ticks { tick }
 
 with scenarios
 

@@ -6,16 +6,17 @@ import server/scenarios { kill, start, wait }
 import ../share/care { CareDetail, CareKind, nap_until }
 import ../share/hours { ClockTime, Visit }
 import ./attendance { Attendance, Departure, Leaver }
-import ./cast { Cast, today, yesterday }
 import ./child_care { NewCare, TypedCare }
 import ./child_report
 import ./entries { Details, NewEntry, RoomEntry }
 import ./exceptions { Exception, Wording }
+import ./helpers/actions { tick }
+import ./helpers/cast { Cast, today, yesterday }
 import ./main { play }
 import ./messages
 import ./report { Kind, Line, Message, NoteText }
 import ./room_day
-import ./ticks { ReadStatus, tick }
+import ./ticks { ReadStatus }
 import ./totals { Totals }
 
 with scenarios

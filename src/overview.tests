@@ -1,8 +1,7 @@
 import test_tabs { css }
 import server/scenarios
-import ./account { signed_in }
-import ./cast { Cast, yesterday }
-import ./child_report { ordinary_day }
+import ./helpers/accounts { signed_in }
+import ./helpers/cast { Cast, ordinary_day, yesterday }
 import ./main { play }
 import ./rooms
 

@@ -1,9 +1,10 @@
 import test_tabs { css }
 import server/scenarios { TestClient, anonymous, checkpoint, wait }
-import ./account { code_in, mailed_code, signed_in }
-import ./cast { Cast, after_story }
+import ./account
 import ./child_report
 import ./children
+import ./helpers/accounts { code_in, mailed_code, signed_in }
+import ./helpers/cast { Cast, after_story }
 import ./main { play }
 import ./overview
 import ./people

@@ -2,14 +2,12 @@ import test_tabs { BrowserTab, css }
 import server/scenarios { wait }
 import ../share/care { nap_until }
 import ../share/hours { at, visit }
-import ./cast { Cast, evening }
-import ./child_care { give }
-import ./child_report { ordinary_day }
+import ./helpers/actions { give }
+import ./helpers/cast { Cast, evening, ordinary_day }
+import ./helpers/screens { hours_shown, open_hours }
 import ./main { play }
 
 with scenarios, test_tabs
-
-pub fn hours_shown(tab: BrowserTab) -> List<Text> { tab.texts(css(".roster .who small")) }
 
 test "a caregiver signs children in and out, by the daycare's clock" {
   play(() => {
@@ -84,11 +82,6 @@ test "a caregiver fills in hours afterward, signs the child back in, and takes t
     tab.click("Save hours")
     expect hours_shown(tab)[1] == "8:30 AM – 1:00 PM"
   })
-}
-
-pub fn open_hours(tab: BrowserTab, name: Str) {
-  tab.click("More for {name}")
-  tab.click("Correct hours")
 }
 
 test "each child's bar shows their hours, and the entries in their report" {

@@ -1,10 +1,10 @@
 import test_tabs { css }
 import server/scenarios
 import ../share/hours { visit, Visit }
-import ./account { signed_in }
 import ./attendance
-import ./cast { Cast, yesterday, today }
 import ./entries { NewEntry }
+import ./helpers/accounts { signed_in }
+import ./helpers/cast { Cast, today, yesterday }
 import ./main { play }
 
 test "a director adds and renames rooms, but not two with one name" with scenarios, test_tabs {

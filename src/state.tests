@@ -2,7 +2,7 @@
 // would notice if a rule were weakened or removed.
 import ../share/care { Care, CareDetail, care_at, nap_until }
 import ../share/hours { at, visit }
-import ./cast { today }
+import ./helpers/cast { today }
 import ./report { Note }
 
 fn sample_state() -> State {

@@ -1,17 +1,13 @@
 import test_tabs { css }
 import server/scenarios { TestClient, wait }
-import ./cast { Cast, today, yesterday }
-import ./child_report { ordinary_day }
+import ./child_report
+import ./helpers/accounts { invited }
+import ./helpers/actions { tick }
+import ./helpers/cast { ordinary_day, today, yesterday }
 import ./main { play }
 import ./parents
-import ./people { invited }
 
 with scenarios
-
-pub fn tick(parent: TestClient, child_id: Str, date: Date = today) {
-  shown = parent.send(Server.child_report.get(child_id, date)).report
-  parent.send(Server.ticks.mark_read(child_id, date, Seen.of(shown)))
-}
 
 fn status_for(parent: TestClient, child_id: Str) -> ReadStatus? {
   parent.send(Server.child_report.get(child_id, today)).status

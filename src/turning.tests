@@ -1,10 +1,11 @@
 // Turning or resizing the screen while a form is open.
 import test_tabs { BrowserTab, css }
 import server/scenarios { wait }
-import ./cast { Cast, after_story, today, yesterday }
-import ./child_care { give }
 import ./child_report
-import ./main { on_touch_screen, play }
+import ./helpers/actions { give }
+import ./helpers/cast { Cast, after_story, today, yesterday }
+import ./helpers/screens { on_touch_screen }
+import ./main { play }
 import ./report { texts_of }
 
 with scenarios, test_tabs

@@ -1,19 +1,18 @@
-// The small daycare that most scenes start from.
+// The small daycare that most scenes start from, and the days that they start on.
 import calls { Edit }
 import time
 import server/scenarios { TestClient, wait }
-import ../share/hours { at, visit, Visit }
-import ./account { signed_in }
-import ./attendance
-import ./children
-import ./daycare { Settings }
-import ./entries { NewEntry }
-import ./exceptions { Wording }
-import ./parents
-import ./people { invited }
-import ./report { Kind, NoteText }
-import ./room_day { LoggedEntry }
-import ./rooms
+import ../../share/hours { at, visit, Visit }
+import ../attendance
+import ../children
+import ../daycare { Settings }
+import ../entries { NewEntry }
+import ../exceptions { Wording }
+import ../parents
+import ../report { Kind, NoteText }
+import ../room_day { LoggedEntry }
+import ../rooms
+import ./accounts { invited, signed_in }
 
 // A scene starts just after 09:00 UTC on this Monday, which is 16:00 at the daycare.
 pub const today = time.Date { year: 2027, month: 3, day: 1 }
@@ -75,6 +74,22 @@ pub fn Cast.set_visits(self, child_id: Str, visits: List<Visit>, date: time.Date
 
 pub fn Cast.add_exception(self, entry_id: Str, child_id: Str, text: NoteText) {
   @rosa.send(Server.exceptions.add(today, entry_id, child_id, Wording { text, until: none }))
+}
+
+// ## Days to start from
+
+// It's 16:00. Mia came for the morning and skipped lunch. Leo came late, stayed on, and didn't
+// paint.
+pub fn ordinary_day() -> Cast {
+  cast = Cast()
+  cast.set_hours(cast.mia, "08:00", "12:15")
+  cast.set_hours(cast.leo, "09:30", "")
+  _ = cast.record(:meal, "08:30", "Porridge")
+  cast.add_exception(cast.record(:meal, "11:30", "Pasta"), cast.mia, "Skipped lunch")
+  cast.add_exception(cast.record(:activity, "10:00", "Painting"), cast.leo, "Built a tower")
+  _ = cast.record(:nap, "12:30", "Slept")
+  _ = cast.record(:meal, "11:00", "Soup", date: yesterday)
+  cast
 }
 
 // It's 18:00. Both children came from 8:00 to 17:00, and Acorns had lunch and a two-hour nap.
