@@ -7,13 +7,12 @@ import ../share/hours { at, visit, Visit }
 import ./account
 import ./attendance { Departure, Leaver }
 import ./child_care
-import ./child_report
 import ./children
 import ./daycare
 import ./entries { NewEntry }
 import ./exceptions { Wording }
 import ./helpers/accounts { invited, signed_in }
-import ./helpers/actions { adding, care_log, give, tick }
+import ./helpers/actions { adding, care_log, give, page_for, tick }
 import ./helpers/cast { Cast, ordinary_day, today }
 import ./main { play }
 import ./messages
@@ -151,7 +150,7 @@ test "a parent can't tell whether anyone else has ticked a report, even their ow
   two_worlds.run(play, worlds => {
     (cast, (cy, cy_id)) = (ordinary_day(), invited("Cy"))
     cast.director.send(Server.parents.link(cast.mia, cy_id))
-    shown = Seen.of(cy.send(Server.child_report.get(cast.mia, today)).report)
+    shown = Seen.of(page_for(cy, cast.mia).report)
     _ = worlds.secretly(owner: cy, outsiders: [cast.ann, anonymous()], () => {
       tick(cast.bo, cast.leo)
       cy.post_call(Server.ticks.mark_read(cast.mia, today, shown))

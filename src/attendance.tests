@@ -1,8 +1,7 @@
 import tasks
 import server/scenarios { wait }
 import ../share/hours { visit }
-import ./child_report
-import ./children { Details }
+import ./helpers/actions { page_for, unenroll }
 import ./helpers/cast { Cast, today }
 import ./main { play }
 import ./room_day
@@ -36,7 +35,7 @@ test "a child is signed in once, even if the server crashes or its disk fails" {
     signing_in = Server.attendance.sign_in(seen_with(cast, []), cast.acorns)
     _ = simulate(() => same_call.post_call(signing_in))
     same_call.send(signing_in)
-    expect cast.ann.send(Server.child_report.get(cast.mia, today)).report.hours.size == 1
+    expect page_for(cast.ann, cast.mia).report.hours.size == 1
   })
 }
 
@@ -68,12 +67,7 @@ test "a screen that was left open overnight can't sign anyone in to yesterday" {
 test "a child who has left the daycare isn't listed, and can't be signed in" {
   play(() => {
     cast = Cast()
-    was = cast.director.send(Server.children.get(cast.mia)).details
-    _ = cast.director.send(Server.children.update(cast.mia, Edit.of(was, Details {
-      ..was,
-      is_enrolled: false,
-    })))
-
+    unenroll(cast, cast.mia)
     expect cast.rosa.send(Server.attendance.sign_in(seen_with(cast, []), cast.acorns)) fails e
       and e.message == "Mia is no longer enrolled."
     day = cast.rosa.send(Server.room_day.get(cast.acorns, today))

@@ -3,12 +3,10 @@ import test_tabs { BrowserTab, css }
 import server/scenarios { TestClient, wait }
 import ../share/care { nap_until }
 import ../share/hours { at, visit }
-import ./child_report
 import ./exceptions { Wording }
-import ./helpers/actions { adding, care_log, correct, give, tick }
+import ./helpers/actions { adding, ann_reads, care_log, correct, give, page_for, status_for, tick }
 import ./helpers/cast { Cast, after_story, evening, today, yesterday }
 import ./main { play }
-import ./report { texts_of }
 
 with scenarios
 
@@ -37,7 +35,7 @@ test "a parent reads their child's care among the room's lines, and other report
     ]
     expect tab.texts(css(".totals li")) == ["2 diapers", "2 bottles, 210 ml", "2h of sleep"]
     expect totals_for(cast.bo, cast.leo) == ["2h of sleep"]
-    expect cast.bo.send(Server.child_report.get(cast.leo, today)).status == :read
+    expect status_for(cast.bo, cast.leo) == :read
   })
 }
 
@@ -177,7 +175,7 @@ test "care that's just like a line that was read is still pointed out as new" {
     give(cast, cast.mia, "09:00", :bottle(60))
     tick(cast.ann, cast.mia)
     give(cast, cast.mia, "09:00", :bottle(60))
-    page = cast.ann.send(Server.child_report.get(cast.mia, today))
+    page = page_for(cast.ann, cast.mia)
     expect page.status == :changed and page.new_lines == [1]
   })
 }
@@ -193,9 +191,8 @@ test "a correction signs care, but keeps its kind and its place, as deleting oth
     correct(cast.director, log[2], _ => {})
     cast.rosa.send(Server.child_care.delete(Seen.of(log[0])))
     expect care_log(cast, cast.mia).map(logged => logged.author) == ["Director", "Rosa", "Rosa"]
-    page = cast.ann.send(Server.child_report.get(cast.mia, today))
-    expect texts_of(page.report.lines) == ["Bee", "C", "D", "Lunch", "Slept"]
-    expect page.authors == ["Director", "Rosa"]
+    expect ann_reads(cast) == ["Bee", "C", "D", "Lunch", "Slept"]
+    expect page_for(cast.ann, cast.mia).authors == ["Director", "Rosa"]
 
     // These come from a screen that's out of date.
     expect cast.rosa.send(Server.child_care.delete(Seen.of(log[1]))) fails e

@@ -2,11 +2,10 @@ import test_tabs { css }
 import server/scenarios
 import ../share/hours { visit, Visit }
 import ./attendance
-import ./child_report
 import ./helpers/accounts { signed_in }
+import ./helpers/actions { ann_reads, unenroll }
 import ./helpers/cast { ordinary_day, today }
 import ./main { play }
-import ./report { texts_of }
 import ./rooms
 
 with scenarios
@@ -42,14 +41,10 @@ test "a child can't be put in a room that doesn't exist" {
 test "the days of a child who has left can still be corrected, and read at home" {
   play(() => {
     cast = ordinary_day()
-    was = cast.director.send(Server.children.get(cast.mia)).details
-    leaving = Edit.of(was, Details { ..was, is_enrolled: false })
-    _ = cast.director.send(Server.children.update(cast.mia, leaving))
-
+    unenroll(cast, cast.mia)
     hours: List<Visit> = [visit(cast.acorns, "08:00", "12:15")]
     correction = Edit.of(hours, [visit(cast.acorns, "09:00", "12:15")])
     _ = cast.rosa.send(Server.attendance.correct(cast.mia, today, correction))
-    lines = cast.ann.send(Server.child_report.get(cast.mia, today)).report.lines
-    expect texts_of(lines) == ["Painting", "Skipped lunch"]
+    expect ann_reads(cast) == ["Painting", "Skipped lunch"]
   })
 }

@@ -1,8 +1,7 @@
 import test_tabs { css }
 import server/scenarios { wait }
-import ./children
 import ./helpers/accounts { invited }
-import ./helpers/actions { care_log, correct, give, tick }
+import ./helpers/actions { care_log, correct, enroll, give, tick }
 import ./helpers/cast { after_story, evening, ordinary_day }
 import ./main { play }
 import ./parents
@@ -81,7 +80,7 @@ test "the list opens with marked reports first and then by name, with no number 
   play(() => {
     cast = evening()
     for name in ["Sam 10", "Zoë", "Sam 2", "Åke", "ben"] {
-      id = cast.director.send(Server.children.enroll(name, cast.acorns))
+      id = enroll(cast, name)
       cast.set_hours(id, "08:00", "17:00")
       if name is "Zoë" | "ben" { give(cast, id, "16:00", :medicine, "Drops") }
     }
@@ -98,7 +97,7 @@ test "a child with no parent is listed as having none, and is still marked for a
     cast = after_story()
     cast.director.send(Server.parents.unlink(cast.leo, cast.bo_id))
     give(cast, cast.leo, "10:00", :injury, "Scratch")
-    cast.set_hours(cast.director.send(Server.children.enroll("Kai", cast.acorns)), "08:00", "")
+    cast.set_hours(enroll(cast, "Kai"), "08:00", "")
     tab = cast.rosa.open_tab("/reports")
     expect tab.texts(css(".row-link, .serious")) == ["Leo", "Injury", "Kai", "Mia"]
     expect tab.texts(css("tbody td:last-child"))

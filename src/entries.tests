@@ -2,6 +2,7 @@ import test_tabs { css }
 import server/scenarios { kill, start, wait }
 import ../share/hours { at }
 import ./children
+import ./helpers/actions { enroll }
 import ./helpers/cast { Cast, today, yesterday }
 import ./main { play }
 
@@ -143,7 +144,7 @@ test "a caregiver is warned before naming a child to the whole room" with test_t
 test "the warning is for any enrolled child, and sees past a phone's punctuation" with test_tabs {
   play(() => {
     cast = Cast()
-    _ = cast.director.send(Server.children.enroll("D'Arcy Lee", cast.acorns))
+    _ = enroll(cast, "D'Arcy Lee")
     _ = cast.director.send(Server.children.enroll("Sam", cast.oaks))
     tab = cast.rosa.open_tab("/rooms/{cast.acorns}")
     var missed = List<Text>()

@@ -1,40 +1,32 @@
 // Signing out or moving a whole room at once.
-import calls { Edit }
 import tasks
 import test_tabs { BrowserTab, becomes_true, css, role }
 import time { Date }
 import server/scenarios { TestClient, wait }
 import ../share/hours { at, visit, Hours, Visit }
 import ./attendance { Departure, Leaver }
-import ./child_report
-import ./children { Details }
 import ./entries { NewEntry }
 import ./helpers/accounts { invited }
-import ./helpers/actions { give, tick }
-import ./helpers/cast { Cast, today, yesterday }
+import ./helpers/actions {
+  ann_reads, enroll, everyone, give, leaving, page_for, reads, status_for, tick, unenroll,
+}
+import ./helpers/cast { Cast, after_story, today, yesterday }
 import ./helpers/screens { hours_shown }
 import ./main { play }
 import ./overview
 import ./parents
-import ./report { texts_of }
-import ./room_day
 
 with scenarios
 
 // Cy is Kai's parent.
 data Closing { cast: Cast, kai: Text, cy: TestClient }
 
-// It's 18:00. Mia, Leo and Kai have been in Acorns since 8:00, and Ann and Cy have ticked today.
+// It's `after_story` with Kai in Acorns too, and music in Oaks. Ann and Cy have ticked today.
 fn closing_time() -> Closing {
-  (cast, (cy, cy_id)) = (Cast(), invited("Cy"))
+  (cast, (cy, cy_id)) = (after_story(), invited("Cy"))
   kai = enroll(cast, "Kai")
   cast.director.send(Server.parents.link(kai, cy_id))
-  wait(2h)
-  for child_id in [copy cast.mia, copy cast.leo, copy kai] { cast.set_hours(child_id, "08:00", "") }
-  _ = cast.record(:meal, "11:30", "Lunch")
-  nap = NewEntry { kind: :nap, time: at("12:30"), until: at("14:30"), text: "Slept" }
-  _ = cast.rosa.send(Server.entries.add(cast.acorns, today, nap))
-  _ = cast.record(:activity, "17:00", "Story")
+  cast.set_hours(kai, "08:00", "")
   music = NewEntry { kind: :activity, time: at("17:00"), until: none, text: "Music" }
   _ = cast.rosa.send(Server.entries.add(cast.oaks, today, music))
   tick(cast.ann, cast.mia)
@@ -42,36 +34,17 @@ fn closing_time() -> Closing {
   Closing { cast, kai, cy }
 }
 
-fn enroll(cast: Cast, name: Str) -> Text {
-  cast.director.send(Server.children.enroll(name, cast.acorns))
-}
-
 // The hours of Acorns' children, in order of name.
 fn all_hours(cast: Cast, date: Date = today) -> List<Hours> {
   everyone(cast, date).map(child => child.hours)
-}
-
-// Acorns' children as they are now, in order of name.
-fn everyone(cast: Cast, date: Date = today) -> List<Leaver> {
-  roster = cast.rosa.send(Server.room_day.get(cast.acorns, date)).roster
-  roster.map(child => Leaver { child_id: child.child_id, hours: child.hours })
-}
-
-fn leaving(
-  cast: Cast,
-  checked: List<Leaver>,
-  departure: Departure = Departure {},
-  date: Date = today,
-) -> calls.ExportCall<()> {
-  Server.attendance.everyone_left(cast.acorns, date, checked, departure)
 }
 
 test "a room that goes home during its nap has the nap cut short" {
   play(() => {
     cast = closing_time().cast
     cast.rosa.send(leaving(cast, everyone(cast), Departure { time: at("13:15") }))
-    page = cast.ann.send(Server.child_report.get(cast.mia, today))
-    expect texts_of(page.report.lines) == ["Lunch", "Slept"]
+    page = page_for(cast.ann, cast.mia)
+    expect ann_reads(cast) == ["Lunch", "Slept"]
     expect page.report.lines[1] is :entry(nap)
       and (nap.time, nap.note.until) == (at("12:30"), some(at("13:15")))
     expect page.totals.minutes_slept == 45
@@ -136,9 +109,7 @@ test "a child who is no longer enrolled can go home, or be moved on an earlier d
   play(() => {
     cast = closing_time().cast
     cast.set_hours(cast.mia, "08:00", "", date: yesterday)
-    was = cast.director.send(Server.children.get(cast.mia)).details
-    change = Edit.of(was, Details { ..was, is_enrolled: false })
-    _ = cast.director.send(Server.children.update(cast.mia, change))
+    unenroll(cast, cast.mia)
     to_oaks = Departure { to_room_id: cast.oaks, time: at("17:00") }
     expect cast.rosa.send(leaving(cast, everyone(cast), to_oaks)) fails e
       and e.message == "Mia is no longer enrolled."
@@ -214,7 +185,7 @@ test "everyone goes home now, at a double tap" with test_tabs {
     expect hours_shown(tab) == List.filled(3, "8:00 AM – 6:00 PM")
     expect tab.is_visible("3 children were signed out.") and tab.is_visible("0 here now")
     expect not tab.is_visible("Everyone left") and tab.count(css("dialog[open], .form-error")) == 0
-    expect cast.ann.send(Server.child_report.get(cast.mia, today)).status == :changed
+    expect status_for(cast.ann, cast.mia) == :changed
   })
 }
 
@@ -229,10 +200,8 @@ test "everyone but one child moves to another room, at an earlier time" with tes
     moved = "8:00 AM – 5:00 PM · Since 5:00 PM in Oaks"
     expect hours_shown(tab) == ["Since 8:00 AM", moved, moved]
     expect tab.is_visible("2 children were moved to Oaks.")
-    anns = cast.ann.send(Server.child_report.get(cast.mia, today))
-    expect texts_of(anns.report.lines) == ["Lunch", "Slept", "Music"]
-    cys = cy.send(Server.child_report.get(kai, today))
-    expect texts_of(cys.report.lines) == ["Lunch", "Slept", "Story"] and cys.status == :read
+    expect ann_reads(cast) == ["Lunch", "Slept", "Music"]
+    expect reads(cy, kai) == ["Lunch", "Slept", "Story"] and status_for(cy, kai) == :read
 
     // The next form starts afresh.
     tab.click("Everyone left")

@@ -3,14 +3,11 @@ import test_tabs { BrowserTab, css, open_blank_tab }
 import time { Date }
 import server/scenarios { wait }
 import ../share/hours { at, visit, Visit }
-import ./attendance { Departure, Leaver }
-import ./child_report
-import ./helpers/actions { give }
+import ./attendance { Departure }
+import ./helpers/actions { ann_reads, everyone, give, leaving, page_for }
 import ./helpers/cast { Cast, after_story, today, yesterday }
 import ./helpers/screens { hours_shown, on_touch_screen, open_hours, sign_in_by_form, tap_spot }
 import ./main { play }
-import ./report { texts_of }
-import ./room_day
 
 with scenarios, test_tabs
 
@@ -33,23 +30,15 @@ fn visits_shown(tab: BrowserTab) -> List<Visit> {
 }
 
 fn saved_hours(cast: Cast, date: Date = today) -> List<Visit> {
-  cast.ann.send(Server.child_report.get(cast.mia, date)).report.hours
-}
-
-fn ann_reads(cast: Cast) -> List<Text> {
-  texts_of(cast.ann.send(Server.child_report.get(cast.mia, today)).report.lines)
+  page_for(cast.ann, cast.mia, date).report.hours
 }
 
 // ## Someone else changes the hours while the form is open
 
 // Has the director take Acorns home at 16:00, or to another room.
 fn acorns_leaves(cast: Cast, to_room_id: Text?, date: Date = today) {
-  roster = cast.director.send(Server.room_day.get(cast.acorns, date)).roster
-  leavers = roster
-    .filter(child => not child.hours.is_empty())
-    .map(child => Leaver { child_id: child.child_id, hours: child.hours })
-  departure = Departure { to_room_id, time: at("16:00") }
-  cast.director.send(Server.attendance.everyone_left(cast.acorns, date, leavers, departure))
+  came = everyone(cast, date).filter(child => not child.hours.is_empty())
+  cast.director.send(leaving(cast, came, Departure { to_room_id, time: at("16:00") }, date))
   wait(5s)
 }
 

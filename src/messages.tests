@@ -1,7 +1,6 @@
 import test_tabs { css }
 import server/scenarios
-import ./child_report
-import ./helpers/actions { tick }
+import ./helpers/actions { page_for, status_for, tick }
 import ./helpers/cast { ordinary_day, today, yesterday }
 import ./helpers/screens { open_hours }
 import ./main { play }
@@ -57,7 +56,7 @@ test "a message on a day that's taken back isn't sent, and staff can still see a
     rosa.click("Save")
     expect rosa.count(css(".message, dialog")) == 0 and not rosa.is_visible("Write a message home")
     cast.set_hours(cast.mia, "15:00", "")
-    expect cast.ann.send(Server.child_report.get(cast.mia, today)).report.message == ""
+    expect page_for(cast.ann, cast.mia).report.message == ""
   })
 }
 
@@ -66,6 +65,6 @@ test "a blank message doesn't ask a parent to read the report again" {
     cast = ordinary_day()
     tick(cast.ann, cast.mia)
     _ = cast.rosa.send(Server.messages.save(cast.mia, today, Edit.of(Message(""), Message("\n"))))
-    expect cast.ann.send(Server.child_report.get(cast.mia, today)).status == :read
+    expect status_for(cast.ann, cast.mia) == :read
   })
 }

@@ -1,14 +1,13 @@
 import test_tabs { css }
-import server/scenarios { TestClient, anonymous, checkpoint, wait }
+import server/scenarios { checkpoint, wait }
 import ./account
 import ./child_report
 import ./children
-import ./helpers/accounts { code_in, mailed_code, signed_in }
+import ./helpers/accounts { accept, choose_password, code_in, mailed_code }
 import ./helpers/cast { Cast, after_story }
 import ./main { play }
 import ./overview
 import ./people
-import ./reset
 import ./roles { Role }
 
 with scenarios
@@ -53,16 +52,10 @@ test "someone who is invited from a child's screen can read that child's reports
   play(() => {
     (cast, since) = (Cast(), checkpoint())
     cast.director.send(Server.parents.invite(cast.mia, "Cy", "cy@example.com"))
-    anonymous().send(Server.reset.set_password(mailed_code("cy", since), "a-password"))
-    cy = signed_in("cy")
+    cy = accept("cy", mailed_code("cy", since))
     expect cy.send(Server.child_report.get(cast.mia, none)).child_name == "Mia"
     expect cy.send(Server.child_report.get(cast.leo, none)) fails e and e.kind is :not_found
   })
-}
-
-fn accept(name: Str, code: Str) -> TestClient {
-  anonymous().send(Server.reset.set_password(code, "a-password"))
-  signed_in(name)
 }
 
 test "an address that's invited as staff can't be invited as a parent" with test_tabs {
@@ -148,12 +141,12 @@ test "inviting a parent again replaces their link, and withdrawing it takes them
     tab.click("Invite again")
     second_code = mailed_code("gus", since_first)
     expect second_code != first_code
-    expect accept("gus", first_code) fails _
+    expect choose_password(first_code) fails _
     expect director.send(Server.children.get(leo)).parents.map(parent => parent.name) == ["Gus"]
 
     tab.click("More for gus@example.com")
     tab.click("Withdraw invitation")
-    expect accept("gus", second_code) fails _
+    expect choose_password(second_code) fails _
     expect tab.is_visible("ann@example.com") and not tab.is_visible("gus@example.com")
     tab.visit("/children/{leo}")
     expect tab.is_visible("Nobody at home can read Leo's reports yet.")

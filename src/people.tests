@@ -1,9 +1,8 @@
 import test_tabs { css }
-import server/scenarios { anonymous, checkpoint }
-import ./helpers/accounts { id_of, invited, mailed_code, signed_in }
+import server/scenarios { checkpoint }
+import ./helpers/accounts { accept, id_of, invited, mailed_code, signed_in }
 import ./main { play }
 import ./people
-import ./reset
 import ./roles { Role }
 
 test "a director invites another, demotes them, and disables them" with scenarios, test_tabs {
@@ -15,9 +14,8 @@ test "a director invites another, demotes them, and disables them" with scenario
     office.type("Their email", "ann@example.com")
     office.type("Their role", "Director")
     office.click("Invite")
-    anonymous().send(Server.reset.set_password(mailed_code("ann", since), "a-password"))
 
-    ann = signed_in("ann")
+    ann = accept("ann", mailed_code("ann", since))
     expect ann.send(Server.people.list()).size == 2
     office.click("More for ann@example.com")
     office.click("Make a caregiver")

@@ -1,17 +1,12 @@
 import test_tabs { css }
 import server/scenarios { TestClient, wait }
-import ./child_report
 import ./helpers/accounts { invited }
-import ./helpers/actions { tick }
+import ./helpers/actions { page_for, status_for, tick }
 import ./helpers/cast { ordinary_day, today, yesterday }
 import ./main { play }
 import ./parents
 
 with scenarios
-
-fn status_for(parent: TestClient, child_id: Str) -> ReadStatus? {
-  parent.send(Server.child_report.get(child_id, today)).status
-}
 
 test "a report that changes after it's ticked asks to be read again, and shows what's new"
     with test_tabs {
@@ -66,7 +61,7 @@ test "each parent ticks for themselves, and staff only for a child of their own"
     tick(cy, cast.mia)
     expect status_for(cy, cast.mia) == :read and status_for(cast.ann, cast.mia) == :unread
 
-    stolen = Seen.of(cy.send(Server.child_report.get(cast.mia, today)).report)
+    stolen = Seen.of(page_for(cy, cast.mia).report)
     expect cast.bo.send(Server.ticks.mark_read(cast.mia, today, stolen)) fails e
       and e.kind is :not_found
   })

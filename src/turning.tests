@@ -1,12 +1,10 @@
 // Turning or resizing the screen while a form is open.
 import test_tabs { BrowserTab, css }
 import server/scenarios { wait }
-import ./child_report
-import ./helpers/actions { give }
-import ./helpers/cast { Cast, after_story, today, yesterday }
+import ./helpers/actions { ann_reads, give }
+import ./helpers/cast { Cast, after_story, yesterday }
 import ./helpers/screens { on_touch_screen }
 import ./main { play }
-import ./report { texts_of }
 
 with scenarios, test_tabs
 
@@ -32,8 +30,7 @@ test "an exception and an injury stay in view when a tablet is turned upright" {
     expect is_in_view(tab, css("dialog[open]"), (820, 1180)) and tab.is_checked("Mia")
     expect tab.value("What their parents will read") == "Skipped lunch"
     tab.tap("Add exception")
-    expect texts_of(cast.ann.send(Server.child_report.get(cast.mia, today)).report.lines)
-      == ["Skipped lunch", "Slept", "Story"]
+    expect ann_reads(cast) == ["Skipped lunch", "Slept", "Story"]
 
     wait(1s)
     tab.tap("Entries")

@@ -4,16 +4,12 @@ import tempfile
 import time
 
 from support import server
+from support.times import clock
 
 DATE = "2024-03-04"
 LAST_MINUTE = 24 * 60 - 1
 OF_EACH_KIND = 50
 WORDS = "🍼" * 1000
-
-
-def clock(minute):
-    return f"{minute // 60:02}:{minute % 60:02}"
-
 
 with tempfile.TemporaryDirectory() as folder, server.director(folder) as ann:
 

@@ -4,15 +4,11 @@ import tempfile
 import time
 
 from support import server
+from support.times import clock
 
 DATE = "2024-03-04"
 CHILDREN = 600
 BUSY_MINUTES = 23 * 60 + 56
-
-
-def clock(minute):
-    return f"{minute // 60:02}:{minute % 60:02}"
-
 
 with tempfile.TemporaryDirectory() as folder, server.director(folder) as ann:
 

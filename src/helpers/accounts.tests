@@ -17,8 +17,17 @@ pub fn signed_in(name: Str) -> TestClient {
 pub fn invited(name: Str, role: Role = :parent) -> (TestClient, Text) {
   (admin, since) = (signed_in("admin"), checkpoint())
   admin.send(Server.people.invite(name, "{name.lower_ascii()}@example.com", role))
-  anonymous().send(Server.reset.set_password(mailed_code(name, since), "a-password"))
-  (signed_in(name), id_of(admin, name))
+  (accept(name, mailed_code(name, since)), id_of(admin, name))
+}
+
+// Chooses a password with an invitation's code, and signs in with it.
+pub fn accept(name: Str, code: Str) -> TestClient {
+  choose_password(code)
+  signed_in(name)
+}
+
+pub fn choose_password(code: Str) {
+  anonymous().send(Server.reset.set_password(code, "a-password"))
 }
 
 pub fn id_of(staff: TestClient, name: Str) -> Text {
