@@ -1,5 +1,6 @@
 // The forms that write an entry for a whole room, and edit one.
 import editing { Draft }
+import form_state
 import locale
 import widgets/dialog
 import ../../src/entries { NewEntry, RoomEntry }
@@ -11,12 +12,16 @@ import ./room_facts { is_today }
 import ./timeline { KindIcon }
 import ./wording
 
+const new_entry_id = "new-entry"
+
+pub live is_new_entry_begun = form_state.is_dirty(new_entry_id)
+
 pub view NewEntryForm(day: RoomDay) {
   var draft = Draft<NewEntry>.blank()
   live kind = @draft.kind.value() else :meal
 
   <form
-    id="new-entry"
+    id={new_entry_id}
     class="card"
     aria-label="New entry"
     edits={edit @draft}

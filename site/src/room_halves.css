@@ -1,7 +1,7 @@
 .halves { display: grid; grid-template-columns: minmax(0, 5fr) minmax(0, 7fr); gap: 3rem; align-items: start }
 .segmented { display: none }
 
-/* A narrow screen shows one half at a time. room_screen.stet has this width too. */
+/* A narrow screen shows one half at a time. room_halves.stet has this width too. */
 @media (max-width: 52rem) {
   .halves { display: block }
 
