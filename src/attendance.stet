@@ -3,6 +3,7 @@ import calls { Edit, Seen }
 import time { Date }
 import server/backend { Staff, Tx }
 import ../share/hours { ClockTime, Hours, Visit }
+import ../share/left_out
 import ./access { ChildFile }
 import ./clock { WallClock }
 import ./records { saved_day }
@@ -167,14 +168,7 @@ fn check_serious_care(day: ChildDay, name: Str) {
 
   lost = day.care.values()
     .filter(given => given.detail.kind().is_serious() and not given.is_within(day.hours))
-  if lost.is_empty() { return }
-  which =
-    lost.map(given => "{given.detail.name} at {given.time.hour}:{given.time.minute.zero_pad(2)}")
-
-  // Only the page knows how its reader writes a time, so it rewrites those in `timed`.
-  fail calls.invalid(`Those hours would leave out {name}'s {timed}.`)
-    .with_value("name", name)
-    .with_value("timed", which.join(" and "))
+  if not lost.is_empty() { fail left_out.refusal(name, lost) }
 }
 
 // ## What the claims mean

@@ -9,6 +9,7 @@ import ../../src/attendance { Attendance, Departure, Leaver }
 import ../../src/room_day { RoomDay }
 import ../../src/rooms { Room }
 import ./form_parts { RoomOptions, TimeOrNowField }
+import ./refusals
 import ./room_facts { is_today }
 import ./wording
 
@@ -62,7 +63,7 @@ view DepartureForm(day: RoomDay, all_rooms: [Room], on.close) {
   fn save(departure: Departure) {
     leavers = @going.map((child_id, shown) => Leaver { child_id, hours: shown })
     await Server.attendance.everyone_left(day.room_id, day.date, leavers, departure) catch e {
-      if e.code != "hours_changed" { fail wording.with_readers_times(e) }
+      if e.code != "hours_changed" { fail refusals.with_readers_times(e) }
 
       // The screen may not have had the change yet.
       names = catch_up(await Server.room_day.get(day.room_id, day.date))

@@ -8,6 +8,7 @@ import ../../share/hours { Visit }
 import ../../src/attendance { Attendance }
 import ../../src/rooms { Room }
 import ./hours_correction { Correction }
+import ./refusals
 import ./visit_rows { VisitRows }
 import ./wording
 
@@ -23,7 +24,7 @@ pub view HoursDialog(child: Attendance, room_id: Str, all_rooms: [Room], on.clos
   fn save(typed: Correction) {
     change = Edit.of(typed.was, typed.visits())
     _ = await Server.attendance.correct(child.child_id, child.date, change) catch e {
-      if e.code != "changed_elsewhere" { fail wording.with_readers_times(e) }
+      if e.code != "changed_elsewhere" { fail refusals.with_readers_times(e) }
       (caught_up, outcome) =
         typed.catch_up(await Server.attendance.hours_of(child.child_id, child.date))
       @draft.set(caught_up)

@@ -1,6 +1,4 @@
 // How names, roles, times, days and rooms are put into words.
-import calls { CallError }
-import json
 import locale
 import time { Date }
 import ../../share/hours { Visit }
@@ -55,22 +53,6 @@ pub fn hours_text(visits: [Visit], is_today: Bool, usual_room_id: Str?, all_room
 // reads as today's would. Every room is named, since the room may be what was changed.
 pub fn typed_hours_text(visits: [Visit], all_rooms: [Room]) -> Text {
   hours_text(visits, is_today: true, usual_room_id: none, all_rooms)
-}
-
-// The server writes a time as 9:05 or 17:45, in the part of a refusal that it calls `timed`.
-pub fn with_readers_times(refusal: CallError) -> CallError {
-  // On this page `message_template` is always none, though the reply has the template.
-  reply = refusal.reply else return refusal
-  var template = json.try_decode<calls.RefusalBody>(reply)?.template else return refusal
-  for edit part in template.values {
-    if part.0 == "timed" { part.1 = part.1.split(' ').list().map(reword_time).join(" ") }
-  }
-
-  CallError { ..refusal, message: template.filled() }
-}
-
-fn reword_time(word: Str) -> Text {
-  if time.TimeOfDay.parse(word.pad_start(5, '0')) is some(at) { locale.time(at) } else { word }
 }
 
 // A room that has just been added may not have reached the page yet.
