@@ -80,7 +80,7 @@ Reading a report:
 
 People and rooms:
 - A parent who is added to a child can read all of that child's reports, however old, and one who is removed can read none.
-- "Invite a new parent" refuses an address that has an unused invitation as staff, and names that role. That person can still be chosen from the list, and inviting them as a parent under People lowers their role instead.
+- "Invite a new parent" refuses an address that has an unused invitation as staff, names that role, and mails nothing. That person can still be chosen from the list, and inviting them as a parent under People lowers their role instead.
 - That list, and a child's list of parents, show the role of anyone who is staff.
 - A child who is no longer enrolled can't be signed in or moved today, but can be sent home. Their days can still be read and corrected, which includes a move on an earlier day. A room lists them only on days that they came, so to add a forgotten day, a director has to enroll them again. Children are never deleted.
 - Everyone who is signed in can see the names of the daycare and its rooms. Two rooms can't share a name, and a room can only be removed if it has no children, visits or entries.
