@@ -2,8 +2,8 @@
 // with buttons to switch.
 
 table Half | label: Str {
-  roster | "Who's here"
-  entries | "Entries"
+  roster   | "Who's here"
+  entries  | "Entries"
 }
 
 // room_halves.css hides the other half at this same width.

@@ -22,7 +22,9 @@ view RoomScreen(id: Text, edit date: Date? = none) at "/rooms/{id}" in Shell {
       on.pick={@date = value}
     />
     <RoomHalves is_entry_begun={entry_forms.is_new_entry_begun}>
-      view roster() { <Roster key={"{@day.date}"} day={@day} all_rooms={@all_rooms}/> }
+      view roster() {
+        <Roster key={"{@day.date}"} day={@day} all_rooms={@all_rooms}/>
+      }
       view entries() { <RoomLog day={@day}/> }
     </RoomHalves>
   </main>
